@@ -1,0 +1,81 @@
+// Who is calling, and which rows they may reach. A statement takes each table from one of these
+// functions, so a handler can't forget whose rows it may see.
+
+import json { Json }
+import keys
+import sql { Row }
+import server/auth
+import server/http { SignedIn }
+import server/tables
+import server/verbs
+
+// ## Callers
+
+// In order of rank, since the library knows a role by its number.
+pub type Role = customer | salesperson | manager
+pub Role is Json
+pub Role is Row
+
+// The first migration adds this account, which is a manager.
+const admin_id: Str = "1"
+
+data TokenOwner is Row { id: Int, role: Role }
+
+// The admin's token is a setting. Every other is stored, as its hash.
+pub fn sign_in(request: http.SignInRequest, admin_token: keys.Key) -> auth.SignIn<Text> {
+  proof = auth.verify_key("ADMIN_TOKEN", request.bearer(), admin_token) catch e {
+    return auth.key_unavailable(e)
+  }
+
+  if proof is not none {
+    return auth.by_proof_lookup(proof, _ => :found(copy admin_id, Int(Role.manager)))
+  }
+
+  auth.by_hash(request.bearer(), hash => {
+    owner = Accounts.whole().find_by_token<TokenOwner>("token_hash", hash) else return :unknown
+    :found("{owner.id}", Int(owner.role))
+  })
+}
+
+// Anyone who is signed in.
+pub check User { pub readonly id: Int, pub readonly role: Role }
+
+fn user_of(by: SignedIn<Text>) -> User {
+  User { id: by.id.to_int() else panic("sign_in gives an account's id"), role: Role.all[by.role] }
+}
+
+// A salesperson or a manager.
+pub check Seller { pub readonly user: User }
+
+pub Seller is verbs.Caller<Text> {
+  checks = ["seller"]
+  role = Int(Role.salesperson)
+  fn admit(take by: SignedIn<Text>, _given: (), edit _tx: verbs.NoDatabase) -> Seller {
+    Seller { user: user_of(by) }
+  }
+}
+
+pub check Manager { pub readonly user: User }
+
+pub Manager is verbs.Caller<Text> {
+  checks = ["manager"]
+  role = Int(Role.manager)
+  fn admit(take by: SignedIn<Text>, _given: (), edit _tx: verbs.NoDatabase) -> Manager {
+    Manager { user: user_of(by) }
+  }
+}
+
+// ## Tables
+
+pub type Accounts {}
+
+Accounts is tables.Shared {
+  name = "account"
+  fixed = ["role"]
+}
+
+pub fn accounts(_: Manager) -> sql.Writable<Accounts, sql.Everyone> { Accounts.rows() }
+
+pub fn customers(_: Seller) -> sql.Rows<Accounts> {
+  Accounts.rows().where("role = 'customer'").read_only()
+}
