@@ -1,0 +1,18 @@
+// The reasons for refusing a change to a quote, and how a client is told each one.
+import error
+
+pub table Reason    | status: u16 | message: Literal {
+  repeated_line     | 400         | "the line is listed twice"
+  disorderly_breaks | 400         | "each break needs a larger quantity than the last, and no higher price"
+  unknown_main_item | 400         | "an accessory has to be listed after the line that it requires"
+  requires_rival    | 400         | "the line needs one of its own alternatives, so it could never be ordered"
+  mixed_group       | 400         | "a group's alternatives have to be all optional, or none of them"
+}
+
+// `line` is the key of the line that's at fault, if one is.
+pub data Refusal { reason: Reason, line: Text? = none }
+
+pub fn Refusal.to_error(self) -> error.Error {
+  refused = error.new(@reason.status, "{@reason.message}", code: "{@reason}")
+  if @line is some(key) { error.with_field(refused, "lines.{key}") } else { refused }
+}
