@@ -7,6 +7,9 @@ pub table Reason    | status: u16 | message: Literal {
   unknown_main_item | 400         | "an accessory has to be listed after the line that it requires"
   requires_rival    | 400         | "the line needs one of its own alternatives, so it could never be ordered"
   mixed_group       | 400         | "a group's alternatives have to be all optional, or none of them"
+  left_group        | 409         | "a line has to stay in the group that an earlier revision put it in"
+  both_ordered      | 409         | "two lines that have both been ordered can't become alternatives"
+  excluded          | 409         | "another alternative from the line's group has been chosen"
 }
 
 // `line` is the key of the line that's at fault, if one is.
