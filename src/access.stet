@@ -6,6 +6,7 @@ import keys
 import sql { Row }
 import server/auth
 import server/http { SignedIn }
+import server/row_ids
 import server/tables
 import server/verbs
 
@@ -44,6 +45,13 @@ fn user_of(by: SignedIn<Text>) -> User {
   User { id: by.id.to_int() else panic("sign_in gives an account's id"), role: Role.all[by.role] }
 }
 
+pub User is verbs.Caller<Text> {
+  checks = []
+  fn admit(take by: SignedIn<Text>, _given: (), edit _tx: verbs.NoDatabase) -> User { user_of(by) }
+}
+
+pub fn User.sees_costs(self) -> Bool { @role is :salesperson | :manager }
+
 // A salesperson or a manager.
 pub check Seller { pub readonly user: User }
 
@@ -78,4 +86,50 @@ pub fn accounts(_: Manager) -> sql.Writable<Accounts, sql.Everyone> { Accounts.r
 
 pub fn customers(_: Seller) -> sql.Rows<Accounts> {
   Accounts.rows().where("role = 'customer'").read_only()
+}
+
+pub type Quotes {}
+
+Quotes is tables.Shared {
+  name = "quote"
+  fixed = ["customer_id", "salesperson_id"]
+}
+
+pub Quotes is row_ids.Table {
+  Key = Int
+  fn column() -> row_ids.Column { Quotes.whole().ids_in("id") }
+}
+
+// A quote is seen by its customer, by the salesperson who wrote it, and by every manager. The
+// tables below are seen along with their quote.
+pub fn quotes(user: User) -> sql.Writable<Quotes, sql.Everyone> {
+  match user.role {
+    :customer => Quotes.rows().where("customer_id = {user.id}")
+    :salesperson => Quotes.rows().where("salesperson_id = {user.id}")
+    :manager => Quotes.rows()
+  }
+}
+
+pub type Revisions {}
+
+Revisions is tables.OfParent {
+  Parent = Quotes
+  name = "revision"
+  parent_column = "quote_id"
+}
+
+pub fn revisions(user: User) -> sql.Writable<Revisions, sql.Children> {
+  Revisions.under(quotes(user).as_parents()).writable()
+}
+
+pub type QuoteLines {}
+
+QuoteLines is tables.OfParent {
+  Parent = Quotes
+  name = "quote_line"
+  parent_column = "quote_id"
+}
+
+pub fn quote_lines(user: User) -> sql.Writable<QuoteLines, sql.Children> {
+  QuoteLines.under(quotes(user).as_parents()).writable()
 }

@@ -23,5 +23,36 @@ pub Migrations is db.Schema {
         insert into account (name, role) values ('admin', 'manager')
         """,
     ),
+    db.step(
+      "create_quote",
+      """
+        create table quote (
+          id bigserial primary key,
+          title text not null,
+          customer_id bigint not null references account,
+          salesperson_id bigint not null references account,
+          revision bigint not null);
+        create index quote_by_customer on quote (customer_id, id);
+        create index quote_by_salesperson on quote (salesperson_id, id);
+
+        create table revision (
+          quote_id bigint not null references quote,
+          number bigint not null,
+          author_id bigint not null references account,
+          created_at timestamptz not null default now(),
+          offer jsonb not null,
+          primary key (quote_id, number));
+
+        -- The quote's ledger, which has a row for each line that any of its revisions has listed.
+        create table quote_line (
+          quote_id bigint not null references quote,
+          key text not null,
+          group_name text,
+          ordered bigint not null check (ordered >= 0),
+          primary key (quote_id, key));
+        create unique index one_alternative_ordered on quote_line (quote_id, group_name)
+          where ordered > 0
+        """,
+    ),
   ]
 }

@@ -4,6 +4,8 @@ import keys { FakeKeys }
 import server/db { Schema }
 import server/scenarios { Reply, TestClient, anonymous, as_user }
 import server/test_db
+import ./line { Line }
+import ./samples { item }
 
 with scenarios
 
@@ -48,5 +50,55 @@ test "only sellers list the customers" {
     (id, ann) = add_account("ann", :customer)
     expect sam.get("/customers").json_at("items") == "[\{\"id\":{id},\"name\":\"ann\"}]"
     expect ann.get("/customers").status() == 403
+  })
+}
+
+// ## Quotes
+
+// A quote's address, and the two people who share it.
+data Deal { path: Text, salesperson: TestClient, customer: TestClient }
+
+fn post_quote(seller: TestClient, customer_id: Int, lines: [Line]) -> Reply {
+  body = json.object().put("title", "Site works").put("customer_id", customer_id)
+  seller.post("/quotes", body.put("lines", copy lines).finish())
+}
+
+fn start_deal(lines: [Line]) -> Deal {
+  (_, salesperson) = add_account("sam", :salesperson)
+  (customer_id, customer) = add_account("ann", :customer)
+  id = post_quote(salesperson, customer_id, lines).int_at("id")
+  Deal { path: "/quotes/{id}", salesperson, customer }
+}
+
+fn refusal(reply: Reply) -> (Int, Text) { (reply.status(), reply.text_at("code")) }
+
+test "a quote is shown to its customer without its costs, and to no other" {
+  with_server(() => {
+    deal = start_deal([item("teeth", 100, 50, [(10, 90)], unit_cost: 61)])
+    shown = deal.customer.get(deal.path)
+    expect shown.int_at("revision") == 1 and shown.int_at("lines.0.breaks.0.unit_price") == 90
+    expect not shown.contains("cost")
+    for seller in [deal.salesperson, admin()] {
+      expect seller.get(deal.path).int_at("lines.0.unit_cost") == 61
+      expect seller.get("/quotes").text_at("items.0.title") == "Site works"
+    }
+
+    for role in [Role.customer, :salesperson] {
+      (_, stranger) = add_account("bo", role)
+      expect stranger.get(deal.path).status() == 404
+      expect stranger.get("/quotes").int_at("items.size") == 0
+    }
+  })
+}
+
+test "a quote needs a seller, a customer and lines that make sense" {
+  with_server(() => {
+    (id, ann) = add_account("ann", :customer)
+    expect post_quote(ann, id, [item("a", 1)]).status() == 403
+    expect post_quote(admin(), 1, [item("a", 1)]).text_at("field") == "customer_id"
+    expect post_quote(admin(), id, []).status() == 400
+
+    refused = post_quote(admin(), id, [item("a", 1, requires: "b")])
+    expect refusal(refused) == (400, "unknown_main_item") and refused.text_at("field") == "lines.a"
   })
 }

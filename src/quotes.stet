@@ -1,0 +1,44 @@
+// The routes that write and show quotes.
+import error
+import json { Json }
+import server/db { Page, Tx }
+import server/http { Created }
+import server/owned
+import server/verbs { Verbs }
+import ./access { Seller, User }
+import ./offer { Lines, Offer }
+import ./quote { Quote }
+import ./store { Heading }
+import ./views { QuoteView }
+
+pub fn add_routes(edit router: http.Router<Text>) {
+  router.read("GET /quotes", list_quotes)
+  router.query("GET /quotes/:id", show_quote)
+
+  // This has room for the most lines that an offer may have, each as large as it may be.
+  router.with(http.Options { max_body: 4_000_000 }, group => {
+    group.change("POST /quotes", add_quote)
+  })
+}
+
+fn list_quotes(user: User, paging: owned.Wanted<100>) -> Page<Heading> {
+  db.page<Heading>(access.quotes(user), "id", paging.page())
+}
+
+fn show_quote(user: User, edit tx: Tx, id: Int) -> QuoteView {
+  views.of_quote(store.load(edit tx, user, id), user)
+}
+
+type Title = Text where 1 <= it.char_count() <= 200
+data NewQuote is Json { title: Title, customer_id: Int, lines: Lines }
+
+fn add_quote(seller: Seller, edit tx: Tx, new: NewQuote) -> Created<QuoteView> {
+  customer_id = error.check_field(
+    "customer_id",
+    tx.one<Int>("select id from {access.customers(seller)} where id = {new.customer_id}"),
+    "isn't a customer's",
+  )
+
+  quote = Quote(Offer(new.lines)) catch e { fail e.to_error() }
+  Created(views.of_quote(store.add(edit tx, seller, new.title, customer_id, quote), seller.user))
+}

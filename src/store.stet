@@ -1,0 +1,89 @@
+// Loads a quote from its tables, and saves it.
+import error
+import json { AsText, Json }
+import sql { Row }
+import server/db { Tx }
+import server/row
+import server/row_ids { Id }
+import ./access { Quotes, Seller, User }
+import ./ledger { Ledger }
+import ./line { Line, Quantity }
+import ./offer { Offer }
+import ./quote { Quote }
+
+pub data Heading { id: Id<Quotes>, title: Text, customer_id: Int, salesperson_id: Int }
+pub Heading is Json
+pub Heading is Row
+
+pub data Stored { heading: Heading, quote: Quote }
+
+data QuoteRow is Row { heading: Heading, revision: Int }
+data EntryRow is Row { key: Text, group_name: Text?, ordered: Size }
+
+pub data SavedLines { lines: List<Line> }
+pub SavedLines is Json { is_saved = true }
+
+pub data Revision { number: Int, author_id: Int, created_at: Moment, offer: AsText<SavedLines> }
+pub Revision is Row
+
+// Fails with 404 unless the user may see the quote.
+pub fn load(edit tx: Tx, user: User, id: Int) -> Stored {
+  found = error.found(tx.find<QuoteRow>(access.quotes(user), id))
+  lines = row.required(find_revision(edit tx, user, id, found.revision)).offer.value.lines
+  entries = tx.all<EntryRow>("select * from {access.quote_lines(user)} where quote_id = {id}")
+  quote = Quote.restore(found.revision, Offer(lines), ledger_of(entries)) catch e {
+    fail error.other("quote {id} was saved with a broken rule: {e.reason}")
+  }
+
+  Stored { heading: found.heading, quote }
+}
+
+pub fn find_revision(edit tx: Tx, user: User, id: Int, number: Int) -> Revision? {
+  tx.one<Revision>(
+    "select * from {access.revisions(user)} where quote_id = {id} and number = {number}"
+  )
+}
+
+fn ledger_of(entries: [EntryRow]) -> Ledger {
+  var ledger = Ledger()
+  for entry in entries {
+    ledger.list(entry.key, entry.group_name)
+    if entry.ordered > 0 { ledger.order(entry.key, Quantity(entry.ordered)) }
+  }
+
+  ledger
+}
+
+pub fn add(edit tx: Tx, seller: Seller, title: Str, customer_id: Int, take quote: Quote) -> Stored {
+  user = seller.user
+  heading = row.required(tx.execute_one<Heading>("""
+    insert into {access.quotes(user)} (title, customer_id, salesperson_id, revision)
+    values ({title}, {customer_id}, {user.id}, {quote.revision}) returning *
+    """))
+
+  add_revision(edit tx, user, heading.id.value, quote)
+  save_ledger(edit tx, user, heading.id.value, Ledger(), quote.ledger)
+  Stored { heading, quote }
+}
+
+fn add_revision(edit tx: Tx, author: User, id: Int, quote: Quote) {
+  offer = AsText(SavedLines { lines: quote.offer.lines.values() })
+  tx.execute("""
+    insert into {access.revisions(author).under_parent(id)} (number, author_id, offer)
+    values ({quote.revision}, {author.id}, {offer})
+    """)
+}
+
+fn save_ledger(edit tx: Tx, user: User, id: Int, before: Ledger, after: Ledger) {
+  var changed = List<EntryRow>()
+  for key, entry in after.entries {
+    if before.entries.get(key) == some(entry) { continue }
+    changed.push(EntryRow { key, group_name: entry.group, ordered: entry.ordered })
+  }
+
+  _ = tx.insert_all(
+    access.quote_lines(user).under_parent(id),
+    changed,
+    on_conflict: "(key) do update set group_name = excluded.group_name, ordered = excluded.ordered",
+  )
+}

@@ -1,0 +1,58 @@
+// What a caller is shown of a quote. The dealer's costs are left out for a customer.
+import json { Json }
+import server/row_ids { Id }
+import ./access { Quotes, User }
+import ./line { Line, PriceBreak }
+import ./store { Stored }
+
+pub data LineView {
+  key: Text,
+  description: Text,
+  quantity: Int,
+  unit_price: Int,
+  unit_cost: Int?,
+  breaks: List<PriceBreak>,
+  optional: Bool,
+  group: Text?,
+  requires: Text?,
+}
+
+pub LineView is Json
+
+pub fn of_line(line: Line, viewer: User) -> LineView {
+  LineView {
+    key: line.key,
+    description: line.description,
+    quantity: line.quantity,
+    unit_price: line.unit_price,
+    unit_cost: if viewer.sees_costs() { line.unit_cost } else { none },
+    breaks: line.breaks,
+    optional: line.optional,
+    group: line.group,
+    requires: line.requires,
+  }
+}
+
+pub data QuoteView {
+  id: Id<Quotes>,
+  title: Text,
+  customer_id: Int,
+  salesperson_id: Int,
+  revision: Int,
+  lines: List<LineView>,
+}
+
+pub QuoteView is Json
+pub QuoteView is row_ids.Searchable { skip lines }
+
+pub fn of_quote(stored: Stored, viewer: User) -> QuoteView {
+  Stored { heading, quote } = stored
+  QuoteView {
+    id: heading.id,
+    title: heading.title,
+    customer_id: heading.customer_id,
+    salesperson_id: heading.salesperson_id,
+    revision: quote.revision,
+    lines: quote.offer.lines.map((_, line) => of_line(line, viewer)),
+  }
+}
