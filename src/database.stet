@@ -1,5 +1,6 @@
 // The tables, and the rules that the database keeps whichever route or program writes to it.
 import server/db
+import server/db_rules
 import server/idempotency_sql
 
 pub type Migrations {}
@@ -53,6 +54,12 @@ pub Migrations is db.Schema {
         create unique index one_alternative_ordered on quote_line (quote_id, group_name)
           where ordered > 0
         """,
+    ),
+    db_rules.on_update("revision_is_final", "revision", "false"),
+    db_rules.on_update(
+      "line_keeps_its_group",
+      "quote_line",
+      "old.group_name is null or new.group_name is not distinct from old.group_name",
     ),
   ]
 }

@@ -1,6 +1,7 @@
 // These tests run the real server beside an empty database, on a simulated network and clock.
 import json
 import keys { FakeKeys }
+import tasks
 import server/db { Schema }
 import server/scenarios { Reply, TestClient, anonymous, as_user }
 import server/test_db
@@ -100,5 +101,37 @@ test "a quote needs a seller, a customer and lines that make sense" {
 
     refused = post_quote(admin(), id, [item("a", 1, requires: "b")])
     expect refusal(refused) == (400, "unknown_main_item") and refused.text_at("field") == "lines.a"
+  })
+}
+
+// ## Revisions
+
+fn Deal.revise(self, replaces: Int, lines: [Line]) -> Reply {
+  body = json.object().put("replaces", replaces).put("lines", copy lines).finish()
+  @salesperson.post("{@path}/revisions", body)
+}
+
+test "a revision replaces the lines, and the earlier one can still be read" {
+  with_server(() => {
+    deal = start_deal([item("small", 100, unit_cost: 61, group: "digger")])
+    expect deal.revise(1, [item("large", 200, group: "digger")]).int_at("revision") == 2
+    expect deal.customer.get(deal.path).text_at("lines.0.key") == "large"
+
+    first = deal.customer.get("{deal.path}/revisions/1")
+    expect first.text_at("lines.0.key") == "small" and not first.contains("cost")
+    expect deal.customer.get("{deal.path}/revisions/3").status() == 404
+
+    // The dropped line's group is remembered.
+    expect refusal(deal.revise(2, [item("small", 100)])) == (409, "left_group")
+    expect Deal { ..deal, salesperson: deal.customer }.revise(2, [item("a", 1)]).status() == 403
+  })
+}
+
+test "when two sellers revise at once, one is told that theirs is stale" {
+  with_server(() => {
+    deal = start_deal([item("a", 100)])
+    desks = [Deal { ..deal, salesperson: admin() }, deal]
+    statuses = tasks.map_index(2, i => desks[i].revise(1, [item("a", 90)]).status())
+    expect statuses.sorted() == [201, 409]
   })
 }

@@ -9,15 +9,17 @@ import ./access { Seller, User }
 import ./offer { Lines, Offer }
 import ./quote { Quote }
 import ./store { Heading }
-import ./views { QuoteView }
+import ./views { QuoteView, RevisionView }
 
 pub fn add_routes(edit router: http.Router<Text>) {
   router.read("GET /quotes", list_quotes)
   router.query("GET /quotes/:id", show_quote)
+  router.query("GET /quotes/:id/revisions/:number", show_revision)
 
   // This has room for the most lines that an offer may have, each as large as it may be.
   router.with(http.Options { max_body: 4_000_000 }, group => {
     group.change("POST /quotes", add_quote)
+    group.change("POST /quotes/:id/revisions", revise)
   })
 }
 
@@ -41,4 +43,18 @@ fn add_quote(seller: Seller, edit tx: Tx, new: NewQuote) -> Created<QuoteView> {
 
   quote = Quote(Offer(new.lines)) catch e { fail e.to_error() }
   Created(views.of_quote(store.add(edit tx, seller, new.title, customer_id, quote), seller.user))
+}
+
+data NewRevision is Json { replaces: Int, lines: Lines }
+
+fn revise(seller: Seller, edit tx: Tx, id: Int, new: NewRevision) -> Created<QuoteView> {
+  (_, stored) = store.update(edit tx, seller.user, id, quote => {
+    quote.revise(new.replaces, Offer(new.lines))
+  })
+
+  Created(views.of_quote(stored, seller.user))
+}
+
+fn show_revision(user: User, edit tx: Tx, id: Int, number: Int) -> RevisionView {
+  views.of_revision(error.found(store.find_revision(edit tx, user, id, number)), user)
 }

@@ -10,6 +10,9 @@ pub table Reason    | status: u16 | message: Literal {
   left_group        | 409         | "a line has to stay in the group that an earlier revision put it in"
   both_ordered      | 409         | "two lines that have both been ordered can't become alternatives"
   excluded          | 409         | "another alternative from the line's group has been chosen"
+  stale_revision    | 409         | "that isn't the quote's current revision"
+  below_ordered     | 409         | "more than that quantity has been ordered already"
+  too_many_lines    | 409         | "the quote's revisions have listed too many different lines"
 }
 
 // `line` is the key of the line that's at fault, if one is.

@@ -10,6 +10,7 @@ import ./ledger { Ledger }
 import ./line { Line, Quantity }
 import ./offer { Offer }
 import ./quote { Quote }
+import ./refusal { Refusal }
 
 pub data Heading { id: Id<Quotes>, title: Text, customer_id: Int, salesperson_id: Int }
 pub Heading is Json
@@ -64,6 +65,26 @@ pub fn add(edit tx: Tx, seller: Seller, title: Str, customer_id: Int, take quote
   add_revision(edit tx, user, heading.id.value, quote)
   save_ledger(edit tx, user, heading.id.value, Ledger(), quote.ledger)
   Stored { heading, quote }
+}
+
+// Every change to a quote goes through here. It locks the quote until the commit, so changes take
+// turns, and each sees all that the last one saved.
+pub fn update<T: Owned>(
+  edit tx: Tx,
+  user: User,
+  id: Int,
+  change: pure fn(edit Quote) -> T fails Refusal,
+) -> (T, Stored) {
+  _ = error.found(tx.find_for_update<QuoteRow>(access.quotes(user), id))
+  Stored { heading, quote: before } = load(edit tx, user, id)
+
+  var quote = copy before
+  outcome = change(edit quote) catch e { fail e.to_error() }
+
+  if quote.revision != before.revision { add_revision(edit tx, user, id, quote) }
+  save_ledger(edit tx, user, id, before.ledger, quote.ledger)
+  tx.must_change("update {access.quotes(user)} set revision = {quote.revision} where id = {id}")
+  (outcome, Stored { heading, quote })
 }
 
 fn add_revision(edit tx: Tx, author: User, id: Int, quote: Quote) {

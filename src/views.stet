@@ -3,7 +3,7 @@ import json { Json }
 import server/row_ids { Id }
 import ./access { Quotes, User }
 import ./line { Line, PriceBreak }
-import ./store { Stored }
+import ./store { Revision, Stored }
 
 pub data LineView {
   key: Text,
@@ -54,5 +54,17 @@ pub fn of_quote(stored: Stored, viewer: User) -> QuoteView {
     salesperson_id: heading.salesperson_id,
     revision: quote.revision,
     lines: quote.offer.lines.map((_, line) => of_line(line, viewer)),
+  }
+}
+
+pub data RevisionView { number: Int, author_id: Int, created_at: Moment, lines: List<LineView> }
+pub RevisionView is Json
+
+pub fn of_revision(revision: Revision, viewer: User) -> RevisionView {
+  RevisionView {
+    number: revision.number,
+    author_id: revision.author_id,
+    created_at: revision.created_at,
+    lines: revision.offer.value.lines.map(line => of_line(line, viewer)),
   }
 }
