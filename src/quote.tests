@@ -26,3 +26,65 @@ test "a quote's revisions can list 5,000 different lines, and no more" {
   expect quote.revise_to([item("new", 1)]) fails Refusal { reason: :too_many_lines, .. }
   quote.revise_to([item("r3-7", 2)])
 }
+
+// ## Accepting
+
+// Returns the unit prices.
+fn Quote.buy(edit self, wanted: [(Text, Quantity)]) -> List<Int> {
+  @accept(@revision, Map.of(wanted, pair => pair)).map(line => Int(line.unit_price))
+}
+
+fn diggers() -> List<Line> {
+  [
+    item("small", 1000, 2, group: "digger"),
+    item("large", 2000, 2, group: "digger"),
+    item("bucket", 100, 2, optional: true, requires: "large"),
+  ]
+}
+
+test "a quantity price counts the earlier orders, and leaves their price alone" {
+  var quote = quote_of([item("teeth", 100, 12, [(10, 90)])])
+  expect quote.buy([("teeth", 9)]) == [100] and quote.buy([("teeth", 1)]) == [90]
+  expect quote.buy([("teeth", 3)]) fails Refusal { reason: :over_quantity, .. }
+
+  quote.revise_to([item("teeth", 200, 12, [(12, 150)])])
+  expect quote.buy([("teeth", 2)]) == [150]
+  expect quote.ordered.price == 900 + 90 + 300
+  expect quote.revise_to([item("teeth", 1, 11)]) fails Refusal { reason: :below_ordered, .. }
+}
+
+test "two alternatives aren't ordered together, or one after the other" {
+  var quote = quote_of(diggers())
+  expect quote.buy([("small", 1), ("large", 1)]) fails Refusal { reason: :excluded, .. }
+  expect quote.buy([("large", 1)]) == [2000]
+  expect quote.buy([("small", 1)]) fails Refusal { reason: :excluded, .. }
+  expect quote.buy([("large", 1)]) == [2000]
+}
+
+test "no revision reopens a choice" {
+  var quote = quote_of(diggers())
+  _ = quote.buy([("large", 1)])
+
+  // This drops the ordered line, and adds an alternative that's new.
+  quote.revise_to([item("small", 900, group: "digger"), item("tiny", 500, group: "digger")])
+  expect quote.buy([(each("small", "tiny"), 1)]) fails Refusal { reason: :excluded, .. }
+  expect quote.revise_to([item("small", 900, group: each(none, "renamed"))]) fails Refusal {
+    reason: :left_group,
+    ..,
+  }
+}
+
+test "an accessory is ordered with its main item or after it" {
+  var quote = quote_of(diggers())
+  expect quote.buy([("bucket", 1)]) fails Refusal { reason: :needs_main_item, .. }
+  expect quote.buy([("small", 1), ("bucket", 1)]) fails Refusal { reason: :needs_main_item, .. }
+  expect quote.buy([("bucket", 1), ("large", 1)]) == [100, 2000]
+  expect quote.buy([("bucket", 1)]) == [100]
+}
+
+test "only the current revision's lines can be accepted" {
+  var quote = quote_of(diggers())
+  quote.revise_to([item("crane", 5000)])
+  expect quote.accept(1, Map.of_pairs([("crane", 1)])) fails Refusal { reason: :stale_revision, .. }
+  expect quote.buy([("small", 1)]) fails Refusal { reason: :unknown_line, .. }
+}

@@ -13,6 +13,9 @@ pub table Reason    | status: u16 | message: Literal {
   stale_revision    | 409         | "that isn't the quote's current revision"
   below_ordered     | 409         | "more than that quantity has been ordered already"
   too_many_lines    | 409         | "the quote's revisions have listed too many different lines"
+  unknown_line      | 409         | "the current revision has no such line"
+  over_quantity     | 409         | "that's more than is left of the line"
+  needs_main_item   | 409         | "the line's main item has to be ordered first, or along with it"
 }
 
 // `line` is the key of the line that's at fault, if one is.
