@@ -1,6 +1,7 @@
 // Who is calling, and which rows they may reach. A statement takes each table from one of these
 // functions, so a handler can't forget whose rows it may see.
 
+import error
 import json { Json }
 import keys
 import sql { Row }
@@ -51,6 +52,21 @@ pub User is verbs.Caller<Text> {
 }
 
 pub fn User.sees_costs(self) -> Bool { @role is :salesperson | :manager }
+
+// Only a customer may accept, so the dealer can't place an order in their name.
+pub check Customer { pub readonly user: User }
+
+pub Customer is verbs.Caller<Text> {
+  checks = ["customer"]
+  fn admit(take by: SignedIn<Text>, _given: (), edit _tx: verbs.NoDatabase) -> Customer {
+    user = user_of(by)
+    if user.role != :customer {
+      fail error.forbidden("only the quote's customer may do that")
+    }
+
+    Customer { user }
+  }
+}
 
 // A salesperson or a manager.
 pub check Seller { pub readonly user: User }
@@ -132,4 +148,34 @@ QuoteLines is tables.OfParent {
 
 pub fn quote_lines(user: User) -> sql.Writable<QuoteLines, sql.Children> {
   QuoteLines.under(quotes(user).as_parents()).writable()
+}
+
+pub type Acceptances {}
+
+Acceptances is tables.OfParent {
+  Parent = Quotes
+  name = "acceptance"
+  mentions = ["revision"]
+  parent_column = "quote_id"
+}
+
+pub Acceptances is row_ids.Table {
+  Key = Int
+  fn column() -> row_ids.Column { Acceptances.whole(Quotes.whole()).ids_in("id") }
+}
+
+pub fn acceptances(user: User) -> sql.Writable<Acceptances, sql.Children> {
+  Acceptances.under(quotes(user).as_parents()).writable()
+}
+
+pub type AcceptanceLines {}
+
+AcceptanceLines is tables.OfParent {
+  Parent = Acceptances
+  name = "acceptance_line"
+  parent_column = "acceptance_id"
+}
+
+pub fn acceptance_lines(user: User) -> sql.Writable<AcceptanceLines, sql.Children> {
+  AcceptanceLines.under(acceptances(user).as_parents()).writable()
 }

@@ -61,5 +61,35 @@ pub Migrations is db.Schema {
       "quote_line",
       "old.group_name is null or new.group_name is not distinct from old.group_name",
     ),
+    db.step(
+      "create_acceptance",
+      """
+        alter table quote
+          add column ordered_price bigint not null default 0,
+          add column ordered_cost bigint not null default 0;
+
+        create table acceptance (
+          id bigserial primary key,
+          quote_id bigint not null references quote,
+          revision bigint not null,
+          accepted_at timestamptz not null default now(),
+          total bigint not null,
+          foreign key (quote_id, revision) references revision);
+        create index acceptance_by_quote on acceptance (quote_id, id);
+
+        -- These are copies of the quote's terms, so no revision can touch them.
+        create table acceptance_line (
+          acceptance_id bigint not null references acceptance,
+          key text not null,
+          description text not null,
+          quantity bigint not null check (quantity > 0),
+          unit_price bigint not null,
+          unit_cost bigint not null,
+          primary key (acceptance_id, key))
+        """,
+    ),
+    db_rules.on_update("accepted_line_is_final", "acceptance_line", "false"),
+    db_rules.on_delete("accepted_line_is_kept", "acceptance_line", "false"),
+    db_rules.on_update("ordered_never_falls", "quote_line", "new.ordered >= old.ordered"),
   ]
 }

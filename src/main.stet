@@ -9,6 +9,7 @@ import system
 import server/config
 import server/db { Db, Tx }
 import server/http
+import ./acceptances
 import ./access { Role }
 import ./accounts
 import ./database
@@ -17,6 +18,7 @@ import ./quotes
 fn add_routes(edit router: http.Router<Text>) {
   accounts.add_routes(edit router)
   quotes.add_routes(edit router)
+  acceptances.add_routes(edit router)
   router.health("/healthz", () => true)
 }
 

@@ -135,3 +135,73 @@ test "when two sellers revise at once, one is told that theirs is stale" {
     expect statuses.sorted() == [201, 409]
   })
 }
+
+// ## Acceptances
+
+fn Deal.accept(self, revision: Int, wanted: [(Text, Int)]) -> Reply {
+  body = json.object().put("revision", revision).put("lines", Map.of(wanted, pair => pair))
+  @customer.post("{@path}/acceptances", body.finish())
+}
+
+fn diggers() -> List<Line> {
+  [item("small", 1000, group: "digger"), item("large", 2000, group: "digger")]
+}
+
+test "an acceptance becomes an order, which keeps its price through a revision" {
+  with_server(() => {
+    deal = start_deal([item("teeth", 100, 50, [(10, 90)], unit_cost: 61)])
+    first = deal.accept(1, [("teeth", 4)])
+    expect first.status() == 201 and first.int_at("total") == 400 and not first.contains("cost")
+    expect deal.accept(1, [("teeth", 6)]).int_at("total") == 540
+
+    expect deal.revise(1, [item("teeth", 300, 50)]).status() == 201
+    expect refusal(deal.accept(1, [("teeth", 1)])) == (409, "stale_revision")
+    expect deal.accept(2, [("teeth", 1)]).int_at("total") == 300
+
+    kept = deal.salesperson.get("/acceptances/{first.int_at("id")}")
+    expect kept.int_at("lines.0.unit_price") == 100 and kept.int_at("lines.0.unit_cost") == 61
+    expect deal.customer.get("/orders").int_at("items.size") == 3
+    expect deal.customer.get("/orders?quote_id=99").int_at("items.size") == 0
+  })
+}
+
+test "only the quote's customer accepts, and has to want something" {
+  with_server(() => {
+    deal = start_deal(diggers())
+    (_, stranger) = add_account("bo", :customer)
+    for (client, status) in [(stranger, 404), (admin(), 403), (deal.salesperson, 403)] {
+      expect Deal { ..deal, customer: client }.accept(1, [("small", 1)]).status() == status
+    }
+
+    for lines in [`{}`, `{"small":0}`, `{"small":-1}`, `{"small":1,"small":1}`] {
+      body = `{"revision":1,"lines":` + lines + "}"
+      expect deal.customer.post("{deal.path}/acceptances", body).status() == 400
+    }
+  })
+}
+
+test "when two alternatives are accepted at once, only one is ordered" {
+  with_server(() => {
+    deal = start_deal(diggers())
+    statuses = tasks.map_index(2, i => deal.accept(1, [(diggers()[i].key, 1)]).status())
+    expect statuses.sorted() == [201, 409]
+  })
+}
+
+test "orders that are placed at once each get their own quantity price" {
+  with_server(() => {
+    deal = start_deal([item("teeth", 100, 3, [(2, 90), (3, 80)])])
+    totals = tasks.map_index(3, _ => deal.accept(1, [("teeth", 1)]).int_at("total"))
+    expect totals.sorted() == [80, 90, 100]
+  })
+}
+
+test "a retry doesn't order twice, even if a reply is lost" {
+  with_server(() => {
+    var deal = start_deal([item("teeth", 100, 50)])
+    deal.customer = deal.customer.with_header("idempotency-key", "k")
+    _ = simulate(only: [:lost_reply], () => deal.accept(1, [("teeth", 1)]))
+    expect deal.accept(1, [("teeth", 1)]).status() == 201
+    expect deal.customer.get("/orders").int_at("items.size") == 1
+  })
+}

@@ -1,4 +1,5 @@
 // The lines that a customer has accepted, at their prices.
+import sql { Row }
 import ./line { Cents, Quantity }
 
 // How many units the customer wants of each line, by key.
@@ -11,6 +12,8 @@ pub data OrderLine {
   unit_price: Cents,
   unit_cost: Cents,
 }
+
+pub OrderLine is Row
 
 // What some lines come to, in cents.
 pub data Totals { price: Int = 0, cost: Int = 0 }

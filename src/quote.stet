@@ -28,10 +28,15 @@ pub fn Quote.new(take offer: Offer) -> Quote {
 }
 
 // Puts a quote together from its saved parts.
-pub fn Quote.restore(revision: Int, take offer: Offer, take ledger: Ledger) -> Quote {
+pub fn Quote.restore(
+  revision: Int,
+  take offer: Offer,
+  take ledger: Ledger,
+  ordered: Totals,
+) -> Quote {
   require agree(offer, ledger)
 
-  Quote { revision, offer, ledger }
+  Quote { revision, offer, ledger, ordered }
 }
 
 // ## Revising

@@ -9,6 +9,7 @@ import ./access { Quotes, Seller, User }
 import ./ledger { Ledger }
 import ./line { Line, Quantity }
 import ./offer { Offer }
+import ./order { OrderLine, Totals }
 import ./quote { Quote }
 import ./refusal { Refusal }
 
@@ -18,7 +19,7 @@ pub Heading is Row
 
 pub data Stored { heading: Heading, quote: Quote }
 
-data QuoteRow is Row { heading: Heading, revision: Int }
+data QuoteRow is Row { heading: Heading, revision: Int, ordered_price: Int, ordered_cost: Int }
 data EntryRow is Row { key: Text, group_name: Text?, ordered: Size }
 
 pub data SavedLines { lines: List<Line> }
@@ -32,7 +33,8 @@ pub fn load(edit tx: Tx, user: User, id: Int) -> Stored {
   found = error.found(tx.find<QuoteRow>(access.quotes(user), id))
   lines = row.required(find_revision(edit tx, user, id, found.revision)).offer.value.lines
   entries = tx.all<EntryRow>("select * from {access.quote_lines(user)} where quote_id = {id}")
-  quote = Quote.restore(found.revision, Offer(lines), ledger_of(entries)) catch e {
+  ordered = Totals { price: found.ordered_price, cost: found.ordered_cost }
+  quote = Quote.restore(found.revision, Offer(lines), ledger_of(entries), ordered) catch e {
     fail error.other("quote {id} was saved with a broken rule: {e.reason}")
   }
 
@@ -43,6 +45,12 @@ pub fn find_revision(edit tx: Tx, user: User, id: Int, number: Int) -> Revision?
   tx.one<Revision>(
     "select * from {access.revisions(user)} where quote_id = {id} and number = {number}"
   )
+}
+
+pub fn accepted_lines(edit tx: Tx, user: User, acceptance_id: Int) -> List<OrderLine> {
+  tx.all<OrderLine>("""
+    select * from {access.acceptance_lines(user)} where acceptance_id = {acceptance_id} order by key
+    """)
 }
 
 fn ledger_of(entries: [EntryRow]) -> Ledger {
@@ -83,7 +91,13 @@ pub fn update<T: Owned>(
 
   if quote.revision != before.revision { add_revision(edit tx, user, id, quote) }
   save_ledger(edit tx, user, id, before.ledger, quote.ledger)
-  tx.must_change("update {access.quotes(user)} set revision = {quote.revision} where id = {id}")
+  tx.must_change("""
+    update {access.quotes(user)}
+    set revision = {quote.revision},
+      ordered_price = {quote.ordered.price}, ordered_cost = {quote.ordered.cost}
+    where id = {id}
+    """)
+
   (outcome, Stored { heading, quote })
 }
 
