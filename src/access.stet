@@ -179,3 +179,13 @@ AcceptanceLines is tables.OfParent {
 pub fn acceptance_lines(user: User) -> sql.Writable<AcceptanceLines, sql.Children> {
   AcceptanceLines.under(acceptances(user).as_parents()).writable()
 }
+
+pub type MarginFloor {}
+MarginFloor is tables.Shared { name = "margin_floor" }
+
+// A customer's acceptance is held to this, but only sellers are shown it.
+pub fn margin_floor() -> sql.Rows<MarginFloor> { MarginFloor.rows().read_only() }
+
+pub fn margin_floor_to_set(_: Manager) -> sql.Writable<MarginFloor, sql.Everyone> {
+  MarginFloor.rows()
+}

@@ -91,5 +91,14 @@ pub Migrations is db.Schema {
     db_rules.on_update("accepted_line_is_final", "acceptance_line", "false"),
     db_rules.on_delete("accepted_line_is_kept", "acceptance_line", "false"),
     db_rules.on_update("ordered_never_falls", "quote_line", "new.ordered >= old.ordered"),
+    db.step(
+      "create_margin_floor",
+      """
+        create table margin_floor (
+          is_only_row boolean primary key default true check (is_only_row),
+          percent numeric(5, 2) not null check (percent between 0 and 100));
+        insert into margin_floor (percent) values (20)
+        """,
+    ),
   ]
 }

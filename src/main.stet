@@ -13,12 +13,14 @@ import ./acceptances
 import ./access { Role }
 import ./accounts
 import ./database
+import ./margin
 import ./quotes
 
 fn add_routes(edit router: http.Router<Text>) {
   accounts.add_routes(edit router)
   quotes.add_routes(edit router)
   acceptances.add_routes(edit router)
+  margin.add_routes(edit router)
   router.health("/healthz", () => true)
 }
 

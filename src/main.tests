@@ -205,3 +205,20 @@ test "a retry doesn't order twice, even if a reply is lost" {
     expect deal.customer.get("/orders").int_at("items.size") == 1
   })
 }
+
+// ## Margins
+
+test "a manager sets the floor, and a customer can't see it" {
+  with_server(() => {
+    deal = start_deal(diggers())
+    expect deal.salesperson.get("/margin-floor").body == `{"percent":20.00}`
+    expect deal.salesperson.put("/margin-floor", `{"percent":0}`).status() == 403
+    expect deal.customer.get("/margin-floor").status() == 403
+    for percent in ["-1", "100.01", "12.345"] {
+      expect admin().put("/margin-floor", `{"percent":` + percent + "}").status() == 400
+    }
+
+    expect admin().put("/margin-floor", `{"percent":12.5}`).status() == 200
+    expect deal.salesperson.get("/margin-floor").body == `{"percent":12.50}`
+  })
+}

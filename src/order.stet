@@ -1,4 +1,4 @@
-// The lines that a customer has accepted, at their prices.
+// The lines that a customer has accepted, at their prices, and the margin on them.
 import sql { Row }
 import ./line { Cents, Quantity }
 
@@ -29,4 +29,17 @@ pub fn Totals.plus(self, lines: [OrderLine]) -> Totals {
   }
 
   totals
+}
+
+// A percentage of the price.
+pub type Floor = Decimal(2) where 0 <= it <= 100
+
+// Whether the margin, which is (price - cost) / price, is under the floor. Nothing is rounded.
+pub fn Totals.is_below(self, floor: Floor) -> Bool {
+  claim result == (@cost * 10_000 > @price * (10_000 - floor.units))
+
+  // Selling at a loss is below every floor.
+  claim if 0 <= @price < @cost { result }
+
+  (i128(@price) - @cost) * 10_000 < i128(@price) * floor.units
 }
