@@ -1,4 +1,5 @@
-// The routes by which a customer accepts lines, and the records of what was accepted.
+// The routes by which a customer accepts lines, and a manager decides on those that have to wait.
+// An order is an acceptance whose status is `ordered`.
 import error
 import format
 import json { Json }
@@ -9,15 +10,28 @@ import server/owned
 import server/row
 import server/row_ids { Id }
 import server/verbs { Verbs }
-import ./access { Acceptances, Customer, User }
-import ./order { OrderLine, Totals, Wanted }
+import ./access { Acceptances, Customer, Manager, User }
+import ./margin
+import ./order { Floor, Totals, Wanted }
+import ./quote { Quote }
+import ./refusal { Refusal }
 import ./store
 
 pub fn add_routes(edit router: http.Router<Text>) {
   router.change("POST /quotes/:id/acceptances", accept)
+  router.change("POST /acceptances/:id/approve", approve)
+  router.change("POST /acceptances/:id/reject", reject)
+  router.change("POST /acceptances/:id/withdraw", withdraw)
+  router.read("GET /acceptances", list_acceptances)
   router.query("GET /acceptances/:id", show_acceptance)
   router.read("GET /orders", list_orders)
 }
+
+// ## Showing
+
+type Status = waiting | ordered | rejected | withdrawn
+Status is Json
+Status is Row
 
 data Summary is Json, Row {
   id: Id<Acceptances>,
@@ -25,16 +39,29 @@ data Summary is Json, Row {
   revision: Int,
   accepted_at: Moment,
   total: Int,
+  status: Status,
+  decided_by: Int?,
+  decided_at: Moment?,
 }
+
+// What the floor was compared with, when the lines were accepted.
+data Margin is Json, Row { floor_percent: Floor, combined_price: Int, combined_cost: Int }
+
+data AcceptanceRow is Row { summary: Summary, margin: Margin }
 
 data LineView { key: Text, description: Text, quantity: Int, unit_price: Int, unit_cost: Int? }
 LineView is Json
 
-data AcceptanceView is Json { summary: format.Flat<Summary>, lines: List<LineView> }
+data AcceptanceView is Json {
+  summary: format.Flat<Summary>,
+  margin: Margin?,
+  lines: List<LineView>,
+}
+
 AcceptanceView is row_ids.Searchable { skip lines }
 
 fn show_acceptance(user: User, edit tx: Tx, id: Int) -> AcceptanceView {
-  summary = error.found(tx.find<Summary>(access.acceptances(user), id))
+  found = error.found(tx.find<AcceptanceRow>(access.acceptances(user), id))
   lines = store.accepted_lines(edit tx, user, id).map(line => LineView {
     key: line.key,
     description: line.description,
@@ -43,28 +70,84 @@ fn show_acceptance(user: User, edit tx: Tx, id: Int) -> AcceptanceView {
     unit_cost: if user.sees_costs() { line.unit_cost } else { none },
   })
 
-  AcceptanceView { summary: format.Flat(summary), lines }
+  AcceptanceView {
+    summary: format.Flat(found.summary),
+    margin: if user.sees_costs() { found.margin } else { none },
+    lines,
+  }
 }
 
-data Filter is http.Query { quote_id: Int? = none }
+type Paging = owned.Wanted<100>
+data OfQuote is http.Query { quote_id: Int? = none }
+data WithStatus is http.Query { status: Status? = none }
 
-fn list_orders(user: User, filter: Filter, paging: owned.Wanted<100>) -> Page<Summary> {
+fn list_acceptances(user: User, of: OfQuote, only: WithStatus, paging: Paging) -> Page<Summary> {
   var rows = access.acceptances(user)
-  if filter.quote_id is some(quote_id) { rows = rows.where("quote_id = {quote_id}") }
+  if of.quote_id is some(quote_id) { rows = rows.where("quote_id = {quote_id}") }
+  if only.status is some(status) { rows = rows.where("status = {status}") }
   db.page<Summary>(rows, "id", paging.page())
 }
+
+fn list_orders(user: User, of: OfQuote, paging: Paging) -> Page<Summary> {
+  list_acceptances(user, of, WithStatus { status: :ordered }, paging)
+}
+
+// ## Accepting
 
 type SomeLines = Wanted where not it.is_empty(), "must name at least one line"
 data NewAcceptance is Json { revision: Int, lines: SomeLines }
 
 fn accept(customer: Customer, edit tx: Tx, id: Int, new: NewAcceptance) -> Created<AcceptanceView> {
   user = customer.user
-  (lines, _) = store.update(edit tx, user, id, quote => quote.accept(new.revision, new.lines))
+  floor = margin.current_floor(edit tx)
+  (accepted, _) =
+    store.update(edit tx, user, id, quote => { quote.accept(new.revision, new.lines, floor) })
+
+  status: Status = if accepted.waits { :waiting } else { :ordered }
   acceptance_id = row.required(tx.execute_one<Int>("""
-    insert into {access.acceptances(user).under_parent(id)} (revision, total)
-    values ({new.revision}, {Totals {}.plus(lines).price}) returning id
+    insert into {access.acceptances(user).under_parent(id)}
+      (revision, total, status, floor_percent, combined_price, combined_cost)
+    values ({new.revision}, {Totals {}.plus(accepted.lines).price}, {status},
+      {floor}, {accepted.combined.price}, {accepted.combined.cost})
+    returning id
     """))
 
-  _ = tx.insert_all(access.acceptance_lines(user).under_parent(acceptance_id), lines)
+  _ = tx.insert_all(access.acceptance_lines(user).under_parent(acceptance_id), accepted.lines)
   Created(show_acceptance(user, edit tx, acceptance_id))
+}
+
+// ## Deciding
+
+fn approve(manager: Manager, edit tx: Tx, id: Int) -> AcceptanceView {
+  decide(edit tx, manager.user, id, :ordered, quote => quote.approve())
+}
+
+fn reject(manager: Manager, edit tx: Tx, id: Int) -> AcceptanceView {
+  decide(edit tx, manager.user, id, :rejected, quote => quote.drop_waiting())
+}
+
+fn withdraw(customer: Customer, edit tx: Tx, id: Int) -> AcceptanceView {
+  decide(edit tx, customer.user, id, :withdrawn, quote => quote.drop_waiting())
+}
+
+fn decide(
+  edit tx: Tx,
+  user: User,
+  id: Int,
+  status: Status,
+  change: pure fn(edit Quote) fails Refusal,
+) -> AcceptanceView {
+  quote_id = error.found(tx.find<Summary>(access.acceptances(user), id)).quote_id
+  _ = store.update(edit tx, user, quote_id, change)
+
+  // `change` acted on whichever acceptance was waiting. If that wasn't this one, failing undoes it.
+  // The test has to come after `update`, which takes the quote's lock.
+  decided = tx.execute_and_count("""
+    update {access.acceptances(user)}
+    set status = {status}, decided_by = {user.id}, decided_at = now()
+    where id = {id} and status = 'waiting'
+    """)
+
+  if decided == 0 { fail Refusal { reason: :not_waiting }.to_error() }
+  show_acceptance(user, edit tx, id)
 }

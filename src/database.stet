@@ -100,5 +100,37 @@ pub Migrations is db.Schema {
         insert into margin_floor (percent) values (20)
         """,
     ),
+    db.step(
+      "add_approvals",
+      """
+        alter table acceptance
+          add column status text not null
+            check (status in ('waiting', 'ordered', 'rejected', 'withdrawn')),
+          add column floor_percent numeric(5, 2) not null,
+          add column combined_price bigint not null,
+          add column combined_cost bigint not null,
+          add column decided_by bigint references account,
+          add column decided_at timestamptz;
+        create unique index one_acceptance_waits on acceptance (quote_id) where status = 'waiting';
+        create index acceptance_by_status on acceptance (status, id)
+        """,
+    ),
+    db_rules.on_insert(
+      "thin_margin_waits",
+      "acceptance",
+      """
+        new.status = 'waiting'
+          or (new.combined_price::numeric - new.combined_cost) * 100 >= new.floor_percent * new.combined_price
+        """,
+    ),
+    db_rules.on_update("decision_is_final", "acceptance", "old.status = 'waiting'"),
+    db_rules.on_update(
+      "only_managers_approve",
+      "acceptance",
+      """
+        new.status <> 'ordered'
+          or exists (select 1 from account where id = new.decided_by and role = 'manager')
+        """,
+    ),
   ]
 }

@@ -222,3 +222,70 @@ test "a manager sets the floor, and a customer can't see it" {
     expect deal.salesperson.get("/margin-floor").body == `{"percent":12.50}`
   })
 }
+
+fn start_thin_deal() -> Deal {
+  start_deal([
+    item("thin", 1000, unit_cost: 900, group: "digger"),
+    item("rich", 1000, group: "digger"),
+  ])
+}
+
+fn address_of(acceptance: Reply) -> Text { "/acceptances/{acceptance.int_at("id")}" }
+
+test "a thin acceptance waits until a manager approves it" {
+  with_server(() => {
+    deal = start_thin_deal()
+    accepted = deal.accept(1, [("thin", 1)])
+    expect accepted.text_at("status") == "waiting" and not accepted.contains("margin")
+    expect deal.customer.get("/orders").int_at("items.size") == 0
+    expect refusal(deal.accept(1, [("rich", 1)])) == (409, "acceptance_waiting")
+    expect refusal(deal.revise(1, diggers())) == (409, "acceptance_waiting")
+
+    path = address_of(accepted)
+    expect admin().get("/acceptances?status=waiting").int_at("items.size") == 1
+    expect admin().get(path).int_at("margin.combined_cost") == 900
+    for client in [deal.customer, deal.salesperson] {
+      for decision in ["approve", "reject"] {
+        expect client.post("{path}/{decision}", "").status() == 403
+      }
+    }
+
+    expect admin().post("{path}/approve", "").text_at("status") == "ordered"
+    expect deal.customer.get("/orders").int_at("items.0.total") == 1000
+    expect refusal(deal.customer.post("{path}/withdraw", "")) == (409, "not_waiting")
+    expect refusal(deal.accept(1, [("rich", 1)])) == (409, "excluded")
+  })
+}
+
+test "approving a withdrawn acceptance doesn't approve the one after it" {
+  with_server(() => {
+    deal = start_thin_deal()
+    first = address_of(deal.accept(1, [("thin", 1)]))
+    expect deal.customer.post("{first}/withdraw", "").text_at("status") == "withdrawn"
+    second = address_of(deal.accept(1, [("thin", 1)]))
+    expect refusal(admin().post("{first}/approve", "")) == (409, "not_waiting")
+
+    expect admin().post("{second}/reject", "").text_at("status") == "rejected"
+    expect deal.accept(1, [("rich", 1)]).text_at("status") == "ordered"
+  })
+}
+
+test "when an approval and a withdrawal cross, only one takes effect" {
+  with_server(() => {
+    deal = start_thin_deal()
+    path = address_of(deal.accept(1, [("thin", 1)]))
+    calls = [(admin(), "approve"), (copy deal.customer, "withdraw")]
+    statuses = tasks.map_index(2, i => calls[i].0.post("{path}/{calls[i].1}", "").status())
+    expect statuses.sorted() == [200, 409]
+    expect deal.accept(1, [("rich", 1)]).status() == if statuses[0] == 200 { 409 } else { 201 }
+  })
+}
+
+test "two acceptances at once can't each lean on the same earlier margin" {
+  with_server(() => {
+    deal = start_deal([item("rich", 1000, unit_cost: 700), item("thin", 1000, 2, unit_cost: 900)])
+    _ = deal.accept(1, [("rich", 1)])
+    statuses = tasks.map_index(2, _ => deal.accept(1, [("thin", 1)]).text_at("status"))
+    expect statuses.sorted() == ["ordered", "waiting"]
+  })
+}

@@ -2,7 +2,7 @@
 import ./ledger { Ledger }
 import ./line { Quantity }
 import ./offer { Offer }
-import ./order { OrderLine, Totals, Wanted }
+import ./order { Floor, OrderLine, Totals, Wanted }
 import ./refusal { Refusal }
 
 // The most lines that all of a quote's revisions may list. It keeps the quote's totals in an Int.
@@ -12,10 +12,19 @@ pub type Quote {
   pub readonly revision: Int,  // The first is 1.
   pub readonly offer: Offer,
   pub readonly ledger: Ledger,
-  pub readonly ordered: Totals = Totals {},  // All of its orders together.
+  pub readonly ordered: Totals = Totals {},       // All of its orders together.
+  pub readonly waiting: List<OrderLine>? = none,  // The acceptance that's waiting for a manager.
 }
   claim agree(@offer, @ledger)
   claim every method { @ledger.follows(old @ledger) }
+
+  // Only these two order anything, and nothing reprices what has been ordered.
+  claim every pub method except [accept, approve] { @has_ordered([], old self) }
+
+  // An acceptance isn't altered while it waits, and nor is the offer that it was made on.
+  claim every pub method except [approve, drop_waiting] {
+    if old @waiting is not none { identical(self, old self) }
+  }
 
 // Whether the ledger has each of the offer's lines, in the group that the offer shows.
 fn agree(offer: Offer, ledger: Ledger) -> Bool {
@@ -33,21 +42,26 @@ pub fn Quote.restore(
   take offer: Offer,
   take ledger: Ledger,
   ordered: Totals,
+  take waiting: List<OrderLine>?,
 ) -> Quote {
   require agree(offer, ledger)
 
-  Quote { revision, offer, ledger, ordered }
+  Quote { revision, offer, ledger, ordered, waiting }
+}
+
+// `revision` is the one that the caller saw. So a customer is never held to terms that came later,
+// and a seller doesn't overwrite another's revision unseen.
+fn Quote.check_can_change(self, revision: Int) {
+  if revision != @revision { fail Refusal { reason: :stale_revision } }
+  if @waiting is not none { fail Refusal { reason: :acceptance_waiting } }
 }
 
 // ## Revising
 
-// `replaces` is the revision that the seller worked from, so nobody's edits are lost unseen.
 pub fn Quote.revise(edit self, replaces: Int, take offer: Offer) {
   claim if succeeds { replaces == old @revision and @revision == replaces + 1 }
-  claim every key: Text { @ledger.ordered(key) == (old @ledger).ordered(key) }
-  claim @ordered == old @ordered
 
-  if replaces != @revision { fail Refusal { reason: :stale_revision } }
+  @check_can_change(replaces)
   for key, line in offer.lines {
     if line.quantity < @ledger.ordered(key) { fail Refusal { reason: :below_ordered, line: key } }
   }
@@ -80,36 +94,80 @@ fn with_lines_of(offer: Offer, earlier: Ledger) -> Ledger {
 
 // ## Accepting
 
-// `revision` is the one that the customer saw, so they're never held to terms that came later.
-pub fn Quote.accept(edit self, revision: Int, wanted: Wanted) -> List<OrderLine> {
+// `combined` is the quote's orders and these lines together.
+pub data Acceptance { lines: List<OrderLine>, combined: Totals, waits: Bool }
+
+pub fn Quote.accept(edit self, revision: Int, wanted: Wanted, floor: Floor) -> Acceptance {
   claim if fails { identical(self, old self) }
   claim if succeeds { revision == @revision }
 
   // The customer gets just the lines that they asked for, on the quoted terms.
   claim if succeeds {
-    result.map(line => (line.key, line.quantity)) == wanted.map((k, n) => (k, n))
+    result.lines.map(line => (line.key, line.quantity)) == wanted.map((k, n) => (k, n))
+      and every line in result.lines { (old self).is_as_quoted(line) }
   }
 
+  // It waits just when the combined margin would be below the floor, and is otherwise ordered.
   claim if succeeds {
-    every line in result { (old self).is_as_quoted(line) }
+    result.waits == (old @ordered).plus(result.lines).is_below(floor)
   }
 
-  claim if succeeds { @has_ordered(result, old self) }
+  claim if succeeds and result.waits {
+    @waiting == some(result.lines) and @has_ordered([], old self)
+  }
 
-  // No accessory is ordered without its main item.
+  claim if succeeds and not result.waits {
+    @waiting is none and @has_ordered(result.lines, old self)
+  }
+
+  // Whatever the floor is, a quote isn't left at a loss without a manager.
+  claim if succeeds and not result.waits and @ordered.price >= 0 { @ordered.price >= @ordered.cost }
+
+  // An accessory's main item was ordered earlier, or is in the same acceptance.
   claim if succeeds {
-    every line in result {
-      if @offer.lines[line.key].requires is some(main) { @ledger.ordered(main) > 0 }
+    every line in result.lines {
+      if @offer.lines[line.key].requires is some(main) {
+        (old @ledger).ordered(main) > 0 or wanted.has(main)
+      }
     }
   }
 
-  if revision != @revision { fail Refusal { reason: :stale_revision } }
+  @check_can_change(revision)
   var lines = List<OrderLine>()
   for key, quantity in wanted { lines.push(@order_line(key, quantity, wanted)) }
 
+  // This comes first, so that lines which could never be ordered don't wait for a manager.
+  ledger = with_orders(@ledger, lines)
+  combined = @ordered.plus(lines)
+  waits = combined.is_below(floor)
+  if waits {
+    @waiting = lines
+  } else {
+    @ledger = ledger
+    @ordered = combined
+  }
+
+  Acceptance { lines, combined, waits }
+}
+
+// Orders the waiting lines, at the prices at which they were accepted.
+pub fn Quote.approve(edit self) {
+  claim if succeeds {
+    old @waiting is some(lines) and @has_ordered(lines, old self) and @waiting is none
+  }
+
+  claim if fails { identical(self, old self) }
+
+  lines = @waiting else fail Refusal { reason: :not_waiting }
   @ledger = with_orders(@ledger, lines)
   @ordered = @ordered.plus(lines)
-  lines
+  @waiting = none
+}
+
+// For when a manager rejects the waiting acceptance, or the customer withdraws it.
+pub fn Quote.drop_waiting(edit self) {
+  if @waiting is none { fail Refusal { reason: :not_waiting } }
+  @waiting = none
 }
 
 // Whether the line is on offer in that quantity, and has the price for all of its units so far.

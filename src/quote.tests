@@ -31,7 +31,7 @@ test "a quote's revisions can list 5,000 different lines, and no more" {
 
 // Returns the unit prices.
 fn Quote.buy(edit self, wanted: [(Text, Quantity)]) -> List<Int> {
-  @accept(@revision, Map.of(wanted, pair => pair)).map(line => Int(line.unit_price))
+  @accept(@revision, Map.of(wanted, pair => pair), 20).lines.map(line => Int(line.unit_price))
 }
 
 fn diggers() -> List<Line> {
@@ -85,6 +85,54 @@ test "an accessory is ordered with its main item or after it" {
 test "only the current revision's lines can be accepted" {
   var quote = quote_of(diggers())
   quote.revise_to([item("crane", 5000)])
-  expect quote.accept(1, Map.of_pairs([("crane", 1)])) fails Refusal { reason: :stale_revision, .. }
+  expect quote.accept(1, Map.of_pairs([("crane", 1)]), 20) fails Refusal {
+    reason: :stale_revision,
+    ..,
+  }
+
   expect quote.buy([("small", 1)]) fails Refusal { reason: :unknown_line, .. }
+}
+
+// ## Margins
+
+// `buy` has a floor of 20%.
+fn thin_and_rich() -> Quote {
+  quote_of([
+    item("thin", 1000, 9, unit_cost: 900, group: "digger"),
+    item("other", 1000, group: "digger"),
+    item("rich", 1000, 9, unit_cost: 700),
+  ])
+}
+
+test "the margin is that of all the quote's orders together" {
+  var quote = thin_and_rich()
+  _ = quote.buy([("rich", 1)])
+  _ = quote.buy([("thin", 1)])
+  expect quote.waiting is none and quote.ordered == Totals { price: 2000, cost: 1600 }
+
+  _ = quote.buy([("thin", 1)])
+  expect quote.waiting is not none and quote.ordered.price == 2000
+  quote.approve()
+  expect quote.ledger.ordered("thin") == 2 and quote.ordered.price == 3000
+  expect quote.approve() fails Refusal { reason: :not_waiting, .. }
+}
+
+test "after an approval, a sound line still waits unless it lifts the margin to the floor" {
+  var quote = thin_and_rich()
+  _ = quote.buy([("thin", 2)])
+  quote.approve()
+  (quantity, waits) = each((1, true), (2, false))
+  _ = quote.buy([("rich", Quantity(quantity))])
+  expect (quote.waiting is not none) == waits
+}
+
+test "a waiting acceptance holds the quote, and closes no choice if it's dropped" {
+  var quote = thin_and_rich()
+  _ = quote.buy([("thin", 1)])
+  expect quote.buy([("other", 1)]) fails Refusal { reason: :acceptance_waiting, .. }
+  expect quote.revise_to([item("a", 1)]) fails Refusal { reason: :acceptance_waiting, .. }
+
+  quote.drop_waiting()
+  _ = quote.buy([("other", 1)])
+  expect quote.buy([("thin", 1)]) fails Refusal { reason: :excluded, .. }
 }

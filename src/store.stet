@@ -34,7 +34,14 @@ pub fn load(edit tx: Tx, user: User, id: Int) -> Stored {
   lines = row.required(find_revision(edit tx, user, id, found.revision)).offer.value.lines
   entries = tx.all<EntryRow>("select * from {access.quote_lines(user)} where quote_id = {id}")
   ordered = Totals { price: found.ordered_price, cost: found.ordered_cost }
-  quote = Quote.restore(found.revision, Offer(lines), ledger_of(entries), ordered) catch e {
+  waiting = waiting_lines(edit tx, user, id)
+  quote = Quote.restore(
+    found.revision,
+    Offer(lines),
+    ledger_of(entries),
+    ordered,
+    waiting,
+  ) catch e {
     fail error.other("quote {id} was saved with a broken rule: {e.reason}")
   }
 
@@ -45,6 +52,14 @@ pub fn find_revision(edit tx: Tx, user: User, id: Int, number: Int) -> Revision?
   tx.one<Revision>(
     "select * from {access.revisions(user)} where quote_id = {id} and number = {number}"
   )
+}
+
+fn waiting_lines(edit tx: Tx, user: User, id: Int) -> List<OrderLine>? {
+  acceptance_id = try tx.one<Int>(
+    "select id from {access.acceptances(user)} where quote_id = {id} and status = 'waiting'"
+  )
+
+  accepted_lines(edit tx, user, acceptance_id)
 }
 
 pub fn accepted_lines(edit tx: Tx, user: User, acceptance_id: Int) -> List<OrderLine> {
