@@ -99,9 +99,9 @@ data NewAcceptance is Json { revision: Int, lines: SomeLines }
 
 fn accept(customer: Customer, edit tx: Tx, id: Int, new: NewAcceptance) -> Created<AcceptanceView> {
   user = customer.user
-  floor = margin.current_floor(edit tx)
+  (floor, now) = (margin.current_floor(edit tx), Clock.now())
   (accepted, _) =
-    store.update(edit tx, user, id, quote => { quote.accept(new.revision, new.lines, floor) })
+    store.update(edit tx, user, id, quote => { quote.accept(new.revision, new.lines, floor, now) })
 
   status: Status = if accepted.waits { :waiting } else { :ordered }
   acceptance_id = row.required(tx.execute_one<Int>("""

@@ -132,5 +132,6 @@ pub Migrations is db.Schema {
           or exists (select 1 from account where id = new.decided_by and role = 'manager')
         """,
     ),
+    db.step("add_closing", "alter table quote add column is_closed boolean not null default false"),
   ]
 }

@@ -3,7 +3,7 @@ import json
 import keys { FakeKeys }
 import tasks
 import server/db { Schema }
-import server/scenarios { Reply, TestClient, anonymous, as_user }
+import server/scenarios { Reply, TestClient, anonymous, as_user, wait }
 import server/test_db
 import ./line { Line }
 import ./samples { item }
@@ -106,9 +106,9 @@ test "a quote needs a seller, a customer and lines that make sense" {
 
 // ## Revisions
 
-fn Deal.revise(self, replaces: Int, lines: [Line]) -> Reply {
-  body = json.object().put("replaces", replaces).put("lines", copy lines).finish()
-  @salesperson.post("{@path}/revisions", body)
+fn Deal.revise(self, replaces: Int, lines: [Line], expires_at: Moment? = none) -> Reply {
+  body = json.object().put("replaces", replaces).put("expires_at", expires_at)
+  @salesperson.post("{@path}/revisions", body.put("lines", copy lines).finish())
 }
 
 test "a revision replaces the lines, and the earlier one can still be read" {
@@ -287,5 +287,31 @@ test "two acceptances at once can't each lean on the same earlier margin" {
     _ = deal.accept(1, [("rich", 1)])
     statuses = tasks.map_index(2, _ => deal.accept(1, [("thin", 1)]).text_at("status"))
     expect statuses.sorted() == ["ordered", "waiting"]
+  })
+}
+
+// ## Ending
+
+test "either side can close a quote, and its orders stand" {
+  with_server(() => {
+    deal = start_deal([item("teeth", 100, 50)])
+    _ = deal.accept(1, [("teeth", 1)])
+    closer = [copy deal.customer, copy deal.salesperson][each(0, 1)]
+    expect closer.post("{deal.path}/close", "").json_at("is_closed") == "true"
+    expect refusal(deal.accept(1, [("teeth", 1)])) == (409, "closed")
+    expect refusal(deal.revise(1, diggers())) == (409, "closed")
+    expect deal.customer.get("/orders").int_at("items.size") == 1
+  })
+}
+
+test "what was accepted before a quote expired can be approved after it" {
+  with_server(() => {
+    deal = start_deal(diggers())
+    _ = deal.revise(1, [item("thin", 1000, 2, unit_cost: 900)], Clock.now() + 10m)
+    path = address_of(deal.accept(2, [("thin", 1)]))
+    wait(10m)
+    expect refusal(deal.salesperson.post("{deal.path}/close", "")) == (409, "acceptance_waiting")
+    expect admin().post("{path}/approve", "").status() == 200
+    expect refusal(deal.accept(2, [("thin", 1)])) == (409, "expired")
   })
 }

@@ -7,10 +7,10 @@ pub type Lines = List<Line> where 1 <= it.size <= max_lines
 
 // The lines are by key, in the order that they were listed. So a main item comes before its
 // accessories.
-pub type Offer { pub readonly lines: Map<Text, Line> }
+pub type Offer { pub readonly lines: Map<Text, Line>, pub readonly expires_at: Moment? }
   claim every key, line in @lines { line.key == key and line.has_orderly_breaks() }
 
-pub fn Offer.new(lines: [Line]) -> Offer {
+pub fn Offer.new(lines: [Line], expires_at: Moment? = none) -> Offer {
   claim if succeeds {
     every line in lines { result.lines.get(line.key) == some(line) }
   }
@@ -21,8 +21,10 @@ pub fn Offer.new(lines: [Line]) -> Offer {
     listed[line.key] = line
   }
 
-  Offer { lines: listed }
+  Offer { lines: listed, expires_at }
 }
+
+pub fn Offer.has_expired(self, now: Moment) -> Bool { @expires_at is some(end) and now >= end }
 
 // Why `line` can't be listed after the `earlier` ones.
 fn fault_of(line: Line, earlier: Map<Text, Line>) -> Reason? {

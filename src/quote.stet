@@ -14,6 +14,7 @@ pub type Quote {
   pub readonly ledger: Ledger,
   pub readonly ordered: Totals = Totals {},       // All of its orders together.
   pub readonly waiting: List<OrderLine>? = none,  // The acceptance that's waiting for a manager.
+  pub readonly is_closed: Bool = false,
 }
   claim agree(@offer, @ledger)
   claim every method { @ledger.follows(old @ledger) }
@@ -43,15 +44,17 @@ pub fn Quote.restore(
   take ledger: Ledger,
   ordered: Totals,
   take waiting: List<OrderLine>?,
+  is_closed: Bool,
 ) -> Quote {
   require agree(offer, ledger)
 
-  Quote { revision, offer, ledger, ordered, waiting }
+  Quote { revision, offer, ledger, ordered, waiting, is_closed }
 }
 
 // `revision` is the one that the caller saw. So a customer is never held to terms that came later,
 // and a seller doesn't overwrite another's revision unseen.
 fn Quote.check_can_change(self, revision: Int) {
+  if @is_closed { fail Refusal { reason: :closed } }
   if revision != @revision { fail Refusal { reason: :stale_revision } }
   if @waiting is not none { fail Refusal { reason: :acceptance_waiting } }
 }
@@ -92,14 +95,30 @@ fn with_lines_of(offer: Offer, earlier: Ledger) -> Ledger {
   ledger
 }
 
+// ## Closing
+
+// Ends the quote for good. Its orders stand.
+pub fn Quote.close(edit self) {
+  @check_can_change(@revision)
+  @is_closed = true
+}
+
 // ## Accepting
 
 // `combined` is the quote's orders and these lines together.
 pub data Acceptance { lines: List<OrderLine>, combined: Totals, waits: Bool }
 
-pub fn Quote.accept(edit self, revision: Int, wanted: Wanted, floor: Floor) -> Acceptance {
+pub fn Quote.accept(
+  edit self,
+  revision: Int,
+  wanted: Wanted,
+  floor: Floor,
+  now: Moment,
+) -> Acceptance {
   claim if fails { identical(self, old self) }
-  claim if succeeds { revision == @revision }
+  claim if succeeds {
+    revision == @revision and not @is_closed and not @offer.has_expired(now)
+  }
 
   // The customer gets just the lines that they asked for, on the quoted terms.
   claim if succeeds {
@@ -133,6 +152,8 @@ pub fn Quote.accept(edit self, revision: Int, wanted: Wanted, floor: Floor) -> A
   }
 
   @check_can_change(revision)
+  if @offer.has_expired(now) { fail Refusal { reason: :expired } }
+
   var lines = List<OrderLine>()
   for key, quantity in wanted { lines.push(@order_line(key, quantity, wanted)) }
 
@@ -150,7 +171,8 @@ pub fn Quote.accept(edit self, revision: Int, wanted: Wanted, floor: Floor) -> A
   Acceptance { lines, combined, waits }
 }
 
-// Orders the waiting lines, at the prices at which they were accepted.
+// Orders the waiting lines, at the prices at which they were accepted. They were accepted in time,
+// so it makes no difference if the offer has expired since.
 pub fn Quote.approve(edit self) {
   claim if succeeds {
     old @waiting is some(lines) and @has_ordered(lines, old self) and @waiting is none

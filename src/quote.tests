@@ -31,7 +31,8 @@ test "a quote's revisions can list 5,000 different lines, and no more" {
 
 // Returns the unit prices.
 fn Quote.buy(edit self, wanted: [(Text, Quantity)]) -> List<Int> {
-  @accept(@revision, Map.of(wanted, pair => pair), 20).lines.map(line => Int(line.unit_price))
+  @accept(@revision, Map.of(wanted, pair => pair), 20, Moment.epoch()).lines
+    .map(line => Int(line.unit_price))
 }
 
 fn diggers() -> List<Line> {
@@ -85,7 +86,7 @@ test "an accessory is ordered with its main item or after it" {
 test "only the current revision's lines can be accepted" {
   var quote = quote_of(diggers())
   quote.revise_to([item("crane", 5000)])
-  expect quote.accept(1, Map.of_pairs([("crane", 1)]), 20) fails Refusal {
+  expect quote.accept(1, Map.of_pairs([("crane", 1)]), 20, Moment.epoch()) fails Refusal {
     reason: :stale_revision,
     ..,
   }
@@ -135,4 +136,13 @@ test "a waiting acceptance holds the quote, and closes no choice if it's dropped
   quote.drop_waiting()
   _ = quote.buy([("other", 1)])
   expect quote.buy([("thin", 1)]) fails Refusal { reason: :excluded, .. }
+}
+
+// ## Ending
+
+test "an offer expires at its own moment, and a revision renews it" {
+  var quote = Quote(Offer([item("a", 100)], Moment.epoch()))
+  expect quote.buy([("a", 1)]) fails Refusal { reason: :expired, .. }
+  quote.revise(1, Offer([item("a", 100)], Moment.epoch() + 1us))
+  expect quote.buy([("a", 1)]) == [100]
 }

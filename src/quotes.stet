@@ -15,6 +15,7 @@ pub fn add_routes(edit router: http.Router<Text>) {
   router.read("GET /quotes", list_quotes)
   router.query("GET /quotes/:id", show_quote)
   router.query("GET /quotes/:id/revisions/:number", show_revision)
+  router.change("POST /quotes/:id/close", close)
 
   // This has room for the most lines that an offer may have, each as large as it may be.
   router.with(http.Options { max_body: 4_000_000 }, group => {
@@ -32,7 +33,7 @@ fn show_quote(user: User, edit tx: Tx, id: Int) -> QuoteView {
 }
 
 type Title = Text where 1 <= it.char_count() <= 200
-data NewQuote is Json { title: Title, customer_id: Int, lines: Lines }
+data NewQuote is Json { title: Title, customer_id: Int, lines: Lines, expires_at: Moment? }
 
 fn add_quote(seller: Seller, edit tx: Tx, new: NewQuote) -> Created<QuoteView> {
   customer_id = error.check_field(
@@ -41,15 +42,15 @@ fn add_quote(seller: Seller, edit tx: Tx, new: NewQuote) -> Created<QuoteView> {
     "isn't a customer's",
   )
 
-  quote = Quote(Offer(new.lines)) catch e { fail e.to_error() }
+  quote = Quote(Offer(new.lines, new.expires_at)) catch e { fail e.to_error() }
   Created(views.of_quote(store.add(edit tx, seller, new.title, customer_id, quote), seller.user))
 }
 
-data NewRevision is Json { replaces: Int, lines: Lines }
+data NewRevision is Json { replaces: Int, lines: Lines, expires_at: Moment? }
 
 fn revise(seller: Seller, edit tx: Tx, id: Int, new: NewRevision) -> Created<QuoteView> {
   (_, stored) = store.update(edit tx, seller.user, id, quote => {
-    quote.revise(new.replaces, Offer(new.lines))
+    quote.revise(new.replaces, Offer(new.lines, new.expires_at))
   })
 
   Created(views.of_quote(stored, seller.user))
@@ -57,4 +58,10 @@ fn revise(seller: Seller, edit tx: Tx, id: Int, new: NewRevision) -> Created<Quo
 
 fn show_revision(user: User, edit tx: Tx, id: Int, number: Int) -> RevisionView {
   views.of_revision(error.found(store.find_revision(edit tx, user, id, number)), user)
+}
+
+// The dealer may withdraw a quote, and the customer may decline the rest of it.
+fn close(user: User, edit tx: Tx, id: Int) -> QuoteView {
+  (_, stored) = store.update(edit tx, user, id, quote => quote.close())
+  views.of_quote(stored, user)
 }

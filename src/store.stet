@@ -19,28 +19,36 @@ pub Heading is Row
 
 pub data Stored { heading: Heading, quote: Quote }
 
-data QuoteRow is Row { heading: Heading, revision: Int, ordered_price: Int, ordered_cost: Int }
+data QuoteRow is Row {
+  heading: Heading,
+  revision: Int,
+  ordered_price: Int,
+  ordered_cost: Int,
+  is_closed: Bool,
+}
+
 data EntryRow is Row { key: Text, group_name: Text?, ordered: Size }
 
-pub data SavedLines { lines: List<Line> }
-pub SavedLines is Json { is_saved = true }
+pub data SavedOffer { lines: List<Line>, expires_at: Moment? }
+pub SavedOffer is Json { is_saved = true }
 
-pub data Revision { number: Int, author_id: Int, created_at: Moment, offer: AsText<SavedLines> }
+pub data Revision { number: Int, author_id: Int, created_at: Moment, offer: AsText<SavedOffer> }
 pub Revision is Row
 
 // Fails with 404 unless the user may see the quote.
 pub fn load(edit tx: Tx, user: User, id: Int) -> Stored {
   found = error.found(tx.find<QuoteRow>(access.quotes(user), id))
-  lines = row.required(find_revision(edit tx, user, id, found.revision)).offer.value.lines
+  saved = row.required(find_revision(edit tx, user, id, found.revision)).offer.value
   entries = tx.all<EntryRow>("select * from {access.quote_lines(user)} where quote_id = {id}")
   ordered = Totals { price: found.ordered_price, cost: found.ordered_cost }
   waiting = waiting_lines(edit tx, user, id)
   quote = Quote.restore(
     found.revision,
-    Offer(lines),
+    Offer(saved.lines, saved.expires_at),
     ledger_of(entries),
     ordered,
     waiting,
+    found.is_closed,
   ) catch e {
     fail error.other("quote {id} was saved with a broken rule: {e.reason}")
   }
@@ -108,7 +116,7 @@ pub fn update<T: Owned>(
   save_ledger(edit tx, user, id, before.ledger, quote.ledger)
   tx.must_change("""
     update {access.quotes(user)}
-    set revision = {quote.revision},
+    set revision = {quote.revision}, is_closed = {quote.is_closed},
       ordered_price = {quote.ordered.price}, ordered_cost = {quote.ordered.cost}
     where id = {id}
     """)
@@ -117,7 +125,8 @@ pub fn update<T: Owned>(
 }
 
 fn add_revision(edit tx: Tx, author: User, id: Int, quote: Quote) {
-  offer = AsText(SavedLines { lines: quote.offer.lines.values() })
+  offer =
+    AsText(SavedOffer { lines: quote.offer.lines.values(), expires_at: quote.offer.expires_at })
   tx.execute("""
     insert into {access.revisions(author).under_parent(id)} (number, author_id, offer)
     values ({quote.revision}, {author.id}, {offer})

@@ -39,6 +39,8 @@ pub data QuoteView {
   customer_id: Int,
   salesperson_id: Int,
   revision: Int,
+  expires_at: Moment?,
+  is_closed: Bool,
   lines: List<LineView>,
 }
 
@@ -53,11 +55,20 @@ pub fn of_quote(stored: Stored, viewer: User) -> QuoteView {
     customer_id: heading.customer_id,
     salesperson_id: heading.salesperson_id,
     revision: quote.revision,
+    expires_at: quote.offer.expires_at,
+    is_closed: quote.is_closed,
     lines: quote.offer.lines.map((_, line) => of_line(line, viewer)),
   }
 }
 
-pub data RevisionView { number: Int, author_id: Int, created_at: Moment, lines: List<LineView> }
+pub data RevisionView {
+  number: Int,
+  author_id: Int,
+  created_at: Moment,
+  expires_at: Moment?,
+  lines: List<LineView>,
+}
+
 pub RevisionView is Json
 
 pub fn of_revision(revision: Revision, viewer: User) -> RevisionView {
@@ -65,6 +76,7 @@ pub fn of_revision(revision: Revision, viewer: User) -> RevisionView {
     number: revision.number,
     author_id: revision.author_id,
     created_at: revision.created_at,
+    expires_at: revision.offer.value.expires_at,
     lines: revision.offer.value.lines.map(line => of_line(line, viewer)),
   }
 }
