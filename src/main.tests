@@ -165,6 +165,17 @@ test "an acceptance becomes an order, which keeps its price through a revision" 
   })
 }
 
+test "a quote shows what has been ordered, and what that has closed off" {
+  with_server(() => {
+    deal = start_deal(diggers())
+    _ = deal.accept(1, [("large", 1)])
+    shown = deal.customer.get(deal.path)
+    expect shown.text_at("lines.0.standing") == "excluded" and shown.int_at("lines.0.ordered") == 0
+    expect shown.text_at("lines.1.standing") == "ordered" and shown.int_at("lines.1.ordered") == 1
+    expect shown.int_at("ordered_total") == 2000
+  })
+}
+
 test "only the quote's customer accepts, and has to want something" {
   with_server(() => {
     deal = start_deal(diggers())

@@ -1,8 +1,10 @@
 // What a caller is shown of a quote. The dealer's costs are left out for a customer.
+import format { Flat }
 import json { Json }
 import server/row_ids { Id }
 import ./access { Quotes, User }
 import ./line { Line, PriceBreak }
+import ./standing { Standing }
 import ./store { Revision, Stored }
 
 pub data LineView {
@@ -19,7 +21,7 @@ pub data LineView {
 
 pub LineView is Json
 
-pub fn of_line(line: Line, viewer: User) -> LineView {
+fn of_line(line: Line, viewer: User) -> LineView {
   LineView {
     key: line.key,
     description: line.description,
@@ -33,6 +35,9 @@ pub fn of_line(line: Line, viewer: User) -> LineView {
   }
 }
 
+pub data CurrentLine { terms: Flat<LineView>, ordered: Int, standing: Standing }
+pub CurrentLine is Json
+
 pub data QuoteView {
   id: Id<Quotes>,
   title: Text,
@@ -41,7 +46,9 @@ pub data QuoteView {
   revision: Int,
   expires_at: Moment?,
   is_closed: Bool,
-  lines: List<LineView>,
+  has_waiting_acceptance: Bool,
+  ordered_total: Int,
+  lines: List<CurrentLine>,
 }
 
 pub QuoteView is Json
@@ -49,6 +56,7 @@ pub QuoteView is row_ids.Searchable { skip lines }
 
 pub fn of_quote(stored: Stored, viewer: User) -> QuoteView {
   Stored { heading, quote } = stored
+  standings = standing.of_lines(quote)
   QuoteView {
     id: heading.id,
     title: heading.title,
@@ -57,7 +65,13 @@ pub fn of_quote(stored: Stored, viewer: User) -> QuoteView {
     revision: quote.revision,
     expires_at: quote.offer.expires_at,
     is_closed: quote.is_closed,
-    lines: quote.offer.lines.map((_, line) => of_line(line, viewer)),
+    has_waiting_acceptance: quote.waiting is not none,
+    ordered_total: quote.ordered.price,
+    lines: quote.offer.lines.map((key, line) => CurrentLine {
+      terms: Flat(of_line(line, viewer)),
+      ordered: quote.ledger.ordered(key),
+      standing: standings[key],
+    }),
   }
 }
 
