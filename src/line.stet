@@ -63,3 +63,34 @@ pub proof fn more_is_never_dearer(line: Line, fewer: Int, more: Int) {
 
   claim line.price_at(more) <= line.price_at(fewer) <= line.unit_price
 }
+
+// ## What's left of a line
+// Each of these is for a line that has `ordered` units ordered, and at least one left.
+
+// The least that all of the rest can cost, which is in one order.
+pub fn Line.least_for_rest(self, ordered: Size) -> Int { @one_order(ordered, @quantity) }
+
+// The least that any of the rest can cost. A steep break can make many units cheaper than one.
+pub fn Line.least_for_any(self, ordered: Size) -> Int {
+  var least = @one_order(ordered, ordered + 1)
+  for each in @breaks {
+    if ordered < each.from <= @quantity { least = min(least, @one_order(ordered, each.from)) }
+  }
+
+  least
+}
+
+// The most that the rest can cost, which is when no order gets a break for the units before it.
+pub fn Line.most_for_rest(self, ordered: Size) -> Int {
+  var most = 0, done: Int = ordered
+  for each in @breaks {
+    if done < each.from <= @quantity {
+      most += @one_order(done, each.from - 1)
+      done = each.from - 1
+    }
+  }
+
+  most + @one_order(done, @quantity)
+}
+
+fn Line.one_order(self, ordered: Int, total: Int) -> Int { (total - ordered) * @price_at(total) }

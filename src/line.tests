@@ -18,3 +18,18 @@ test "breaks have to rise in quantity, and not in price" {
   expect not are_orderly([(5, 90), (4, 80)])
   expect not are_orderly([(5, 90), (6, 91)])
 }
+
+test "the rest of a line costs least in one order, and most in many" {
+  teeth = item("teeth", 100, 25, [(10, 90), (20, 75), (30, 1)])
+  expect teeth.least_for_rest(0) == 25 * 75
+  expect teeth.most_for_rest(0) == 9 * 100 + 10 * 90 + 6 * 75
+  expect teeth.least_for_any(0) == 100 and teeth.least_for_any(9) == 90
+
+  ordered = Size(each(0..25))
+  expect teeth.most_for_rest(ordered)
+    == List.filled_by(25 - ordered, i => Int(teeth.price_at(ordered + i + 1))).sum()
+}
+
+test "many units can be cheaper than one" {
+  expect item("pins", 100, 50, [(10, 5)]).least_for_any(0) == 50
+}
