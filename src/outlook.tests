@@ -1,0 +1,153 @@
+import random { Rng }
+import ./line { Cents, Line, Quantity }
+import ./offer { Offer }
+import ./samples { item }
+
+fn range_of(lines: [Line]) -> (Int, Int)? { exact_range(Quote(Offer(lines))) }
+
+fn exact_range(quote: Quote) -> (Int, Int)? {
+  found = try of(quote)
+  expect found.is_exact
+  (found.lowest, found.highest)
+}
+
+// Returns the quote after this order, or none if it's refused.
+fn after_order(quote: Quote, key: Text, quantity: Int) -> Quote? {
+  var next = copy quote
+  _ = next.accept(
+    next.revision,
+    Map.of_pairs([(key, Quantity(quantity))]),
+    0,
+    Moment.epoch(),
+  ) catch _ {
+    return none
+  }
+
+  next
+}
+
+test "a group counts once, and an optional line only raises the highest" {
+  lines = [
+    item("small", 1000, group: "digger"),
+    item("large", 2000, group: "digger"),
+    item("care", 50, optional: true),
+  ]
+
+  expect range_of(lines) == (1000, 2050)
+}
+
+test "an alternative is weighed along with its accessories" {
+  lines = [
+    item("small", 1000, group: "digger"),
+    item("large", 1200, group: "digger"),
+    item("ballast", 300, requires: "small"),
+    item("hammer", 500, optional: true, requires: "small"),
+  ]
+
+  expect range_of(lines) == (1200, 1800)
+}
+
+test "a group's alternatives can hang on different main items" {
+  lines = [
+    item("digger", 1000),
+    item("trailer", 100, optional: true),
+    item("delivery", 300, group: "transport", requires: "digger"),
+    item("hitch", 20, group: "transport", requires: "trailer"),
+  ]
+
+  expect range_of(lines) == (1120, 1400)
+}
+
+test "a quote has no outlook once it's closed, or nothing is left" {
+  var quote = Quote(Offer([item("small", 1, group: "digger"), item("large", 2, group: "digger")]))
+  expect of(after_order(quote, "small", 1) else panic("it's on offer")) is none
+  quote.close()
+  expect of(quote) is none
+}
+
+test "the longest chain and the widest group are exact" {
+  chain =
+    List.filled_by(500, i => item("k{i}", 1, requires: if i == 0 { none } else { "k{i - 1}" }))
+  expect range_of(chain) == (500, 500)
+  expect range_of(List.filled_by(500, i => item("k{i}", Cents(i + 1), group: "g"))) == (1, 500)
+}
+
+// ## Against a slow model
+// The model knows nothing of groups, main items or breaks. It places every sequence of orders that
+// the quote accepts, and notes the value of each that finishes the quote.
+
+fn finishing_totals(quote: Quote, keys: [Text]) -> List<Int> {
+  key = keys.first() else {
+    is_finished =
+      quote.offer.lines.all((each, line) => line.optional or after_order(quote, each, 1) is none)
+    return if is_finished { [quote.ordered.price] } else { [] }
+  }
+
+  var totals = finishing_totals(quote, keys[1..])
+  for quantity in 1..=quote.offer.lines[key].quantity {
+    if after_order(quote, key, quantity) is some(next) {
+      totals.append(finishing_totals(next, keys))
+    }
+  }
+
+  totals
+}
+
+// Returns up to `count` lines, in any arrangement that an Offer allows.
+fn random_offer(edit rng: Rng, count: Int, groups: [Int]) -> Offer {
+  var lines = List<Line>()
+  optional_groups = [rng.below(3) == 0, rng.below(3) == 0, rng.below(3) == 0]
+  for i in 0..count {
+    if i > 0 and rng.below(8) == 0 { continue }
+    price = rng.below(100)
+    lines.push(
+      item(
+        "k{i}",
+        Cents(price),
+        Quantity(if i < 3 { 1 + rng.below(3) } else { 1 }),
+        [(Quantity(2 + rng.below(2)), Cents(rng.below(price + 1)))],
+        optional: optional_groups.get(groups[i]) else (rng.below(2) == 0),
+        group: if groups[i] < 3 { "g{groups[i]}" } else { none },
+        requires: if i > 0 and rng.below(2) == 0 { "k{rng.below(i)}" } else { none },
+      )
+    )
+
+    _ = Offer(lines) catch _ { _ = lines.pop() }
+  }
+
+  Offer(lines)
+}
+
+test "the outlook agrees with trying every order, through orders and revisions" {
+  set_time_limit(120s)
+  for seed in 0..300 {
+    var rng = random.new(u64(seed))
+    groups = List.filled_by(8, _ => rng.below(5))
+    var quote = Quote(random_offer(edit rng, 8, groups))
+    for _ in 0..4 {
+      totals =
+        finishing_totals(quote, quote.offer.lines.keys()).map(total => total - quote.ordered.price)
+      (lowest, highest) = exact_range(quote) else (0, 0)
+      expect totals.min() == lowest and totals.max() == highest
+
+      is_anything_left = quote.offer.lines.any((key, _) => after_order(quote, key, 1) is not none)
+      expect (of(quote) is not none) == is_anything_left
+
+      // A search that's cut short still gives bounds.
+      if of(quote, max_steps: 3) is some(rough) {
+        expect rough.lowest <= lowest and highest <= rough.highest
+      }
+
+      if rng.below(3) == 0 {
+        quote.revise(quote.revision, random_offer(edit rng, 8, groups)) catch _ {}
+      } else if after_order(quote, "k{rng.below(8)}", 1) is some(next) {
+        quote = next
+      }
+    }
+  }
+}
+
+test "bounds that aren't exact say so, and still count a group once" {
+  quote = Quote(Offer([item("a", 1, group: "g"), item("b", 2, group: "g"), item("c", 4)]))
+  expect of(quote, max_steps: 1) == Outlook { lowest: 0, highest: 6, is_exact: false }
+}
