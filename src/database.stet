@@ -133,5 +133,18 @@ pub Migrations is db.Schema {
         """,
     ),
     db.step("add_closing", "alter table quote add column is_closed boolean not null default false"),
+    db.step(
+      "add_outlook",
+      """
+        alter table quote
+          add column expires_at timestamptz,
+          add column is_obtainable boolean not null default false,
+          add column lowest bigint not null default 0,
+          add column highest bigint not null default 0,
+          add column is_exact boolean not null default true,
+          add constraint outlook_is_a_range check (0 <= lowest and lowest <= highest);
+        create index quote_in_pipeline on quote (id) where is_obtainable
+        """,
+    ),
   ]
 }

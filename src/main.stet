@@ -14,6 +14,7 @@ import ./access { Role }
 import ./accounts
 import ./database
 import ./margin
+import ./pipeline
 import ./quotes
 
 fn add_routes(edit router: http.Router<Text>) {
@@ -21,6 +22,7 @@ fn add_routes(edit router: http.Router<Text>) {
   quotes.add_routes(edit router)
   acceptances.add_routes(edit router)
   margin.add_routes(edit router)
+  pipeline.add_routes(edit router)
   router.health("/healthz", () => true)
 }
 

@@ -326,3 +326,51 @@ test "what was accepted before a quote expired can be approved after it" {
     expect refusal(deal.accept(2, [("thin", 1)])) == (409, "expired")
   })
 }
+
+// ## The pipeline
+
+// Returns the number of live quotes, and their lowest and highest value.
+fn pipeline_of(seller: TestClient) -> (Int, Int, Int) {
+  report = seller.get("/pipeline")
+  (report.int_at("quotes"), report.int_at("lowest"), report.int_at("highest"))
+}
+
+test "the pipeline follows a quote's orders, revisions and expiry" {
+  with_server(() => {
+    deal = start_deal(diggers() + [item("hammer", 300, optional: true, requires: "large")])
+    expect pipeline_of(admin()) == (1, 1000, 2300)
+    _ = deal.accept(1, [("large", 1)])
+    expect pipeline_of(admin()) == (1, 0, 300)
+    _ = deal.accept(1, [("hammer", 1)])
+    expect pipeline_of(admin()) == (0, 0, 0)
+
+    _ = deal.revise(1, diggers() + [item("care", 50)], Clock.now() + 10m)
+    expect pipeline_of(admin()) == (1, 50, 50)
+    wait(10m)
+    expect pipeline_of(admin()) == (0, 0, 0)
+  })
+}
+
+test "a waiting acceptance stays in the pipeline until it's ordered" {
+  with_server(() => {
+    path = address_of(start_thin_deal().accept(1, [("thin", 1)]))
+    expect pipeline_of(admin()) == (1, 1000, 1000)
+    _ = admin().post("{path}/approve", "")
+    expect pipeline_of(admin()) == (0, 0, 0)
+  })
+}
+
+test "a salesperson's pipeline has their own live quotes, and a manager's has everyone's" {
+  with_server(() => {
+    (first, second) = (start_deal(diggers()), start_deal([item("crane", 7)]))
+    expect pipeline_of(first.salesperson) == (1, 1000, 2000)
+    expect first.customer.get("/pipeline").status() == 403
+
+    page = admin().get("/pipeline?limit=1")
+    expect page.int_at("highest") == 2007 and page.int_at("items.0.highest") == 2000
+    expect admin().get("/pipeline?after={page.text_at("next")}").int_at("items.0.highest") == 7
+
+    _ = second.customer.post("{second.path}/close", "")
+    expect pipeline_of(admin()) == (1, 1000, 2000)
+  })
+}

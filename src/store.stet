@@ -10,6 +10,7 @@ import ./ledger { Ledger }
 import ./line { Line, Quantity }
 import ./offer { Offer }
 import ./order { OrderLine, Totals }
+import ./outlook { Outlook }
 import ./quote { Quote }
 import ./refusal { Refusal }
 
@@ -95,6 +96,7 @@ pub fn add(edit tx: Tx, seller: Seller, title: Str, customer_id: Int, take quote
 
   add_revision(edit tx, user, heading.id.value, quote)
   save_ledger(edit tx, user, heading.id.value, Ledger(), quote.ledger)
+  save_state(edit tx, user, heading.id.value, quote)
   Stored { heading, quote }
 }
 
@@ -114,14 +116,22 @@ pub fn update<T: Owned>(
 
   if quote.revision != before.revision { add_revision(edit tx, user, id, quote) }
   save_ledger(edit tx, user, id, before.ledger, quote.ledger)
+  save_state(edit tx, user, id, quote)
+  (outcome, Stored { heading, quote })
+}
+
+// The outlook and the expiry follow from the rest, and are only here for the pipeline report.
+fn save_state(edit tx: Tx, user: User, id: Int, quote: Quote) {
+  obtainable = outlook.of(quote)
+  range = obtainable else Outlook { lowest: 0, highest: 0 }
   tx.must_change("""
     update {access.quotes(user)}
     set revision = {quote.revision}, is_closed = {quote.is_closed},
-      ordered_price = {quote.ordered.price}, ordered_cost = {quote.ordered.cost}
+      ordered_price = {quote.ordered.price}, ordered_cost = {quote.ordered.cost},
+      expires_at = {quote.offer.expires_at}, is_obtainable = {obtainable is not none},
+      lowest = {range.lowest}, highest = {range.highest}, is_exact = {range.is_exact}
     where id = {id}
     """)
-
-  (outcome, Stored { heading, quote })
 }
 
 fn add_revision(edit tx: Tx, author: User, id: Int, quote: Quote) {
