@@ -8,3 +8,7 @@ limits src/main.stet
   // One file says which rows a statement can reach. Plain SQL can reach any (stet doc POSTGRES).
   only src/access may use server/tables
   nobody may use db.unchecked
+
+  // A quote's revisions and ledger are only saved by store.stet, which locks the quote first.
+  only src/store may use src/access.revisions, src/access.quote_lines, src/quote.Quote.restore
+  only src/acceptances may use src/quote.Quote.approve

@@ -1,8 +1,11 @@
 // These tests run the real server beside an empty database, on a simulated network and clock.
 import json
 import keys { FakeKeys }
+import sql
 import tasks
-import server/db { Schema }
+import server/access_test
+import server/db { Db, Schema }
+import server/request_search
 import server/scenarios { Reply, TestClient, anonymous, as_user, wait }
 import server/test_db
 import ./line { Line }
@@ -40,6 +43,7 @@ test "only a manager hands out tokens, and a new token ends the last one" {
     expect sam.get("/customers").status() == 200 and anonymous().get("/customers").status() == 401
     expect sam.post("/accounts", `{"name":"max","role":"manager"}`).status() == 403
     expect sam.post("/accounts/{id}/token", "").status() == 403
+    expect add_account("ann", :customer).1.post("/accounts/{id}/token", "").status() == 403
     expect admin().post("/accounts/{id}/token", "").status() == 201
     expect sam.get("/customers").status() == 401
   })
@@ -207,13 +211,15 @@ test "orders that are placed at once each get their own quantity price" {
   })
 }
 
-test "a retry doesn't order twice, even if a reply is lost" {
+test "whatever fails, a retried acceptance is ordered once" {
+  set_time_limit(5m)
   with_server(() => {
     var deal = start_deal([item("teeth", 100, 50)])
     deal.customer = deal.customer.with_header("idempotency-key", "k")
-    _ = simulate(only: [:lost_reply], () => deal.accept(1, [("teeth", 1)]))
+    _ = simulate(() => deal.accept(1, [("teeth", 1)]))
     expect deal.accept(1, [("teeth", 1)]).status() == 201
     expect deal.customer.get("/orders").int_at("items.size") == 1
+    expect pipeline_of(admin()) == (1, 4900, 4900)
   })
 }
 
@@ -372,5 +378,117 @@ test "a salesperson's pipeline has their own live quotes, and a manager's has ev
 
     _ = second.customer.post("{second.path}/close", "")
     expect pipeline_of(admin()) == (1, 1000, 2000)
+  })
+}
+
+// ## Every route, and the database's own rules
+
+// A customer and their salesperson, with an order, and a quote for each way to end a wait.
+fn set_up_deals(name: Str) -> access_test.Customer {
+  (_, salesperson) = add_account("{name}'s salesperson", :salesperson)
+  (customer_id, customer) = add_account(name, :customer)
+  lines = diggers() + [
+    Line {
+      ..item("teeth", 100, 50, [(10, 90), (20, 80)], requires: "small"),
+      description: "Teeth for {name}",
+    },
+    item("thin", 100_000_000, 2, unit_cost: 98_765_432),
+  ]
+
+  _ = add_account("{name}'s neighbor", :customer)
+  _ = salesperson.get("/customers?after={salesperson.get("/customers?limit=1").text_at("next")}")
+
+  for ending in ["approve", "reject", "withdraw", "none"] {
+    id = post_quote(salesperson, customer_id, lines).int_at("id")
+    deal = Deal { path: "/quotes/{id}", salesperson, customer }
+    expect deal.revise(1, lines).status() == 201
+      and deal.accept(2, [("small", 1), ("teeth", 1)]).status() == 201
+    path = address_of(deal.accept(2, [("thin", 1)]))
+    expect customer.get("{deal.path}/revisions/1").status() == 200
+    if ending != "none" {
+      decider = if ending == "withdraw" { copy customer } else { admin() }
+      expect decider.post("{path}/{ending}", "").status() == 200
+    }
+  }
+
+  access_test.Customer {
+    people: [salesperson, customer],
+    staff: [admin()],
+    staff_only: [
+      "/accounts/*", "PUT /margin-floor", "/acceptances/:id/approve", "/acceptances/:id/reject",
+    ],
+    refused: [(customer, "/customers"), (customer, "/pipeline"), (customer, "/margin-floor")],
+    never_sees: [([customer], "select unit_cost from acceptance_line")],
+    never_changes: [
+      ([salesperson], "select * from acceptance"),
+      ([customer], "select * from revision"),
+    ],
+  }
+}
+
+// This finds each route by itself, including any that are added later.
+test "each route keeps deals apart" {
+  set_time_limit(5m)
+  access_test.run(
+    with_server,
+    set_up_deals,
+    [
+      :shared("/customers"),  // Any salesperson may quote to any customer.
+      :shared_input("POST /quotes", "customer_id"),
+
+      // A manager's try of this ends the token of someone that the test still needs. The first
+      // scene in this file tests it instead.
+      :untested("POST /accounts/:id/token"),
+    ],
+    read_rows: test_db.rows,
+  )
+}
+
+test "no request breaks a rule of the database's, or gets a 500" (seed: request_search.Seed) {
+  set_time_limit(5m)
+  request_search.run(with_server, seed, set_up_deals)
+}
+
+// Sends the statement straight to the database, which has to refuse it under that rule's name.
+fn expect_refused_by(rule: Str, statement: Sql) {
+  with db.Pool = db.new_pool(), Db = test_db.of_scene() {
+    failure = {
+      _ = db.execute(db.unchecked(statement))
+      "it was saved"
+    } catch e {
+      e.operator_message()
+    }
+
+    expect failure.contains(rule)
+  }
+}
+
+test "the database refuses a write that breaks a rule, whoever sends it" {
+  with_server(() => {
+    deal = start_deal(diggers() + [item("thin", 1000, unit_cost: 5000)])
+    expect deal.accept(1, [("small", 1)]).text_at("status") == "ordered"
+    expect deal.accept(1, [("thin", 1)]).text_at("status") == "waiting"
+
+    expect_refused_by("one_alternative_ordered", "update quote_line set ordered = 1")
+    expect_refused_by("ordered_never_falls", "update quote_line set ordered = 0")
+    expect_refused_by("line_keeps_its_group", "update quote_line set group_name = null")
+    expect_refused_by("revision_is_final", "update revision set created_at = now()")
+    expect_refused_by("accepted_line_is_final", "update acceptance_line set unit_price = 1")
+    expect_refused_by("accepted_line_is_kept", "delete from acceptance_line")
+    expect_refused_by("decision_is_final", "update acceptance set status = 'withdrawn'")
+
+    // Account 2 is the salesperson's.
+    expect_refused_by(
+      "only_managers_approve",
+      "update acceptance set status = 'ordered', decided_by = 2 where id = 2",
+    )
+    expect_refused_by(
+      "thin_margin_waits",
+      """
+        insert into acceptance
+          (quote_id, revision, total, status, floor_percent, combined_price, combined_cost)
+        values (1, 1, 1000, 'ordered', 20, 1000, 801)
+        """,
+    )
   })
 }
