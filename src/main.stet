@@ -19,8 +19,13 @@ import ./quotes
 
 fn add_routes(edit router: http.Router<Text>) {
   accounts.add_routes(edit router)
-  quotes.add_routes(edit router)
-  acceptances.add_routes(edit router)
+
+  // Each change to a quote works out its outlook, which for a tangled one is a long search.
+  router.with(http.Options { cpu: 2s }, group => {
+    quotes.add_routes(edit group)
+    acceptances.add_routes(edit group)
+  })
+
   margin.add_routes(edit router)
   pipeline.add_routes(edit router)
   router.health("/healthz", () => true)

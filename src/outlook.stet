@@ -74,6 +74,7 @@ type Goal = lowest | highest
 type Search { goal: Goal, steps_left: Int }
 
 // Returns none if the steps run out.
+// allow(may-not-terminate): each level takes at least one line, and an offer has at most 500.
 fn Search.best(edit self, prospects: [Prospect]) -> Int? {
   var total = 0
   for _, cluster in clusters_of(prospects) { total += try @best_in_cluster(cluster) }

@@ -1,0 +1,163 @@
+#!/usr/bin/env python3
+"""Runs two copies of the built server on one database, with the largest inputs and a race."""
+import json
+import os
+import random
+import subprocess
+import time
+import urllib.error
+import urllib.request
+from concurrent.futures import ThreadPoolExecutor
+
+ADMIN = "the-admin-token-for-this-script"
+PORTS = [int(os.environ["PORT"]) + i for i in range(2)]
+MAX_PRICE, MAX_QUANTITY, MAX_LINES = 10**10, 100_000, 500
+
+
+def call(token, path, body=None, copy=0):
+    request = urllib.request.Request(
+        f"http://127.0.0.1:{PORTS[copy]}{path}",
+        None if body is None else json.dumps(body).encode(),
+        {"authorization": f"Bearer {token}", "content-type": "application/json"},
+    )
+    try:
+        with urllib.request.urlopen(request, timeout=60) as reply:
+            return reply.status, json.load(reply)
+    except urllib.error.HTTPError as refusal:
+        return refusal.code, json.load(refusal)
+
+
+def succeed(token, path, body=None):
+    status, reply = call(token, path, body)
+    assert status in (200, 201), (path, status, reply)
+    return reply
+
+
+def wait_for(port):
+    for _ in range(600):
+        try:
+            return urllib.request.urlopen(f"http://127.0.0.1:{port}/healthz", timeout=5).close()
+        except OSError:
+            time.sleep(0.1)
+    raise SystemExit("the server didn't start")
+
+
+def line(key, unit_price, **more):
+    return dict(key=key, description="A line", quantity=1, unit_price=unit_price, unit_cost=0) | more
+
+
+class Customer:
+    def __init__(self):
+        self.id = succeed(ADMIN, "/accounts", {"name": "ann", "role": "customer"})["id"]
+        self.token = succeed(ADMIN, f"/accounts/{self.id}/token", {})["token"]
+
+    def quote(self, lines, **more):
+        body = {"title": "Site works", "customer_id": self.id, "lines": lines} | more
+        return succeed(ADMIN, "/quotes", body)["id"]
+
+
+def pipeline_entry(quote):
+    return next(each for each in succeed(ADMIN, "/pipeline")["items"] if each["id"] == quote)
+
+
+def largest_lines(revision):
+    def key(kind, i):
+        return f"{kind}-{revision}-{i}-".ljust(64, "x")
+
+    return [
+        line(
+            key("line", i),
+            MAX_PRICE,
+            description="\N{TRACTOR}" * 200,
+            quantity=MAX_QUANTITY,
+            unit_cost=MAX_PRICE,
+            breaks=[{"from": 99_000 + n, "unit_price": MAX_PRICE} for n in range(20)],
+            group=key("group", i),
+            requires=key("line", i - 1) if i else None,
+        )
+        for i in range(MAX_LINES)
+    ]
+
+
+def order_the_largest_quote(ann):
+    quote = ann.quote(largest_lines(1))
+    for revision in range(1, 11):
+        wanted = {each["key"]: MAX_QUANTITY for each in largest_lines(revision)}
+        accepted = succeed(ann.token, f"/quotes/{quote}/acceptances", {"revision": revision, "lines": wanted})
+        assert succeed(ADMIN, f"/acceptances/{accepted['id']}/approve", {})["status"] == "ordered"
+        body = {"replaces": revision, "lines": largest_lines(revision + 1)}
+        status, reply = call(ADMIN, f"/quotes/{quote}/revisions", body)
+        assert (status, reply.get("code")) == ((201, None) if revision < 10 else (409, "too_many_lines")), reply
+
+    assert succeed(ann.token, f"/quotes/{quote}")["ordered_total"] == 5_000 * MAX_QUANTITY * MAX_PRICE
+    assert len(succeed(ann.token, f"/quotes/{quote}/revisions/1")["lines"]) == MAX_LINES
+
+
+def sum_past_64_bits(ann):
+    for _ in range(20):
+        ann.quote([line(f"k{i}", MAX_PRICE, quantity=MAX_QUANTITY) for i in range(MAX_LINES)])
+    assert succeed(ADMIN, "/pipeline")["highest"] == 10**19
+
+
+def report_a_tangled_quote(ann):
+    rng = random.Random(1)
+    mains = [line(f"m{i}", rng.randrange(100), group=f"g{i // 2}") for i in range(100)]
+    extras = [
+        line(f"a{i}", rng.randrange(100), group=f"h{i // 4}", requires=f"m{rng.randrange(100)}")
+        for i in range(400)
+    ]
+    quote = ann.quote(mains + extras)
+    assert not pipeline_entry(quote)["is_exact"]
+    succeed(ann.token, f"/quotes/{quote}/acceptances", {"revision": 1, "lines": {"m0": 1}})
+
+
+def report_a_large_catalog(ann):
+    # Each of 49 kinds of accessory comes in a version for each of 10 machines.
+    machines = [line(f"m{i}", 1000 + i, group="machine") for i in range(10)]
+    extras = [line(f"a{n}-{i}", i, group=f"kind{n}", requires=f"m{i}") for n in range(49) for i in range(10)]
+    entry = pipeline_entry(ann.quote(machines + extras))
+    assert (entry["lowest"], entry["highest"], entry["is_exact"]) == (1000, 1009 + 49 * 9, True), entry
+
+
+def expire_at_the_ends_of_time(ann):
+    for moment, status in [("9999-12-31T23:59:59Z", 201), ("0000-01-01T00:00:00Z", 409)]:
+        quote = ann.quote([line("a", 1)], expires_at=moment)
+        assert call(ann.token, f"/quotes/{quote}/acceptances", {"revision": 1, "lines": {"a": 1}})[0] == status
+
+
+def race_for_alternatives(ann):
+    for _ in range(10):
+        quote = ann.quote([line(f"k{i}", 100, group="digger") for i in range(8)])
+
+        def accept(i):
+            body = {"revision": 1, "lines": {f"k{i}": 1}}
+            status, reply = call(ann.token, f"/quotes/{quote}/acceptances", body, copy=i % 2)
+            return status, reply.get("code")
+
+        with ThreadPoolExecutor(8) as pool:
+            assert sorted(pool.map(accept, range(8))) == [(201, None)] + [(409, "excluded")] * 7
+
+
+servers = [
+    subprocess.Popen([os.environ["PROGRAM"]], env=os.environ | {"PORT": str(port), "ADMIN_TOKEN": ADMIN})
+    for port in PORTS
+]
+try:
+    for port in PORTS:
+        wait_for(port)
+    customer = Customer()
+    for check in [
+        order_the_largest_quote,
+        sum_past_64_bits,
+        report_a_tangled_quote,
+        report_a_large_catalog,
+        expire_at_the_ends_of_time,
+        race_for_alternatives,
+    ]:
+        started = time.monotonic()
+        check(customer)
+        print(f"{check.__name__}: {time.monotonic() - started:.1f} s", flush=True)
+finally:
+    for server in servers:
+        server.terminate()
+        server.wait()
