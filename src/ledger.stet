@@ -32,8 +32,12 @@ pub spec fn Ledger.follows(self, earlier: Ledger) -> Bool {
   }
 }
 
+pub spec fn Ledger.are_alternatives(self, a: Text, b: Text) -> Bool {
+  a != b and @group(a) is not none and @group(a) == @group(b)
+}
+
 pub proof fn one_alternative_at_most(ledger: Ledger, a: Text, b: Text) {
-  require a != b and ledger.group(a) is not none and ledger.group(a) == ledger.group(b)
+  require ledger.are_alternatives(a, b)
 
   claim ledger.ordered(a) == 0 or ledger.ordered(b) == 0
 }

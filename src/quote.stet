@@ -116,9 +116,7 @@ pub fn Quote.accept(
   now: Moment,
 ) -> Acceptance {
   claim if fails { identical(self, old self) }
-  claim if succeeds {
-    revision == @revision and not @is_closed and not @offer.has_expired(now)
-  }
+  claim succeeds == ((old self).is_on_offer(revision, now) and (old self).allows(wanted))
 
   // The customer gets just the lines that they asked for, on the quoted terms.
   claim if succeeds {
@@ -192,6 +190,25 @@ pub fn Quote.drop_waiting(edit self) {
   @waiting = none
 }
 
+spec fn Quote.is_on_offer(self, revision: Int, now: Moment) -> Bool {
+  revision == @revision
+    and not @is_closed
+    and @waiting is none
+    and (@offer.expires_at is none or @offer.expires_at is some(end) and now < end)
+}
+
+// Whether each line has that much left, has its main item, and has no alternative that's ordered
+// or wanted too.
+spec fn Quote.allows(self, wanted: Wanted) -> Bool {
+  every key, quantity in wanted {
+    @offer.lines.get(key) is some(line)
+      and @ledger.ordered(key) + quantity <= line.quantity
+      and (if line.requires is some(main) { @ledger.ordered(main) > 0 or wanted.has(main) })
+      and not @ledger.is_excluded(key)
+      and every other, _ in wanted { not @ledger.are_alternatives(key, other) }
+  }
+}
+
 // Whether the line is on offer in that quantity, and has the price for all of its units so far.
 spec fn Quote.is_as_quoted(self, line: OrderLine) -> Bool {
   quoted = @offer.lines.get(line.key) else return false
@@ -232,6 +249,11 @@ fn Quote.order_line(self, key: Text, quantity: Quantity, wanted: Wanted) -> Orde
 }
 
 fn with_orders(earlier: Ledger, lines: [OrderLine]) -> Ledger {
+  claim succeeds == every line in lines {
+    not earlier.is_excluded(line.key)
+      and every other in lines { not earlier.are_alternatives(line.key, other.key) }
+  }
+
   claim if succeeds { result.follows(earlier) }
   claim if succeeds {
     every key: Text { result.group(key) == earlier.group(key) }
