@@ -23,6 +23,29 @@ SPEC.md leaves these open. Each says what the program does for now.
    approves it.
 4. I pay the right quantity price, on the revision that I accepted, for no more than was quoted.
 5. An accessory is never ordered without its main item.
-6. The pipeline's lowest and highest values are ones that the customer can really reach, so
-   alternatives are never counted twice.
+6. The pipeline never counts alternatives twice. Its lowest and highest values are ones that the
+   customer can really reach, or else it says that they're only bounds.
 7. A customer never sees another customer's quotes, or the dealer's costs and margins.
+
+## Other rules
+- A line that has been in a group stays in it: a revision may drop the line, but can't list it under
+  another group or none. A line may join a group, unless it and one of the group are both ordered.
+- An order for part of an alternative decides its group. The rest of that line stays open.
+- A revision can't set a line's quantity below what has been ordered. It may drop an ordered line.
+- A main item is listed above its accessories, and one unit of it allows any quantity of them. If a
+  revision makes an ordered line an accessory, only its later units need the main item.
+- A line can't depend on one of its own alternatives, and a group is optional or not as a whole.
+- Breaks are listed by rising quantity, from 2, and their prices don't rise.
+- A line that isn't optional needn't be in any one acceptance. It only counts toward the lowest value.
+- A waiting acceptance can still be approved after its quote expires. A new floor only applies to later
+  acceptances. A manager may approve an acceptance of a quote that they wrote.
+- A quote is live if it's neither closed nor expired, and has something left to order. A revision can
+  renew one that has expired or is fully ordered.
+- The pipeline leaves out what's been ordered, counts waiting lines as not yet ordered, and assumes
+  that managers approve. Its highest value is for a customer who orders a unit at a time, and so gets
+  each break as late as possible.
+- If many groups have alternatives that hang on different main items, the exact values can take too
+  long to find. The pipeline then gives `is_exact: false`, a lowest of 0, and a highest that ignores
+  main items but still counts each group once. That never happens if each group has one main item or none.
+- A revision has at most 500 lines, and a quote 5,000 different ones. A line has at most 20 breaks and
+  100,000 units, at up to 10,000,000,000 cents each.
