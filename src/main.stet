@@ -15,7 +15,17 @@ import ./accounts
 import ./database
 import ./margin
 import ./pipeline
+import ./quote { Quote }
 import ./quotes
+
+// Whichever route takes an acceptance holds it to the floor and the time that it has just read.
+claim before Quote.accept(_, _, _, floor, _) inside db.change {
+  last margin.current_floor(_) returned saved and floor == saved
+}
+
+claim before Quote.accept(_, _, _, _, now) inside db.change {
+  any Clock.now() returned time { now == time }
+}
 
 fn add_routes(edit router: http.Router<Text>) {
   accounts.add_routes(edit router)

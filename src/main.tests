@@ -8,7 +8,7 @@ import server/db { Db, Schema }
 import server/request_search
 import server/scenarios { Reply, TestClient, anonymous, as_user, wait }
 import server/test_db
-import ./line { Line }
+import ./line { Cents, Line }
 import ./samples { item }
 
 with scenarios
@@ -237,6 +237,40 @@ test "a manager sets the floor, and a customer can't see it" {
 
     expect admin().put("/margin-floor", `{"percent":12.5}`).status() == 200
     expect deal.salesperson.get("/margin-floor").body == `{"percent":12.50}`
+  })
+}
+
+fn set_floor(percent: Str) {
+  expect admin().put("/margin-floor", `{"percent":` + percent + "}").status() == 200
+}
+
+test "an acceptance is held to the floor that a manager has set" {
+  (percent, unit_cost, status) = each(
+    ("35.50", 645, "ordered"),
+    ("35.50", 646, "waiting"),
+    ("5.00", 950, "ordered"),
+    ("5.00", 951, "waiting"),
+  )
+
+  with_server(() => {
+    deal = start_deal([item("digger", 1000, unit_cost: Cents(unit_cost))])
+    set_floor(percent)
+    accepted = deal.accept(1, [("digger", 1)])
+    expect accepted.text_at("status") == status
+    expect admin().get(address_of(accepted)).json_at("margin.floor_percent") == percent
+  })
+}
+
+test "a lower floor doesn't release an acceptance that's already waiting" {
+  with_server(() => {
+    deal = start_thin_deal()
+    path = address_of(deal.accept(1, [("thin", 1)]))
+    set_floor("0")
+    expect deal.customer.get(path).text_at("status") == "waiting"
+    expect admin().get(path).json_at("margin.floor_percent") == "20.00"
+
+    _ = deal.customer.post("{path}/withdraw", "")
+    expect deal.accept(1, [("thin", 1)]).text_at("status") == "ordered"
   })
 }
 
