@@ -21,6 +21,11 @@ with Keys, KeyChecks =
 
 fn with_server(scene: fn()) { test_db.run(main, database.Migrations.steps, scene) }
 
+// Sends the statement straight to the database, as another program might.
+fn send_sql(statement: Sql) {
+  with db.Pool = db.new_pool(), Db = test_db.of_scene() { _ = db.execute(db.unchecked(statement)) }
+}
+
 fn with_token(name: Str, token: Str) -> TestClient {
   as_user(name).with_header("authorization", "Bearer {token}")
 }
@@ -415,6 +420,23 @@ test "a salesperson's pipeline has their own live quotes, and a manager's has ev
   })
 }
 
+test "the pipeline's sums are only exact if each of its quotes is" {
+  with_server(() => {
+    (plain, tangled) = (start_deal(diggers()), start_deal(diggers()))
+    expect admin().get("/pipeline").json_at("is_exact") == "true"
+
+    // This stands in for a long search. test/largest.py has a quote that's really that tangled.
+    send_sql("update quote set is_exact = false where id = 2")
+    page = admin().get("/pipeline?limit=1")
+    expect page.json_at("is_exact") == "false" and page.json_at("items.0.is_exact") == "true"
+    expect tangled.salesperson.get("/pipeline").json_at("items.0.is_exact") == "false"
+    expect plain.salesperson.get("/pipeline").json_at("is_exact") == "true"
+
+    _ = tangled.customer.post("{tangled.path}/close", "")
+    expect admin().get("/pipeline").json_at("is_exact") == "true"
+  })
+}
+
 // ## Every route, and the database's own rules
 
 // A customer and their salesperson, with an order, and a quote for each way to end a wait.
@@ -483,18 +505,16 @@ test "no request breaks a rule of the database's, or gets a 500" (seed: request_
   request_search.run(with_server, seed, set_up_deals)
 }
 
-// Sends the statement straight to the database, which has to refuse it under that rule's name.
+// The database has to refuse the statement under that rule's name.
 fn expect_refused_by(rule: Str, statement: Sql) {
-  with db.Pool = db.new_pool(), Db = test_db.of_scene() {
-    failure = {
-      _ = db.execute(db.unchecked(statement))
-      "it was saved"
-    } catch e {
-      e.operator_message()
-    }
-
-    expect failure.contains(rule)
+  failure = {
+    send_sql(statement)
+    "it was saved"
+  } catch e {
+    e.operator_message()
   }
+
+  expect failure.contains(rule)
 }
 
 test "the database refuses a write that breaks a rule, whoever sends it" {

@@ -106,8 +106,9 @@ def report_a_tangled_quote(ann):
         line(f"a{i}", rng.randrange(100), group=f"h{i // 4}", requires=f"m{rng.randrange(100)}")
         for i in range(400)
     ]
+    assert succeed(ADMIN, "/pipeline")["is_exact"]
     quote = ann.quote(mains + extras)
-    assert not pipeline_entry(quote)["is_exact"]
+    assert not pipeline_entry(quote)["is_exact"] and not succeed(ADMIN, "/pipeline")["is_exact"]
     succeed(ann.token, f"/quotes/{quote}/acceptances", {"revision": 1, "lines": {"m0": 1}})
 
 
