@@ -146,5 +146,32 @@ pub Migrations is db.Schema {
         create index quote_in_pipeline on quote (id) where is_obtainable
         """,
     ),
+
+    // What a quote has recorded stays as it is. Of an acceptance, only the decision may change.
+    db_rules.on_delete("revision_is_kept", "revision", "false"),
+    db_rules.on_delete("line_is_kept", "quote_line", "false"),
+    db_rules.on_update(
+      "line_keeps_its_key",
+      "quote_line",
+      "(new.quote_id, new.key) = (old.quote_id, old.key)",
+    ),
+    db_rules.on_update(
+      "acceptance_keeps_its_terms",
+      "acceptance",
+      """
+        (new.quote_id, new.revision, new.accepted_at, new.total)
+            = (old.quote_id, old.revision, old.accepted_at, old.total)
+          and (new.floor_percent, new.combined_price, new.combined_cost)
+            = (old.floor_percent, old.combined_price, old.combined_cost)
+        """,
+    ),
+
+    // now() is when the transaction began, so only the one that added an acceptance can add its
+    // lines. A total wouldn't show a line that's free.
+    db_rules.on_insert(
+      "line_comes_with_its_acceptance",
+      "acceptance_line",
+      "exists (select 1 from acceptance where id = new.acceptance_id and accepted_at = now())",
+    ),
   ]
 }

@@ -546,3 +546,42 @@ test "the database refuses a write that breaks a rule, whoever sends it" {
     )
   })
 }
+
+// Acceptance 1 is an order for the small digger, and 2 is waiting. Revision 2 has no acceptances.
+fn start_deal_with_history() {
+  lines = diggers() + [item("thin", 1000, unit_cost: 5000), item("gift", 0, 5)]
+  deal = start_deal(lines)
+  expect deal.accept(1, [("small", 1)]).text_at("status") == "ordered"
+  expect deal.revise(1, lines).status() == 201 and deal.revise(2, lines).status() == 201
+  expect deal.accept(3, [("thin", 1)]).text_at("status") == "waiting"
+}
+
+test "the database keeps a quote's history, whoever tries to remove it or add to it" {
+  with_server(() => {
+    start_deal_with_history()
+    expect_refused_by("revision_is_kept", "delete from revision where number = 2")
+    expect_refused_by("line_is_kept", "delete from quote_line where key = 'large'")
+    expect_refused_by("line_keeps_its_key", "update quote_line set key = 'x' where key = 'large'")
+    expect_refused_by("acceptance_line_acceptance_id_fkey", "delete from acceptance")
+
+    changes: List<Sql> = [
+      "update acceptance set revision = 2 where id = 2",
+      "update acceptance set accepted_at = now() where id = 2",
+      "update acceptance set total = 1 where id = 2",
+      "update acceptance set floor_percent = 0 where id = 2",
+      "update acceptance set combined_price = 9000 where id = 2",
+      "update acceptance set combined_cost = 0 where id = 2",
+    ]
+
+    for change in changes { expect_refused_by("acceptance_keeps_its_terms", change) }
+
+    additions: List<Sql> = [
+      "insert into acceptance_line values (1, 'gift', 'A line', 1, 0, 0)",
+      "insert into acceptance_line values (2, 'gift', 'A line', 1, 0, 0)",
+    ]
+
+    for addition in additions {
+      expect_refused_by("line_comes_with_its_acceptance", addition)
+    }
+  })
+}
