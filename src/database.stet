@@ -173,5 +173,91 @@ pub Migrations is db.Schema {
       "acceptance_line",
       "exists (select 1 from acceptance where id = new.acceptance_id and accepted_at = now())",
     ),
+
+    // Each table in a rule below is tied to the quote's id, or the writers of all quotes would take
+    // turns to commit. A trigger fills this in, so a build from before it can go on serving.
+    db.step(
+      "add_quote_to_acceptance_line",
+      """
+        alter table acceptance_line add column quote_id bigint;
+        alter table acceptance_line disable trigger user;
+        update acceptance_line set quote_id = (select quote_id from acceptance where id = acceptance_id);
+        alter table acceptance_line enable trigger user;
+        create index acceptance_line_by_quote on acceptance_line (quote_id, acceptance_id);
+
+        create function copy_quote_id() returns trigger language plpgsql as $$
+          begin
+            new.quote_id := (select quote_id from acceptance where id = new.acceptance_id);
+            return new;
+          end $$;
+        create trigger copy_quote_id before insert on acceptance_line
+          for each row execute function copy_quote_id()
+        """,
+    ),
+
+    // These tie the ledger and the totals to the orders. So `one_alternative_ordered` and
+    // `thin_margin_waits` are about what was really accepted, and not just about copies of it.
+    db_rules.always(
+      "acceptance_adds_up",
+      "acceptance",
+      """
+        total = (
+          select sum(quantity::numeric * unit_price) from acceptance_line
+          where acceptance_id = acceptance.id)
+        """,
+    ),
+    db_rules.always(
+      "totals_match_the_orders",
+      "quote",
+      """
+        (ordered_price, ordered_cost) = (
+          select coalesce(sum(l.quantity::numeric * l.unit_price), 0),
+            coalesce(sum(l.quantity::numeric * l.unit_cost), 0)
+          from acceptance_line l
+          where l.quote_id = quote.id and l.acceptance_id not in (
+            select id from acceptance where quote_id = quote.id and status <> 'ordered'))
+        """,
+    ),
+    db_rules.always(
+      "ledger_matches_the_orders",
+      "quote",
+      """
+        not exists (
+          select 1 from (
+            select key, ordered as units from quote_line where quote_id = quote.id and ordered > 0
+            union all
+            select l.key, -l.quantity from acceptance_line l
+            where l.quote_id = quote.id and l.acceptance_id not in (
+              select id from acceptance where quote_id = quote.id and status <> 'ordered')) both_sides
+          group by both_sides.key having sum(both_sides.units) <> 0)
+        """,
+    ),
+    db_rules.on_insert(
+      "ledger_has_the_offer",
+      "revision",
+      """
+        not exists (
+          select listed ->> 'key', listed ->> 'group'
+          from jsonb_array_elements(new.offer -> 'lines') listed
+          except
+          select key, group_name from quote_line where quote_id = new.quote_id)
+        """,
+    ),
+
+    // The quote's totals already include an acceptance that's ordered, but not one that waits.
+    db_rules.on_insert(
+      "margin_is_the_combined_one",
+      "acceptance",
+      """
+        (new.combined_price, new.combined_cost) = (
+          select q.ordered_price + waiting.price, q.ordered_cost + waiting.cost
+          from quote q, (
+            select coalesce(sum(quantity::numeric * unit_price), 0) as price,
+              coalesce(sum(quantity::numeric * unit_cost), 0) as cost
+            from acceptance_line
+            where quote_id = new.quote_id and acceptance_id = new.id and new.status <> 'ordered') waiting
+          where q.id = new.quote_id)
+        """,
+    ),
   ]
 }

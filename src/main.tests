@@ -1,4 +1,5 @@
 // These tests run the real server beside an empty database, on a simulated network and clock.
+import error
 import json
 import keys { FakeKeys }
 import sql
@@ -505,10 +506,10 @@ test "no request breaks a rule of the database's, or gets a 500" (seed: request_
   request_search.run(with_server, seed, set_up_deals)
 }
 
-// The database has to refuse the statement under that rule's name.
-fn expect_refused_by(rule: Str, statement: Sql) {
+// The database has to refuse the write under that rule's name.
+fn expect_refused(rule: Str, write: fn() fails error.Error) {
   failure = {
-    send_sql(statement)
+    write()
     "it was saved"
   } catch e {
     e.operator_message()
@@ -516,6 +517,8 @@ fn expect_refused_by(rule: Str, statement: Sql) {
 
   expect failure.contains(rule)
 }
+
+fn expect_refused_by(rule: Str, statement: Sql) { expect_refused(rule, () => send_sql(statement)) }
 
 test "the database refuses a write that breaks a rule, whoever sends it" {
   with_server(() => {
@@ -583,5 +586,86 @@ test "the database keeps a quote's history, whoever tries to remove it or add to
     for addition in additions {
       expect_refused_by("line_comes_with_its_acceptance", addition)
     }
+  })
+}
+
+test "the database holds the ledger and the totals to the orders" {
+  with_server(() => {
+    start_deal_with_history()
+    expect_refused_by("totals_match_the_orders", "update quote set ordered_price = 1001")
+    expect_refused_by("totals_match_the_orders", "update quote set ordered_cost = 1")
+    expect_refused_by(
+      "ledger_matches_the_orders",
+      "update quote_line set ordered = 1 where key = 'thin'",
+    )
+
+    // Account 1 is a manager's, but this approval leaves the line out of the ledger.
+    expect_refused_by(
+      "ledger_matches_the_orders",
+      """
+        with counted as (update quote set ordered_price = 2000, ordered_cost = 5000)
+        update acceptance set status = 'ordered', decided_by = 1 where id = 2
+        """,
+    )
+    expect_refused_by(
+      "ledger_has_the_offer",
+      """
+        insert into revision (quote_id, number, author_id, offer)
+        values (1, 4, 1, replace((select offer from revision where number = 1)::text, 'digger', 'x')::jsonb)
+        """,
+    )
+  })
+}
+
+// Saves an order for one unit on the first quote, with all of its records. It's priced at 500, and
+// `recorded` is its total, and the combined price and cost.
+fn forge_order(key: Str, cost: Int, recorded: (Int, Int, Int), ledger_units: Int = 1) {
+  with db.Pool = db.new_pool(), Db = test_db.of_scene() {
+    _ = db.execute(db.unchecked("""
+      with added as (
+          insert into acceptance
+            (quote_id, revision, floor_percent, status, total, combined_price, combined_cost)
+          values (1, 1, 20, 'ordered', {recorded.0}, {recorded.1}, {recorded.2}) returning id),
+        listed as (update quote_line set ordered = ordered + {ledger_units} where key = {key}),
+        counted as (
+          update quote set ordered_price = ordered_price + 500, ordered_cost = ordered_cost + {cost})
+      insert into acceptance_line (acceptance_id, key, description, quantity, unit_price, unit_cost)
+      select id, {key}, 'A line', 1, 500, {cost} from added
+      """))
+  }
+}
+
+test "an order that skips the server can't take a second alternative, or hide a thin margin" {
+  with_server(() => {
+    start_deal_with_history()
+    expect_refused("one_alternative_ordered", () => forge_order("large", 0, (500, 1500, 0)))
+    expect_refused("ledger_matches_the_orders", () => forge_order("large", 0, (500, 1500, 0), 0))
+    expect_refused("ledger_matches_the_orders", () => forge_order("unlisted", 0, (500, 1500, 0)))
+    expect_refused("acceptance_adds_up", () => forge_order("gift", 0, (499, 1500, 0)))
+    expect_refused("thin_margin_waits", () => forge_order("gift", 1201, (500, 1500, 1201)))
+    expect_refused("margin_is_the_combined_one", () => forge_order("gift", 1201, (500, 1500, 0)))
+    expect_refused("margin_is_the_combined_one", () => forge_order("gift", 1201, (500, 9000, 1201)))
+
+    // Each of those was refused for its own fault, since this one is saved.
+    forge_order("gift", 1200, (500, 1500, 1200))
+  })
+}
+
+test "orders from before the database checked its totals are carried over" {
+  earlier = database.Migrations.steps[..17]  // The last of these is add_outlook.
+  saved: Sql = """
+    insert into quote (title, customer_id, salesperson_id, revision, ordered_price)
+    values ('Empty', 1, 1, 1, 0), ('Ordered', 1, 1, 1, 200);
+    insert into revision (quote_id, number, author_id, offer) values (2, 1, 1, 'null');
+    insert into quote_line (quote_id, key, ordered) values (2, 'teeth', 2);
+    insert into acceptance
+      (quote_id, revision, floor_percent, status, total, combined_price, combined_cost)
+    values (2, 1, 20, 'ordered', 200, 200, 0);
+    insert into acceptance_line values (1, 'teeth', 'A line', 2, 100, 0)
+    """
+
+  test_db.run(main, earlier, inserts: [saved], () => {
+    expect test_db.rows("select quote_id from acceptance_line") == [[some("2")]]
+    expect_refused_by("accepted_line_is_final", "update acceptance_line set description = 'x'")
   })
 }

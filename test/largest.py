@@ -93,6 +93,14 @@ def order_the_largest_quote(ann):
     assert len(succeed(ann.token, f"/quotes/{quote}/revisions/1")["lines"]) == MAX_LINES
 
 
+def order_a_unit_at_a_time(ann):
+    # The database adds up a quote's orders at each change, so this shows if a long history is slow.
+    quote = ann.quote([line(f"k{i}", 100, quantity=100) for i in range(10)])
+    for i in range(1_000):
+        succeed(ann.token, f"/quotes/{quote}/acceptances", {"revision": 1, "lines": {f"k{i % 10}": 1}})
+    assert succeed(ann.token, f"/quotes/{quote}")["ordered_total"] == 100_000
+
+
 def sum_past_64_bits(ann):
     for _ in range(20):
         ann.quote([line(f"k{i}", MAX_PRICE, quantity=MAX_QUANTITY) for i in range(MAX_LINES)])
@@ -149,6 +157,7 @@ try:
     customer = Customer()
     for check in [
         order_the_largest_quote,
+        order_a_unit_at_a_time,
         sum_past_64_bits,
         report_a_tangled_quote,
         report_a_large_catalog,
