@@ -51,9 +51,28 @@ pub fn Ledger.is_excluded(self, key: Str) -> Bool {
   @group(key) is some(group) and @chosen.get(group) is some(choice) and choice != key
 }
 
+// The line would keep any group that it has, and wouldn't be the second of one to be ordered.
+pub spec fn Ledger.may_list(self, key: Text, group: Text?) -> Bool {
+  (@group(key) is none or @group(key) == group)
+    and if @ordered(key) > 0 and group is not none {
+      every other: Text {
+        other == key or @ordered(other) == 0 or @group(other) != group
+      }
+    }
+}
+
 // Notes that a revision lists this line. A line may join a group, but can never leave it.
 pub fn Ledger.list(edit self, key: Text, group: Text?) {
+  claim succeeds == (old self).may_list(key, group)
   claim if succeeds { @entries.has(key) and @group(key) == group }
+  claim if succeeds {
+    @entries.size == old @entries.size + if (old @entries).has(key) { 0 } else { 1 }
+  }
+
+  claim every other: Text {
+    other == key or @entries.has(other) == (old @entries).has(other)
+  }
+
   claim every other: Text { @ordered(other) == (old self).ordered(other) }
   claim every other: Text { other == key or @group(other) == (old self).group(other) }
 

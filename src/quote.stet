@@ -33,6 +33,10 @@ fn agree(offer: Offer, ledger: Ledger) -> Bool {
 }
 
 pub fn Quote.new(take offer: Offer) -> Quote {
+  claim succeeds and identical(result.offer, old offer) and result.can_change(1)
+  claim succeeds and result.ordered == Totals {}
+  claim succeeds and every key: Text { result.ledger.ordered(key) == 0 }
+
   ledger = with_lines_of(offer, Ledger())
   Quote { revision: 1, offer, ledger }
 }
@@ -59,10 +63,19 @@ fn Quote.check_can_change(self, revision: Int) {
   if @waiting is not none { fail Refusal { reason: :acceptance_waiting } }
 }
 
+spec fn Quote.can_change(self, revision: Int) -> Bool {
+  revision == @revision and not @is_closed and @waiting is none
+}
+
 // ## Revising
 
 pub fn Quote.revise(edit self, replaces: Int, take offer: Offer) {
+  claim if fails { identical(self, old self) }
+  claim succeeds == ((old self).can_change(replaces) and (old self).may_offer(old offer))
   claim if succeeds { replaces == old @revision and @revision == replaces + 1 }
+
+  // Its own lines and expiry are then on offer, and nothing stands in the way of accepting them.
+  claim if succeeds { identical(@offer, old offer) and @can_change(replaces + 1) }
 
   @check_can_change(replaces)
   for key, line in offer.lines {
@@ -77,7 +90,33 @@ pub fn Quote.revise(edit self, replaces: Int, take offer: Offer) {
   @ledger = ledger
 }
 
+spec fn Quote.may_offer(self, offer: Offer) -> Bool {
+  (every key, line in offer.lines { @ledger.ordered(key) <= line.quantity })
+    and keeps_groups(offer, @ledger)
+    and @ledger.entries.size + new_lines(offer, @ledger) <= 5_000
+}
+
+// No line leaves its group, and no two lines that have been ordered become alternatives.
+spec fn keeps_groups(offer: Offer, ledger: Ledger) -> Bool {
+  every key, line in offer.lines {
+    ledger.may_list(key, line.group) and every other_key, other in offer.lines {
+      if other_key != key and line.group is not none and other.group == line.group {
+        ledger.ordered(key) == 0 or ledger.ordered(other_key) == 0
+      }
+    }
+  }
+}
+
+spec fn new_lines(offer: Offer, ledger: Ledger) -> Int {
+  offer.lines.entry_list().count(entry => not ledger.entries.has(entry.key))
+}
+
 fn with_lines_of(offer: Offer, earlier: Ledger) -> Ledger {
+  claim succeeds == keeps_groups(offer, earlier)
+  claim if succeeds {
+    result.entries.size == earlier.entries.size + new_lines(offer, earlier)
+  }
+
   claim if succeeds { agree(offer, result) and result.follows(earlier) }
   claim if succeeds {
     every key: Text { result.ordered(key) == earlier.ordered(key) }
@@ -87,6 +126,32 @@ fn with_lines_of(offer: Offer, earlier: Ledger) -> Ledger {
   for _, line in offer.lines {
     invariant every key, listed in offer.lines {
       _rest.has(key) or (ledger.entries.has(key) and ledger.group(key) == listed.group)
+    }
+
+    invariant every key: Text {
+      if _rest.has(key) or not offer.lines.has(key) {
+        ledger.group(key) == earlier.group(key)
+          and ledger.entries.has(key) == earlier.entries.has(key)
+      }
+    }
+
+    invariant every key: Text { ledger.ordered(key) == earlier.ordered(key) }
+    invariant every key: Text {
+      earlier.group(key) is none or ledger.group(key) == earlier.group(key)
+    }
+
+    invariant every key, listed in offer.lines {
+      _rest.has(key) or earlier.may_list(key, listed.group)
+    }
+
+    prove offer.lines.get(line.key) == some(line)
+    prove if ledger.may_list(line.key, line.group) { earlier.may_list(line.key, line.group) }
+    prove if keeps_groups(offer, earlier) { ledger.may_list(line.key, line.group) } by {
+      prove earlier.may_list(line.key, line.group)
+      prove every other: Text {
+        ledger.group(other) == earlier.group(other)
+          or offer.lines.get(other) is some(listed) and listed.group == ledger.group(other)
+      }
     }
 
     ledger.list(line.key, line.group)
@@ -99,6 +164,9 @@ fn with_lines_of(offer: Offer, earlier: Ledger) -> Ledger {
 
 // Ends the quote for good. Its orders stand.
 pub fn Quote.close(edit self) {
+  claim succeeds == (old self).can_change(old @revision)
+  claim identical(self, Quote { ..old self, is_closed: succeeds or old @is_closed })
+
   @check_can_change(@revision)
   @is_closed = true
 }
@@ -191,9 +259,7 @@ pub fn Quote.drop_waiting(edit self) {
 }
 
 spec fn Quote.is_on_offer(self, revision: Int, now: Moment) -> Bool {
-  revision == @revision
-    and not @is_closed
-    and @waiting is none
+  @can_change(revision)
     and (@offer.expires_at is none or @offer.expires_at is some(end) and now < end)
 }
 
