@@ -17,6 +17,7 @@ pub type Quote {
   pub readonly is_closed: Bool = false,
 }
   claim agree(@offer, @ledger)
+  claim if @waiting is some(lines) { go_together(@ledger, lines) }
   claim every method { @ledger.follows(old @ledger) }
 
   // Only these two order anything, and nothing reprices what has been ordered.
@@ -41,7 +42,7 @@ pub fn Quote.new(take offer: Offer) -> Quote {
   Quote { revision: 1, offer, ledger }
 }
 
-// Puts a quote together from its saved parts.
+// Puts a quote together from its saved parts. Fails if its waiting lines couldn't be ordered.
 pub fn Quote.restore(
   revision: Int,
   take offer: Offer,
@@ -51,7 +52,9 @@ pub fn Quote.restore(
   is_closed: Bool,
 ) -> Quote {
   require agree(offer, ledger)
+  claim succeeds == if old waiting is some(lines) { go_together(old ledger, lines) }
 
+  if waiting is some(lines) { _ = with_orders(ledger, lines) }
   Quote { revision, offer, ledger, ordered, waiting, is_closed }
 }
 
@@ -194,7 +197,8 @@ pub fn Quote.accept(
 
   // It waits just when the combined margin would be below the floor, and is otherwise ordered.
   claim if succeeds {
-    result.waits == (old @ordered).plus(result.lines).is_below(floor)
+    result.combined == (old @ordered).plus(result.lines)
+      and result.waits == result.combined.is_below(floor)
   }
 
   claim if succeeds and result.waits {
@@ -240,6 +244,9 @@ pub fn Quote.accept(
 // Orders the waiting lines, at the prices at which they were accepted. They were accepted in time,
 // so it makes no difference if the offer has expired since.
 pub fn Quote.approve(edit self) {
+  // An acceptance that waits can always be approved.
+  claim succeeds == (old @waiting is not none)
+
   claim if succeeds {
     old @waiting is some(lines) and @has_ordered(lines, old self) and @waiting is none
   }
@@ -254,6 +261,9 @@ pub fn Quote.approve(edit self) {
 
 // For when a manager rejects the waiting acceptance, or the customer withdraws it.
 pub fn Quote.drop_waiting(edit self) {
+  claim succeeds == (old @waiting is not none)
+  claim identical(self, Quote { ..old self, waiting: none })
+
   if @waiting is none { fail Refusal { reason: :not_waiting } }
   @waiting = none
 }
@@ -314,12 +324,16 @@ fn Quote.order_line(self, key: Text, quantity: Quantity, wanted: Wanted) -> Orde
   }
 }
 
-fn with_orders(earlier: Ledger, lines: [OrderLine]) -> Ledger {
-  claim succeeds == every line in lines {
-    not earlier.is_excluded(line.key)
-      and every other in lines { not earlier.are_alternatives(line.key, other.key) }
+// Whether no line has an alternative that's ordered, or that's among the others.
+spec fn go_together(ledger: Ledger, lines: [OrderLine]) -> Bool {
+  every line in lines {
+    not ledger.is_excluded(line.key)
+      and every other in lines { not ledger.are_alternatives(line.key, other.key) }
   }
+}
 
+fn with_orders(earlier: Ledger, lines: [OrderLine]) -> Ledger {
+  claim succeeds == go_together(earlier, lines)
   claim if succeeds { result.follows(earlier) }
   claim if succeeds {
     every key: Text { result.group(key) == earlier.group(key) }
@@ -332,6 +346,19 @@ fn with_orders(earlier: Ledger, lines: [OrderLine]) -> Ledger {
   }
 
   var ledger = copy earlier
-  for line in lines { ledger.order(line.key, line.quantity) }
+  for at, line in lines {
+    invariant every key: Text { ledger.group(key) == earlier.group(key) }
+    invariant every key: Text {
+      ledger.ordered(key) == earlier.ordered(key) + units(lines[..at], key)
+    }
+
+    // This step makes the proof much quicker.
+    prove every key: Text {
+      ledger.ordered(key) == 0 or earlier.ordered(key) > 0 or lines.any(other => other.key == key)
+    }
+
+    ledger.order(line.key, line.quantity)
+  }
+
   ledger
 }

@@ -138,6 +138,21 @@ test "a waiting acceptance holds the quote, and closes no choice if it's dropped
   expect quote.buy([("thin", 1)]) fails Refusal { reason: :excluded, .. }
 }
 
+test "a saved quote isn't restored if its waiting lines could never be approved" {
+  var waits = thin_and_rich(), decided = thin_and_rich()
+  _ = waits.buy([("thin", 1)])
+  _ = decided.buy([("other", 1)])
+  expect Quote.restore(1, waits.offer, waits.ledger, Totals {}, waits.waiting, false) succeeds
+  expect Quote.restore(
+    1,
+    waits.offer,
+    decided.ledger,
+    Totals {},
+    waits.waiting,
+    false,
+  ) fails Refusal { reason: :excluded, .. }
+}
+
 // ## Ending
 
 test "an offer expires at its own moment, and a revision renews it" {
