@@ -275,7 +275,7 @@ spec fn Quote.is_on_offer(self, revision: Int, now: Moment) -> Bool {
 
 // Whether each line has that much left, has its main item, and has no alternative that's ordered
 // or wanted too.
-spec fn Quote.allows(self, wanted: Wanted) -> Bool {
+pub spec fn Quote.allows(self, wanted: Wanted) -> Bool {
   every key, quantity in wanted {
     @offer.lines.get(key) is some(line)
       and @ledger.ordered(key) + quantity <= line.quantity
