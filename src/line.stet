@@ -1,4 +1,6 @@
 // One line of a quote, and its quantity prices.
+part proofs/line
+
 import json { Json }
 
 // The sizes are generous, and small enough that a quote's totals fit in an Int.
@@ -68,29 +70,91 @@ pub proof fn more_is_never_dearer(line: Line, fewer: Int, more: Int) {
 // Each of these is for a line that has `ordered` units ordered, and at least one left.
 
 // The least that all of the rest can cost, which is in one order.
-pub fn Line.least_for_rest(self, ordered: Size) -> Int { @one_order(ordered, @quantity) }
+pub fn Line.least_for_rest(self, ordered: Size) -> Int {
+  proved require ordered < @quantity
+  claim result == @at_once(ordered, @quantity)
+
+  @one_order(ordered, @quantity)
+}
 
 // The least that any of the rest can cost. A steep break can make many units cheaper than one.
 pub fn Line.least_for_any(self, ordered: Size) -> Int {
+  proved require ordered < @quantity
+  claim result == @cheapest_order(ordered, @quantity)
+
   var least = @one_order(ordered, ordered + 1)
-  for each in @breaks {
+  for at, each in @breaks {
+    invariant @cheapest_order(ordered, @quantity) <= least <= @at_once(ordered, ordered + 1)
+    invariant every seen in @breaks[..at] {
+      if ordered < seen.from <= @quantity { least <= @at_once(ordered, seen.from) }
+    }
+
     if ordered < each.from <= @quantity { least = min(least, @one_order(ordered, each.from)) }
   }
 
+  proof breaks_are_cheapest(self, ordered, @quantity, least)
   least
 }
 
 // The most that the rest can cost, which is when no order gets a break for the units before it.
 pub fn Line.most_for_rest(self, ordered: Size) -> Int {
+  proved require ordered < @quantity and @has_orderly_breaks()
+  claim result == @one_by_one(ordered, @quantity)
+
   var most = 0, done: Int = ordered
-  for each in @breaks {
+  for at, each in @breaks {
+    invariant ordered <= done < @quantity and most == @one_by_one(ordered, done)
+    invariant every seen in @breaks[..at] { seen.from <= done + 1 or seen.from > @quantity }
+
     if done < each.from <= @quantity {
+      proof same_between_breaks(self, ordered, done, each.from - 1)
       most += @one_order(done, each.from - 1)
       done = each.from - 1
     }
   }
 
+  proof same_between_breaks(self, ordered, done, @quantity)
   most + @one_order(done, @quantity)
 }
 
 fn Line.one_order(self, ordered: Int, total: Int) -> Int { (total - ordered) * @price_at(total) }
+
+// ## Terms for claims
+
+// What the units after the first `ordered` cost, up to `total`, if they're in one order.
+pub spec fn Line.at_once(self, ordered: Int, total: Int) -> Int {
+  if 0 <= ordered < total <= @quantity { (total - ordered) * @price_at(total) } else { 0 }
+}
+
+// What they cost if each is in an order of its own.
+pub spec fn Line.one_by_one(self, ordered: Int, total: Int) -> Int {
+  decreases total - ordered
+  claim result >= 0
+
+  if total <= ordered { return 0 }
+  @one_by_one(ordered, total - 1) + @at_once(total - 1, total)
+}
+
+// The least that an order of any of them costs.
+pub spec fn Line.cheapest_order(self, ordered: Int, total: Int) -> Int {
+  decreases total - ordered
+  claim result >= 0
+  claim every reached in ordered + 1..=total { result <= @at_once(ordered, reached) }
+
+  if total <= ordered + 1 { return @at_once(ordered, total) }
+  min(@cheapest_order(ordered, total - 1), @at_once(ordered, total))
+}
+
+// However the rest of a line is split into orders, they cost no less than one order would, and no
+// more than single units would. That follows from this, which is about the first of those orders.
+pub proof fn splitting_stays_in_range(line: Line, ordered: Size, reached: Int) {
+  require line.has_orderly_breaks() and ordered < reached <= line.quantity
+
+  spec paid = line.at_once(ordered, reached)
+  claim paid + line.at_once(reached, line.quantity) >= line.at_once(ordered, line.quantity)
+  claim paid + line.one_by_one(reached, line.quantity) <= line.one_by_one(ordered, line.quantity)
+
+  more_is_never_dearer(line, reached, line.quantity)
+  singles_are_dearer(line, ordered, reached, reached)
+  singles_add_up(line, ordered, reached, line.quantity)
+}
