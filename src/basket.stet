@@ -32,6 +32,41 @@ pub spec fn can_order(quote: Quote, basket: Basket) -> Bool {
   }
 }
 
+// Whether only optional lines could be ordered after all of the basket's.
+pub spec fn finishes(quote: Quote, basket: Basket) -> Bool {
+  every key, line in quote.offer.lines {
+    if not line.optional and is_left(quote, line) and has_main_item(quote, basket, line) {
+      any other, _ in quote.offer.lines {
+        basket.has(other) and (other == key or quote.ledger.are_alternatives(key, other))
+      }
+    }
+  }
+}
+
+// The least that the basket can cost. A line that isn't optional is ordered in full.
+pub spec fn least_cost(quote: Quote, basket: Basket) -> Int {
+  quote.offer.lines.values()
+    .sum(line => if basket.has(line.key) { least_of(quote, line) } else { 0 })
+}
+
+pub spec fn most_cost(quote: Quote, basket: Basket) -> Int {
+  quote.offer.lines.values()
+    .sum(line => if basket.has(line.key) { most_of(quote, line) } else { 0 })
+}
+
+pub spec fn least_of(quote: Quote, line: Line) -> Int {
+  ordered = quote.ledger.ordered(line.key)
+  if line.optional {
+    line.cheapest_order(ordered, line.quantity)
+  } else {
+    line.at_once(ordered, line.quantity)
+  }
+}
+
+pub spec fn most_of(quote: Quote, line: Line) -> Int {
+  line.one_by_one(quote.ledger.ordered(line.key), line.quantity)
+}
+
 // `can_order` is just what an acceptance of those lines is held to, apart from its quantities.
 pub proof fn is_what_accept_allows(quote: Quote, basket: Basket, wanted: Wanted) {
   require every key: Text { basket.has(key) == wanted.has(key) }

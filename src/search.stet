@@ -3,51 +3,200 @@
 // An accessory's alternatives may hang on different main items, so choices can't be made one by
 // one. This searches them, and splits the lines into clusters that don't affect each other, which
 // keeps the search short for the quotes that people write.
+part proofs/search
+
 import graph { UnionFind }
 
-// A line that can still be ordered. In a list of them, a main item comes before its accessories.
+// A line that can still be ordered.
 pub data Prospect {
   id: Size,
   choice: Size,  // The id of its group's first line, or its own if it has no group.
   main: Size?,   // The id of its main item, unless that has been ordered or taken.
   is_optional: Bool,
-  least: Int,  // What it adds if it's taken, for each goal.
-  most: Int,
+  least: Size,  // What it adds if it's taken, for each goal.
+  most: Size,
 }
 
 pub type Goal = lowest | highest
 
 // Returns none if it would take more than `max_steps`.
 pub fn best(goal: Goal, prospects: [Prospect], max_steps: Int) -> Int? {
+  proved require are_in_order(prospects)
+  claim if result is some(value) {
+    is_reached(goal, prospects, value) and is_unbeaten(goal, prospects, value)
+  }
+
   var search = Search { goal, steps_left: max_steps }
   search.best(prospects)
 }
+
+// ## Terms for claims
+
+// The ids of the prospects that are taken.
+pub type Picks = SpecSet<Size>
+
+// The ids rise, and each main item is there, before its accessories.
+pub spec fn are_in_order(prospects: [Prospect]) -> Bool {
+  (every later in 0..prospects.size {
+    every earlier in 0..later { prospects[earlier].id < prospects[later].id }
+  })
+    and every each in prospects {
+      if each.main is some(main) { main < each.id and has_id(prospects, main) }
+    }
+}
+
+pub spec fn has_id(prospects: [Prospect], id: Size) -> Bool {
+  any each in prospects { each.id == id }
+}
+
+// Whether each one that's picked has its main item, and none of its alternatives.
+pub spec fn go_together(prospects: [Prospect], picks: Picks) -> Bool {
+  every each in prospects {
+    if picks.has(each.id) {
+      (if each.main is some(main) { picks.has(main) }) and every other in prospects {
+        if picks.has(other.id) and other.choice == each.choice { other.id == each.id }
+      }
+    }
+  }
+}
+
+// Whether each choice has been made, if it can be and isn't optional.
+pub spec fn leave_nothing_due(prospects: [Prospect], picks: Picks) -> Bool {
+  every each in prospects {
+    if not each.is_optional and (if each.main is some(main) { picks.has(main) }) {
+      decide(prospects, picks, each.choice)
+    }
+  }
+}
+
+pub spec fn decide(prospects: [Prospect], picks: Picks, choice: Size) -> Bool {
+  any each in prospects { each.choice == choice and picks.has(each.id) }
+}
+
+pub spec fn qualify(goal: Goal, prospects: [Prospect], picks: Picks) -> Bool {
+  go_together(prospects, picks) and (goal is :highest or leave_nothing_due(prospects, picks))
+}
+
+pub spec fn value_of(goal: Goal, prospects: [Prospect], picks: Picks) -> Int {
+  prospects.sum(each => if not picks.has(each.id) {
+    0
+  } else if goal is :lowest {
+    each.least
+  } else {
+    each.most
+  })
+}
+
+pub spec fn is_as_good(goal: Goal, value: Int, other: Int) -> Bool {
+  if goal is :lowest { value <= other } else { value >= other }
+}
+
+pub spec fn is_reached(goal: Goal, prospects: [Prospect], value: Int) -> Bool {
+  opaque
+  any picks: Picks {
+    qualify(goal, prospects, picks) and value_of(goal, prospects, picks) == value
+  }
+}
+
+pub spec fn is_unbeaten(goal: Goal, prospects: [Prospect], value: Int) -> Bool {
+  opaque
+  every picks: Picks {
+    if qualify(goal, prospects, picks) { is_as_good(goal, value, value_of(goal, prospects, picks)) }
+  }
+}
+
+// ## The search
 
 type Search { goal: Goal, steps_left: Int }
 
 // Returns none if the steps run out.
 // allow(may-not-terminate): each level takes at least one line, and an offer has at most 500.
 fn Search.best(edit self, prospects: [Prospect]) -> Int? {
+  proved require are_in_order(prospects)
+  claim @goal == old @goal
+  claim if result is some(value) {
+    is_reached(@goal, prospects, value) and is_unbeaten(@goal, prospects, value)
+  }
+
+  labels = cluster_labels(prospects)
+  clusters = prospects.group_by(each => labels[each.id])
   var total = 0
-  for _, cluster in clusters_of(prospects) { total += try @best_in_cluster(cluster) }
+  spec var done = SpecSet<Size>()
+  proof nothing_is_due(@goal, labeled(prospects, labels, done))
+  for label, cluster in clusters {
+    invariant @goal == old @goal
+    invariant every each: Size {
+      done.has(each) == (clusters.has(each) and not _rest.has(each))
+    }
+
+    invariant is_reached(@goal, labeled(prospects, labels, done), total)
+    invariant is_unbeaten(@goal, labeled(prospects, labels, done), total)
+
+    prove cluster == labeled(prospects, labels, SpecSet<Size>().with_key(label))
+    proof cluster_is_in_order(prospects, labels, SpecSet<Size>().with_key(label))
+    value = try @best_in_cluster(cluster)
+    proof clusters_add_up(@goal, prospects, labels, done, label, total, value)
+    spec done = done.with_key(label)
+    total += value
+  }
+
+  prove labeled(prospects, labels, done) == prospects
   total
 }
 
 fn Search.best_in_cluster(edit self, cluster: [Prospect]) -> Int? {
-  choice = @next_choice(cluster) else return 0
+  proved require are_in_order(cluster)
+  claim @goal == old @goal
+  claim if result is some(value) {
+    is_reached(@goal, cluster, value) and is_unbeaten(@goal, cluster, value)
+  }
+
+  choice = @next_choice(cluster) else {
+    proof nothing_is_due(@goal, cluster)
+    return 0
+  }
 
   var values = List<Int>()
-  for alternative in cluster {
+  for at, alternative in cluster {
+    invariant @goal == old @goal
+    invariant every value in values { is_reached(@goal, cluster, value) }
+    invariant every tried in cluster[..at] {
+      if tried.choice == choice {
+        any value in values { is_unbeaten_with(@goal, cluster, tried.id, value) }
+      }
+    }
+
     if alternative.choice != choice { continue }
     @steps_left -= cluster.size
     if @steps_left < 0 { return none }
 
-    taken = with_main_items(alternative, cluster)
-    value = taken.sum(each => if @goal is :lowest { each.least } else { each.most })
-    values.push(value + try @best(left_after(taken, cluster)))
+    values.push(try @best_with(alternative, cluster))
   }
 
-  if @goal is :lowest { values.min() } else { values.max() }
+  found = try if @goal is :lowest { values.min() } else { values.max() }
+  proof one_alternative_is_best(@goal, cluster, choice, values, found)
+  found
+}
+
+// The best that can be done if `wanted` is taken.
+fn Search.best_with(edit self, wanted: Prospect, cluster: [Prospect]) -> Int? {
+  proved require are_in_order(cluster) and cluster.has(wanted)
+  claim @goal == old @goal
+  claim if result is some(value) {
+    is_reached(@goal, cluster, value) and is_unbeaten_with(@goal, cluster, wanted.id, value)
+  }
+
+  (taken, decided) = with_main_items(wanted, cluster)
+  excluded = excluded_by(taken, decided, cluster)
+  spec picked = Picks.of(taken.keys())
+  spec dropped = Picks.of(excluded.keys())
+  proof left_is_in_order(cluster, picked, dropped)
+
+  value = sum_of(@goal, cluster, taken)
+  rest = try @best(left_after(taken, excluded, cluster))
+  proof taking_is_reached(@goal, cluster, picked, dropped, rest)
+  proof taking_is_unbeaten(@goal, cluster, wanted.id, picked, dropped, rest)
+  value + rest
 }
 
 // Returns a choice from which the best answer takes something. For the lowest, that's one that can
@@ -55,6 +204,14 @@ fn Search.best_in_cluster(edit self, cluster: [Prospect]) -> Int? {
 // negative. A lone line goes first, as it needs no search, and then the choice with the most
 // alternatives, as it's likeliest to split the cluster.
 fn Search.next_choice(self, cluster: [Prospect]) -> Size? {
+  claim if result is some(choice) {
+    any each in cluster { each.choice == choice and is_due(@goal, each) }
+  }
+
+  claim if result is none {
+    every each in cluster { not is_due(@goal, each) }
+  }
+
   var sizes = Map<Size, Int>()
   for each in cluster { sizes.increment(each.choice) }
 
@@ -62,47 +219,142 @@ fn Search.next_choice(self, cluster: [Prospect]) -> Size? {
   due.max_by(each => (sizes[each.choice] == 1, sizes[each.choice]))?.choice
 }
 
-// Lines are in one cluster if they're alternatives, or if one is the other's main item.
-fn clusters_of(prospects: [Prospect]) -> Map<Size, List<Prospect>> {
+// Returns the label of each id's cluster. Lines are in one cluster if they're alternatives, or if
+// one is the other's main item.
+fn cluster_labels(prospects: [Prospect]) -> List<Size> {
+  proved require are_in_order(prospects)
+  claim keep_links(prospects, result)
+
   var linked = UnionFind()
-  for each in prospects {
+  for at, each in prospects {
+    invariant every seen in prospects[..at] {
+      linked.smallest_in_set(seen.id) == linked.smallest_in_set(seen.choice)
+        and if seen.main is some(main) {
+          linked.smallest_in_set(seen.id) == linked.smallest_in_set(main)
+        }
+    }
+
     _ = linked.union(each.id, each.choice)
     if each.main is some(main) { _ = linked.union(each.id, main) }
   }
 
-  prospects.group_by(each => linked.find(each.id))
+  // Deep in a search few ids are left, so this is much faster than `linked.labels`.
+  var labels = List.filled(if prospects.last() is some(last) { last.id + 1 } else { 0 }, Size(0))
+  spec whole = linked
+  for at, each in prospects {
+    invariant every id: Int { linked.smallest_in_set(id) == whole.smallest_in_set(id) }
+    invariant every seen in prospects[..at] {
+      labels.get(seen.id) == some(whole.smallest_in_set(seen.id))
+    }
+
+    labels[each.id] = linked.find(each.id)
+  }
+
+  labels
 }
 
-// Returns `wanted`, its main item, that one's main item, and so on. An Offer makes sure that no
-// two of those are alternatives.
-fn with_main_items(wanted: Prospect, cluster: [Prospect]) -> List<Prospect> {
-  var chain: List<Prospect> = [wanted], needed = wanted.main
-  for _, each in reverse cluster {
-    if needed == some(each.id) {
-      chain.push(each)
-      needed = each.main
+// Returns the ids of `wanted`, its main item, that one's main item, and so on, and their choices.
+fn with_main_items(wanted: Prospect, cluster: [Prospect]) -> (Set<Size>, Set<Size>) {
+  proved require are_in_order(cluster) and cluster.has(wanted)
+  claim is_least_with(cluster, wanted.id, Picks.of(result.0.keys()))
+  claim every choice: Size {
+    result.1.has(choice) == decide(cluster, Picks.of(result.0.keys()), choice)
+  }
+
+  var taken = Set<Size>(), decided = Set<Size>(), needed: Size? = wanted.id
+  for at, each in reverse cluster {
+    invariant if needed is some(id) { has_id(cluster[..at], id) }
+    invariant taken.has(wanted.id) or needed == some(wanted.id)
+    invariant every id in taken { has_id(cluster[at..], id) }
+    invariant every choice: Size {
+      decided.has(choice) == any one in cluster { one.choice == choice and taken.has(one.id) }
+    }
+
+    invariant every one in cluster {
+      if taken.has(one.id) {
+        (if one.main is some(main) { taken.has(main) or needed == some(main) })
+          and every other in cluster {
+            if taken.has(other.id) and other.choice == one.choice { other.id == one.id }
+          }
+      }
+    }
+
+    invariant every picks: Picks {
+      if go_together(cluster, picks) and picks.has(wanted.id) {
+        (if needed is some(id) { picks.has(id) }) and every id in taken { picks.has(id) }
+      }
+    }
+
+    if needed != some(each.id) { continue }
+    if decided.has(each.choice) { panic("an offer has no line that needs its own alternative") }
+    taken.add(each.id)
+    decided.add(each.choice)
+    needed = each.main
+  }
+
+  (taken, decided)
+}
+
+// Returns the ids of the taken lines' alternatives, and of whatever needed those.
+fn excluded_by(taken: Set<Size>, decided: Set<Size>, cluster: [Prospect]) -> Set<Size> {
+  proved require are_in_order(cluster)
+  proved require every choice: Size {
+    decided.has(choice) == decide(cluster, Picks.of(taken.keys()), choice)
+  }
+
+  claim are_excluded(cluster, Picks.of(taken.keys()), Picks.of(result.keys()))
+
+  var excluded = Set<Size>()
+  for at, each in cluster {
+    invariant every id in excluded { has_id(cluster[..at], id) }
+    invariant every seen in cluster[..at] {
+      excluded.has(seen.id)
+        == (not taken.has(seen.id)
+          and (decided.has(seen.choice) or (seen.main is some(main) and excluded.has(main))))
+    }
+
+    if taken.has(each.id) { continue }
+    if decided.has(each.choice) or (each.main is some(main) and excluded.has(main)) {
+      excluded.add(each.id)
     }
   }
 
-  chain
+  excluded
 }
 
-// Leaves out the lines that are taken, their alternatives, and whatever needed those alternatives.
-fn left_after(taken: [Prospect], cluster: [Prospect]) -> List<Prospect> {
-  taken_ids = Set.of(taken.map(each => each.id))
-  decided = Set.of(taken.map(each => each.choice))
+// Leaves out the lines that are taken or excluded, and frees the accessories of those that are
+// taken.
+fn left_after(taken: Set<Size>, excluded: Set<Size>, cluster: [Prospect]) -> List<Prospect> {
+  claim result == left_of(cluster, Picks.of(taken.keys()), Picks.of(excluded.keys()))
 
-  var left = List<Prospect>(), excluded = Set<Size>()
-  for each in cluster {
-    if taken_ids.has(each.id) { continue }
-    if decided.has(each.choice) or (each.main is some(main) and excluded.has(main)) {
-      excluded.add(each.id)
-    } else if each.main is some(main) and taken_ids.has(main) {
-      left.push(Prospect { ..each, main: none })
-    } else {
-      left.push(each)
-    }
+  var left = List<Prospect>()
+  for at, each in cluster {
+    invariant left == left_of(cluster[..at], Picks.of(taken.keys()), Picks.of(excluded.keys()))
+
+    if taken.has(each.id) or excluded.has(each.id) { continue }
+    left.push(
+      if each.main is some(main) and taken.has(main) {
+        Prospect { ..each, main: none }
+      } else {
+        each
+      }
+    )
   }
 
   left
+}
+
+fn sum_of(goal: Goal, cluster: [Prospect], taken: Set<Size>) -> Int {
+  claim result == value_of(goal, cluster, Picks.of(taken.keys()))
+
+  var sum = 0
+  for at, each in cluster {
+    invariant sum == value_of(goal, cluster[..at], Picks.of(taken.keys()))
+
+    if taken.has(each.id) {
+      sum += if goal is :lowest { each.least } else { each.most }
+    }
+  }
+
+  sum
 }
