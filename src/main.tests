@@ -9,6 +9,7 @@ import server/db { Db, Schema }
 import server/request_search
 import server/scenarios { Reply, TestClient, anonymous, as_user, wait }
 import server/test_db
+import server/two_worlds
 import ./line { Cents, Line }
 import ./samples { item }
 
@@ -435,6 +436,81 @@ test "the pipeline's sums are only exact if each of its quotes is" {
 
     _ = tangled.customer.post("{tangled.path}/close", "")
     expect admin().get("/pipeline").json_at("is_exact") == "true"
+  })
+}
+
+// ## Secrets
+
+// Whatever `cost` is, up to 100, only an acceptance with the thin line has to wait.
+fn lines_that_cost(cost: Cents) -> List<Line> {
+  [
+    item("small", 1000, 2, [(2, 900)], unit_cost: cost, group: "digger"),
+    item("large", 2000, unit_cost: Cents(2 * cost), group: "digger"),
+    item("hammer", 300, unit_cost: cost, requires: "large"),
+    item("teeth", 500, 9, unit_cost: cost, optional: true),
+    item("thin", 1000, 3, unit_cost: Cents(100_000 + cost)),
+  ]
+}
+
+test "no reply or refusal tells a customer the costs or the floor" {
+  set_time_limit(5m)
+  two_worlds.run(with_server, worlds => {
+    deal = start_deal(diggers())
+    _ = worlds.secretly_either(
+      owner: deal.salesperson,
+      outsiders: [deal.customer],
+      () => {
+        set_floor("10")
+        deal.revise(1, lines_that_cost(7), Clock.now() + 10m)
+      },
+      () => {
+        set_floor("33.33")
+        deal.revise(1, lines_that_cost(100), Clock.now() + 10m)
+      },
+    )
+
+    // The customer meets each of the refusals that they can be sent, and each end to a wait.
+    expect refusal(deal.accept(1, [("small", 1)])) == (409, "stale_revision")
+    expect refusal(deal.accept(2, [("crane", 1)])) == (409, "unknown_line")
+    expect refusal(deal.accept(2, [("small", 3)])) == (409, "over_quantity")
+    expect refusal(deal.accept(2, [("hammer", 1)])) == (409, "needs_main_item")
+    expect deal.accept(2, [("small", 1), ("teeth", 2)]).text_at("status") == "ordered"
+    expect refusal(deal.accept(2, [("large", 1)])) == (409, "excluded")
+    for (decider, ending) in [
+      (copy deal.customer, "withdraw"),
+      (admin(), "reject"),
+      (admin(), "approve"),
+    ] {
+      path = address_of(deal.accept(2, [("thin", 1)]))
+      expect refusal(deal.accept(2, [("teeth", 1)])) == (409, "acceptance_waiting")
+      expect deal.customer.get(path).text_at("status") == "waiting"
+      expect decider.post("{path}/{ending}", "").status() == 200
+      expect refusal(deal.customer.post("{path}/withdraw", "")) == (409, "not_waiting")
+    }
+
+    wait(20m)
+    expect refusal(deal.accept(2, [("teeth", 1)])) == (409, "expired")
+    expect deal.customer.post("{deal.path}/close", "").status() == 200
+    expect refusal(deal.accept(2, [("teeth", 1)])) == (409, "closed")
+  })
+}
+
+test "no reply or refusal tells a customer what another has accepted" {
+  set_time_limit(5m)
+  two_worlds.run(with_server, worlds => {
+    deal = start_thin_deal()
+    (_, stranger) = add_account("bo", :customer)
+    path = address_of(
+      worlds.secretly(
+        owner: deal.customer,
+        outsiders: [stranger, anonymous()],
+        () => deal.accept(1, [("thin", 1)]),
+      )
+    )
+
+    expect stranger.post("{path}/withdraw", "").status() == 404
+    expect stranger.post("{deal.path}/close", "").status() == 404
+    expect Deal { ..deal, customer: stranger }.accept(1, [("rich", 1)]).status() == 404
   })
 }
 
