@@ -94,6 +94,7 @@ pub fn Ledger.list(edit self, key: Text, group: Text?) {
 
 pub fn Ledger.order(edit self, key: Text, quantity: Quantity) {
   claim fails == (old self).is_excluded(key)
+  claim if fails refusal { refusal == Refusal { reason: :excluded, line: key } }
   claim if succeeds { @ordered(key) == (old self).ordered(key) + quantity }
   claim every other: Text { other == key or @ordered(other) == (old self).ordered(other) }
   claim every other: Text { @group(other) == (old self).group(other) }

@@ -15,6 +15,7 @@ import ./accounts
 import ./database
 import ./margin
 import ./pipeline
+import ./privacy
 import ./quote { Quote }
 import ./quotes
 

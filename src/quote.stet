@@ -3,7 +3,7 @@ import ./ledger { Ledger }
 import ./line { Quantity }
 import ./offer { Offer }
 import ./order { Floor, OrderLine, Totals, Wanted }
-import ./refusal { Refusal }
+import ./refusal { Reason, Refusal }
 
 // The most lines that all of a quote's revisions may list. It keeps the quote's totals in an Int.
 const max_lines_ever = 5_000
@@ -189,6 +189,9 @@ pub fn Quote.accept(
   claim if fails { identical(self, old self) }
   claim succeeds == ((old self).is_on_offer(revision, now) and (old self).allows(wanted))
 
+  // privacy.stet relies on this, to show that a refusal doesn't depend on a cost.
+  claim if fails refusal { (old self).is_first_fault(refusal, revision, wanted, now) }
+
   // The customer gets just the lines that they asked for, on the quoted terms.
   claim if succeeds {
     result.lines.map(line => (line.key, line.quantity)) == wanted.map((k, n) => (k, n))
@@ -285,6 +288,52 @@ pub spec fn Quote.allows(self, wanted: Wanted) -> Bool {
   }
 }
 
+// Whether `refusal` gives the first thing that's wrong with an acceptance, and nothing more.
+pub spec fn Quote.is_first_fault(
+  self,
+  refusal: Refusal,
+  revision: Int,
+  wanted: Wanted,
+  now: Moment,
+) -> Bool {
+  if @is_closed { return refusal == Refusal { reason: :closed } }
+  if revision != @revision { return refusal == Refusal { reason: :stale_revision } }
+  if @waiting is not none { return refusal == Refusal { reason: :acceptance_waiting } }
+  if @offer.expires_at is some(end) and now >= end {
+    return refusal == Refusal { reason: :expired }
+  }
+
+  entries = wanted.entry_list()
+  if entries.first_where(each => @fault_of(each.key, each.value, wanted) is not none)
+      is some(each) {
+    return refusal.line == some(each.key)
+      and @fault_of(each.key, each.value, wanted) == some(refusal.reason)
+  }
+
+  is_first_clash(refusal, @ledger, entries.map(each => each.key))
+}
+
+pub spec fn Quote.fault_of(self, key: Text, quantity: Int, wanted: Wanted) -> Reason? {
+  line = @offer.lines.get(key) else return :unknown_line
+  if @ledger.ordered(key) + quantity > line.quantity { return :over_quantity }
+  main = line.requires else return none
+  if @ledger.ordered(main) > 0 or wanted.has(main) { none } else { :needs_main_item }
+}
+
+spec fn is_first_clash(refusal: Refusal, ledger: Ledger, keys: [Text]) -> Bool {
+  any at, key in keys {
+    refusal == Refusal { reason: :excluded, line: key }
+      and clashes(ledger, keys, at)
+      and every before in 0..at { not clashes(ledger, keys, before) }
+  }
+}
+
+// Whether the key at that position has an alternative that's ordered, or is listed before it.
+spec fn clashes(ledger: Ledger, keys: [Text], at: Int) -> Bool {
+  key = keys.get(at) else return false
+  ledger.is_excluded(key) or any before in 0..at { ledger.are_alternatives(key, keys[before]) }
+}
+
 // Whether the line is on offer in that quantity, and has the price for all of its units so far.
 spec fn Quote.is_as_quoted(self, line: OrderLine) -> Bool {
   quoted = @offer.lines.get(line.key) else return false
@@ -334,6 +383,10 @@ spec fn go_together(ledger: Ledger, lines: [OrderLine]) -> Bool {
 
 fn with_orders(earlier: Ledger, lines: [OrderLine]) -> Ledger {
   claim succeeds == go_together(earlier, lines)
+  claim if fails refusal {
+    is_first_clash(refusal, earlier, lines.map(line => line.key))
+  }
+
   claim if succeeds { result.follows(earlier) }
   claim if succeeds {
     every key: Text { result.group(key) == earlier.group(key) }
@@ -352,11 +405,15 @@ fn with_orders(earlier: Ledger, lines: [OrderLine]) -> Ledger {
       ledger.ordered(key) == earlier.ordered(key) + units(lines[..at], key)
     }
 
+    invariant every before in 0..at { not clashes(earlier, lines.map(each => each.key), before) }
+
     // This step makes the proof much quicker.
     prove every key: Text {
-      ledger.ordered(key) == 0 or earlier.ordered(key) > 0 or lines.any(other => other.key == key)
+      (ledger.ordered(key) > 0)
+        == (earlier.ordered(key) > 0 or any before in 0..at { lines[before].key == key })
     }
 
+    prove ledger.is_excluded(line.key) == clashes(earlier, lines.map(each => each.key), at)
     ledger.order(line.key, line.quantity)
   }
 
