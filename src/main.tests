@@ -2,6 +2,7 @@
 import error
 import json
 import keys { FakeKeys }
+import random { Rng }
 import sql
 import tasks
 import server/access_test
@@ -10,8 +11,13 @@ import server/request_search
 import server/scenarios { Reply, TestClient, anonymous, as_user, wait }
 import server/test_db
 import server/two_worlds
-import ./line { Cents, Line }
+import ./line { Cents, Line, Quantity }
+import ./offer { Offer }
+import ./order { Floor, OrderLine, Wanted }
+import ./outlook
+import ./refusal { Refusal }
 import ./samples { item }
+import ./standing
 
 with scenarios
 
@@ -436,6 +442,137 @@ test "the pipeline's sums are only exact if each of its quotes is" {
 
     _ = tangled.customer.post("{tangled.path}/close", "")
     expect admin().get("/pipeline").json_at("is_exact") == "true"
+  })
+}
+
+// ## Against a quote in memory
+// The rules are proved, but the routes and the tables around them aren't. So these take each step
+// both on the server and on a Quote that's never saved.
+
+data Accepted { path: Text, lines: List<OrderLine>, status: Text }
+data Model { quote: Quote, floor: Floor = 20, acceptances: List<Accepted> = [] }
+
+fn random_lines(edit rng: Rng) -> List<Line> {
+  var lines = [
+    item("small", 100, 4, [(3, 90)], group: "digger"),
+    item("large", 200, 4, [(2, 170)], group: "digger"),
+    item("used", 80, 3, group: if rng.below(4) == 0 { "digger" } else { none }),
+    item("teeth", 50, 9, [(3, 45), (6, 40)], optional: true),
+    item("bucket", 70, 5, requires: if rng.below(2) == 0 { "large" } else { "teeth" }),
+  ].map(line => Line {
+    ..line,
+    quantity: Quantity(line.quantity + rng.below(3)),
+    unit_price: Cents(line.unit_price + rng.below(20)),
+    unit_cost: Cents(line.unit_price * (50 + rng.below(50)) / 100),
+  })
+
+  if rng.below(2) == 0 {
+    lines.remove(if rng.below(2) == 0 { 0 } else { 2 })
+  }
+
+  lines
+}
+
+fn expect_told(reply: Reply, refused: Refusal) {
+  expect refusal(reply) == (Int(refused.reason.status), "{refused.reason}")
+  if refused.line is some(key) { expect reply.text_at("field") == "lines.{key}" }
+}
+
+fn Model.accept(edit self, deal: Deal, edit rng: Rng) {
+  keys = ["small", "large", "used", "teeth", "bucket"]
+  var wanted = Wanted()
+  for _ in 0..=rng.below(2) { wanted[keys[rng.below(5)]] = Quantity(1 + rng.below(2)) }
+  revision = @quote.revision - if rng.below(10) == 0 { 1 } else { 0 }
+
+  reply = deal.accept(revision, wanted.map((key, quantity) => (key, Int(quantity))))
+  accepted = @quote.accept(revision, wanted, @floor, Clock.now()) catch e {
+    return expect_told(reply, e)
+  }
+
+  status = if accepted.waits { "waiting" } else { "ordered" }
+  expect reply.text_at("status") == status
+  @acceptances.push(Accepted { path: address_of(reply), lines: accepted.lines, status })
+}
+
+fn Model.revise(edit self, deal: Deal, edit rng: Rng) {
+  lines = random_lines(edit rng)
+  expires_at = if rng.below(3) == 0 { some(Clock.now() + 5m) } else { none }
+  reply = deal.revise(@quote.revision, lines, expires_at)
+  @quote.revise(@quote.revision, Offer(lines, expires_at)) catch e { return expect_told(reply, e) }
+  expect reply.status() == 201
+}
+
+fn Model.decide(edit self, deal: Deal, edit rng: Rng) {
+  edit last = @acceptances.last() else return
+  (ending, status) =
+    [("approve", "ordered"), ("reject", "rejected"), ("withdraw", "withdrawn")][rng.below(3)]
+  decider = if ending == "withdraw" { copy deal.customer } else { admin() }
+  reply = decider.post("{last.path}/{ending}", "")
+  (if ending == "approve" { @quote.approve() } else { @quote.drop_waiting() }) catch e {
+    return expect_told(reply, e)
+  }
+
+  expect reply.text_at("status") == status
+  last.status = status
+}
+
+fn Model.expect_same_quote(self, deal: Deal) {
+  shown = deal.salesperson.get(deal.path)
+  expect shown.int_at("revision") == @quote.revision
+    and shown.int_at("ordered_total") == @quote.ordered.price
+  expect shown.json_at("has_waiting_acceptance") == "{@quote.waiting is not none}"
+  expect shown.int_at("lines.size") == @quote.offer.lines.size
+
+  standings = standing.of_lines(@quote)
+  for at, line in @quote.offer.lines.values() {
+    expect shown.text_at("lines.{at}.key") == line.key
+      and shown.int_at("lines.{at}.unit_price") == line.unit_price
+    expect shown.int_at("lines.{at}.ordered") == @quote.ledger.ordered(line.key)
+    expect shown.text_at("lines.{at}.standing") == standings[line.key].name
+  }
+
+  live = if @quote.offer.has_expired(Clock.now()) { none } else { outlook.of(@quote) }
+  expect pipeline_of(deal.salesperson)
+    == if live is some(range) { (1, range.lowest, range.highest) } else { (0, 0, 0) }
+}
+
+fn Accepted.expect_kept(self) {
+  shown = admin().get(@path)
+  expect shown.text_at("status") == @status and shown.int_at("lines.size") == @lines.size
+  expect shown.int_at("total") == @lines.sum(line => line.quantity * line.unit_price)
+  for at, line in @lines.sorted_by(line => line.key[..]) {
+    expect shown.text_at("lines.{at}.key") == line.key
+      and shown.int_at("lines.{at}.quantity") == line.quantity
+    expect shown.int_at("lines.{at}.unit_price") == line.unit_price
+    expect shown.int_at("lines.{at}.unit_cost") == line.unit_cost
+  }
+}
+
+test "the server agrees with a quote in memory, through any mix of steps" {
+  set_time_limit(5m)
+  seed = u64(each(0..10))
+  with_server(() => {
+    var rng = random.new(seed)
+    lines = random_lines(edit rng)
+    deal = start_deal(lines)
+    var model = Model { quote: Quote(Offer(lines)) }
+    for _ in 0..50 {
+      match rng.below(20) {
+        0..=9 => model.accept(deal, edit rng)
+        10..=14 => model.decide(deal, edit rng)
+        15..=17 => model.revise(deal, edit rng)
+        18 => wait(10m)
+        else => {
+          percent = rng.below(40)
+          set_floor("{percent}")
+          model.floor = Floor(percent)
+        }
+      }
+
+      model.expect_same_quote(deal)
+    }
+
+    for accepted in model.acceptances { accepted.expect_kept() }
   })
 }
 
