@@ -83,12 +83,7 @@ pub fn Line.least_for_any(self, ordered: Size) -> Int {
   claim result == @cheapest_order(ordered, @quantity)
 
   var least = @one_order(ordered, ordered + 1)
-  for at, each in @breaks {
-    invariant @cheapest_order(ordered, @quantity) <= least <= @at_once(ordered, ordered + 1)
-    invariant every seen in @breaks[..at] {
-      if ordered < seen.from <= @quantity { least <= @at_once(ordered, seen.from) }
-    }
-
+  for each in @breaks {
     if ordered < each.from <= @quantity { least = min(least, @one_order(ordered, each.from)) }
   }
 
@@ -102,9 +97,8 @@ pub fn Line.most_for_rest(self, ordered: Size) -> Int {
   claim result == @one_by_one(ordered, @quantity)
 
   var most = 0, done: Int = ordered
-  for at, each in @breaks {
+  for each in @breaks {
     invariant ordered <= done < @quantity and most == @one_by_one(ordered, done)
-    invariant every seen in @breaks[..at] { seen.from <= done + 1 or seen.from > @quantity }
 
     if done < each.from <= @quantity {
       proof same_between_breaks(self, ordered, done, each.from - 1)
@@ -156,5 +150,4 @@ pub proof fn splitting_stays_in_range(line: Line, ordered: Size, reached: Int) {
 
   more_is_never_dearer(line, reached, line.quantity)
   singles_are_dearer(line, ordered, reached, reached)
-  singles_add_up(line, ordered, reached, line.quantity)
 }

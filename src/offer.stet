@@ -25,7 +25,6 @@ pub fn Offer.new(lines: [Line], expires_at: Moment? = none) -> Offer {
   var listed = Map<Text, Line>()
   for at, line in lines {
     invariant listed.values() == lines[..at] and are_sound(lines[..at])
-    invariant every key, each in listed { each.key == key and each.has_orderly_breaks() }
 
     if fault_of(line, listed) is some(reason) { fail Refusal { reason, line: line.key } }
     listed[line.key] = line

@@ -26,15 +26,6 @@ spec fn differ_only_in_costs(a: Quote, b: Quote) -> Bool {
     and a.is_closed == b.is_closed
 }
 
-proof fn have_same_terms(a: Quote, b: Quote, key: Text) {
-  require differ_only_in_costs(a, b)
-
-  claim a.offer.lines.has(key) == b.offer.lines.has(key)
-  claim if a.offer.lines.get(key) is some(line) and b.offer.lines.get(key) is some(other) {
-    other == Line { ..line, unit_cost: other.unit_cost }
-  }
-}
-
 // Two quotes that differ only in their costs and their floor refuse an acceptance in the same
 // words, or else both take it.
 pub fn refusal_ignores_costs(
@@ -50,8 +41,6 @@ pub fn refusal_ignores_costs(
 
   prove every key, quantity in wanted {
     a.fault_of(key, quantity, wanted) == b.fault_of(key, quantity, wanted)
-  } by {
-    have_same_terms(a, b, key)
   }
 
   refusal_of(edit a, revision, wanted, floors.0, now)
@@ -97,12 +86,7 @@ proof fn standings_agree(
   spec lines = a.offer.lines.values()
   claim every line in lines[..count] { first.get(line.key) == second.get(line.key) }
 
-  if count > 0 {
-    standings_agree(a, b, first, second, count - 1)
-    prove offer.may_follow(lines[count - 1], lines[..count - 1])
-    prove standing.is_right(a, lines[count - 1], first)
-    prove standing.is_right(b, b.offer.lines.values()[count - 1], second)
-  }
+  if count > 0 { standings_agree(a, b, first, second, count - 1) }
 }
 
 pub proof fn shown_revision_ignores_costs(a: Revision, b: Revision, viewer: User) {

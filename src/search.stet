@@ -158,8 +158,10 @@ fn Search.best_in_cluster(edit self, cluster: [Prospect]) -> Int? {
 
   var values = List<Int>()
   for at, alternative in cluster {
-    invariant @goal == old @goal
+    // Each value is one that some picks reach.
     invariant every value in values { is_reached(@goal, cluster, value) }
+
+    // No alternative that has been tried can do better than all of them.
     invariant every tried in cluster[..at] {
       if tried.choice == choice {
         any value in values { is_unbeaten_with(@goal, cluster, tried.id, value) }
@@ -348,9 +350,7 @@ fn sum_of(goal: Goal, cluster: [Prospect], taken: Set<Size>) -> Int {
   claim result == value_of(goal, cluster, Picks.of(taken.keys()))
 
   var sum = 0
-  for at, each in cluster {
-    invariant sum == value_of(goal, cluster[..at], Picks.of(taken.keys()))
-
+  for each in cluster {
     if taken.has(each.id) {
       sum += if goal is :lowest { each.least } else { each.most }
     }

@@ -7,17 +7,7 @@ proof fn singles_are_dearer(line: Line, ordered: Size, done: Int, total: Int) {
 
   claim line.one_by_one(ordered, done) >= (done - ordered) * line.price_at(total)
 
-  if done > ordered {
-    singles_are_dearer(line, ordered, done - 1, total)
-    more_is_never_dearer(line, done, total)
-  }
-}
-
-proof fn singles_add_up(line: Line, ordered: Int, done: Int, total: Int) {
-  require ordered <= done <= total
-
-  claim line.one_by_one(ordered, total)
-    == line.one_by_one(ordered, done) + line.one_by_one(done, total)
+  if done > ordered { singles_are_dearer(line, ordered, done - 1, total) }
 }
 
 proof fn same_between_breaks(line: Line, ordered: Size, done: Int, total: Int) {
@@ -28,10 +18,7 @@ proof fn same_between_breaks(line: Line, ordered: Size, done: Int, total: Int) {
   claim line.one_by_one(ordered, total)
     == line.one_by_one(ordered, done) + line.at_once(done, total)
 
-  if done < total {
-    same_between_breaks(line, ordered, done, total - 1)
-    prove if done + 1 < total { line.price_at(total - 1) == line.price_at(total) }
-  }
+  if done < total { same_between_breaks(line, ordered, done, total - 1) }
 }
 
 // An order costs more with each unit, until it reaches a break.
@@ -45,10 +32,5 @@ proof fn breaks_are_cheapest(line: Line, ordered: Size, total: Int, least: Int) 
 
   claim least <= line.cheapest_order(ordered, total)
 
-  if total > ordered + 1 {
-    breaks_are_cheapest(line, ordered, total - 1, least)
-    prove if line.breaks.all(each => each.from != total) {
-      line.price_at(total - 1) == line.price_at(total)
-    }
-  }
+  if total > ordered + 1 { breaks_are_cheapest(line, ordered, total - 1, least) }
 }

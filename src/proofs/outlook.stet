@@ -171,7 +171,6 @@ proof fn all_agree(
   claim most_cost(quote, basket) == search.value_of(:highest, prospects, picks)
 
   rules_agree(quote, left, prospects, basket, picks)
-  values_agree(quote, left, prospects, basket, picks, left.size)
 }
 
 // ## The answers
@@ -221,7 +220,6 @@ proof fn highest_carries_over(quote: Quote, left: [Line], prospects: [Prospect],
       is_highest_reached(quote, highest)
     }
   } by {
-    to_basket(quote, left, prospects, picks)
     all_agree(quote, left, prospects, basket_of(left, prospects, picks), picks)
   }
 }
@@ -284,7 +282,6 @@ proof fn bound_carries_over(
       }
     }
   } by {
-    to_basket(quote, left, prospects, picks)
     loose_ones_agree(quote, left, prospects, loose, basket_of(left, prospects, picks), picks)
   }
 }

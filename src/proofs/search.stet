@@ -23,7 +23,6 @@ proof fn nothing_is_due(goal: Goal, prospects: [Prospect]) {
 
   prove if prospects.size > 0 { prospects[0].main is none }
   prove qualify(goal, prospects, Picks()) and value_of(goal, prospects, Picks()) == 0
-  prove every picks: Picks { value_of(goal, prospects, picks) >= 0 }
 }
 
 // Any picks either have one of the choice's alternatives, or would be no worse with one.
@@ -45,20 +44,15 @@ proof fn one_alternative_is_best(
 
   claim is_unbeaten(goal, cluster, found)
 
-  prove every each in cluster {
-    if each.choice == choice { is_unbeaten_with(goal, cluster, each.id, found) }
-  }
-
   if cluster.first_where(each => each.choice == choice and is_due(goal, each)) is some(due) {
     prove every picks: Picks {
       if qualify(goal, cluster, picks) { is_as_good(goal, found, value_of(goal, cluster, picks)) }
     } by {
       if not decide(cluster, picks, choice) {
-        spec more = picks.with_key(due.id)
+        // Picks for the lowest have to make this choice, so these are for the highest.
         prove goal is :highest
+        spec more = picks.with_key(due.id)
         prove qualify(goal, cluster, more)
-        prove value_of(goal, cluster, picks) <= value_of(goal, cluster, more)
-        prove value_of(goal, cluster, more) <= found
       }
     }
   }
@@ -192,12 +186,10 @@ proof fn taking_is_unbeaten(
       is_as_good(goal, value_of(goal, cluster, taken) + value, value_of(goal, cluster, picks))
     }
   } by {
-    prove picks.has_all(taken)
     excluded_is_not_picked(cluster, taken, excluded, picks, cluster.size)
     value_splits(goal, cluster, taken, excluded, picks, picks)
     prove go_together(left, picks)
     prove qualify(goal, left, picks)
-    prove is_as_good(goal, value, value_of(goal, left, picks))
   }
 }
 
@@ -350,6 +342,5 @@ proof fn clusters_add_up(
       .filter(id => is_labeled(id, labels, done))
       .union(second.filter(id => is_labeled(id, labels, one)))
     clusters_are_apart(goal, prospects, labels, done, label, all, first, second)
-    prove qualify(goal, both, all) and value_of(goal, both, all) == total + value
   }
 }
