@@ -4,7 +4,6 @@
 // Whether an acceptance waits does depend on them, as SPEC.md says it must.
 import ./access { User }
 import ./line { Line }
-import ./offer
 import ./order { Floor, Wanted }
 import ./quote { Quote }
 import ./refusal { Refusal }
@@ -58,6 +57,7 @@ fn refusal_of(
   none
 }
 
+// Two quotes that differ only in their costs look the same to a customer.
 pub fn shown_quote_ignores_costs(a: Stored, b: Stored, viewer: User) -> ProofOnly<Bool> {
   proved require viewer.role is :customer
     and a.heading == b.heading

@@ -23,6 +23,12 @@ pub type Quote {
   // Only these two order anything, and nothing reprices what has been ordered.
   claim every pub method except [accept, approve] { @has_ordered([], old self) }
 
+  // Only a revision changes the terms, and only closing ends them.
+  claim every pub method except [revise] {
+    identical(@offer, old @offer) and @revision == old @revision
+  }
+  claim every pub method except [close] { @is_closed == old @is_closed }
+
   // An acceptance isn't altered while it waits, and nor is the offer that it was made on.
   claim every pub method except [approve, drop_waiting] {
     if old @waiting is not none { identical(self, old self) }
