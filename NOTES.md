@@ -3,6 +3,9 @@
 ## Open questions
 SPEC.md leaves these open. Each says what the program does for now.
 
+- **May a customer see that an acceptance waits?** They do, and that tells them that the margin is
+  below the floor. By accepting and withdrawing different mixes of lines, they could work out roughly
+  how thin each line is. Hiding it would take a delay on every acceptance, or a limit on withdrawals.
 - **Does a quantity price count one order, or all of them?** It counts all that has been ordered of
   that line on that quote, including the new units. Earlier orders are never repriced or refunded.
 - **What is the lowest value of a quote, when a customer can always walk away?** It's the cheapest
@@ -25,7 +28,11 @@ SPEC.md leaves these open. Each says what the program does for now.
 5. An accessory is never ordered without its main item.
 6. The pipeline never counts alternatives twice. Its lowest and highest values are ones that the
    customer can really reach, or else it says that they're only bounds.
-7. A customer never sees another customer's quotes, or the dealer's costs and margins.
+7. A customer never sees another customer's quotes, or the dealer's costs and margins, even in a
+   refusal.
+8. A sound revision is accepted, and puts just its own lines on offer. A waiting acceptance can always
+   be approved.
+9. A quote's ordered quantities and totals are those of its orders, and an order never changes.
 
 ## Other rules
 - A line that has been in a group stays in it: a revision may drop the line, but can't list it under

@@ -67,7 +67,10 @@ often a `code` and a `field`. src/refusal.stet lists the codes. Send an `idempot
 an acceptance, so that a retry can't order twice.
 
 ## What's proved, and what isn't
-**Proved,** of the rules that decide each change to a quote (src/quote.stet and what it imports):
+The proofs are about calls that return, so they don't rule out a panic, which fails its request and
+saves nothing. They stop at the database: none of them sees what a statement reads or writes.
+
+**Proved,** of each change to a quote (src/quote.stet and what it imports):
 - Two lines of one group are never both ordered. No revision takes a line out of its group, or
   forgets an order.
 - An acceptance is refused just when its revision is stale, closed or expired, another is waiting, or
@@ -76,14 +79,48 @@ an acceptance, so that a retry can't order twice.
 - Each line is priced at the largest break that its units so far have reached, and buying more never
   makes a unit dearer.
 - An acceptance waits just when the combined margin is below the floor, with no rounding. One that
-  would leave the quote at a loss waits, whatever the floor is.
-- An approval adds the lines at the prices at which they were accepted. Nothing but an acceptance or
-  an approval changes the ordered quantities or totals.
+  would leave the quote at a loss waits, whatever the floor is. Every route passes it the floor that
+  it read in the same transaction (src/main.stet).
+- A waiting acceptance can always be approved or dropped. An approval adds the lines at the prices at
+  which they were accepted. Nothing but an acceptance or an approval changes the ordered quantities or
+  totals.
+- A revision is accepted just when it replaces the current one of an open quote with nothing waiting,
+  and keeps NOTES.md's rules about keys, main items, groups, breaks, ordered quantities and the 5,000
+  lines. Its lines and expiry are then on offer as they were written, and nothing else changes those.
+  The check that breaks are in order, and the reason that a refused revision is given, are only tested.
 
-**Checked by the database** on each write: one ordered line to a group, a line keeps its group, a
-revision isn't edited, an accepted line isn't edited or deleted, a decision is final, and an
-acceptance whose recorded margin is thin becomes an order only with a manager's id on it.
+**Proved,** of what's left of one quote (src/standing.stet and src/outlook.stet, in the terms of
+src/basket.stet). Both leave expiry and waiting aside, and suppose that managers approve.
+- A line stands `open` just when it could be ordered by itself. No acceptance can have one that stands
+  `ordered` or `excluded`. One that `needs_main_item` has a main item that's neither of those.
+- No set of lines that can be ordered is worth more than the highest value, and none that finishes the
+  quote costs less than the lowest. Each line counts at the dearest or the cheapest way to order it.
+- The highest is the value of some lines that are left, no two of which are alternatives. If the
+  values are exact, each is that of lines that can really be ordered together.
+- That a quote's values are exact when they should be is only tested. The search also checks on every
+  call that no line needs its own alternative, and panics if one does.
 
-**Only tested:** loading and saving a quote, and the lock that makes its changes take turns; who may
-call each route, and that costs are hidden; which revisions are refused; retries after a crash; and the
-pipeline. Its values are compared with a model that tries every sequence of orders on small quotes.
+**Proved,** of the dealer's costs (src/privacy.stet): they make no difference to the quote or the
+revision that a customer is shown, and neither they nor the floor make any to whether an acceptance is
+refused, or to the reason and the line that the refusal names. That trusts each route to pass the real
+caller. Whether an acceptance waits does depend on both, as NOTES.md explains.
+
+**Checked by the database** at each commit, whichever program writes:
+- Each line's ordered count, a quote's totals and an acceptance's total are those of the accepted
+  lines. A group has one ordered line, and a line keeps the group that a revision gave it.
+- No revision, quote line, acceptance or accepted line is deleted. A revision or an accepted line isn't
+  edited, an acceptance gains no line later, and only its decision changes, once.
+- An acceptance records the real combined margin. If that's below the floor that it records, it
+  becomes an order only with a manager's id on it.
+
+These add up a quote's orders at each acceptance, which takes about 2 ms, or 10 ms once the quote has
+1,000 orders. The database doesn't check quantity prices, main items or the pipeline's values.
+
+**Only tested:**
+- Loading and saving a quote, its orders and its pipeline values. The server is compared with a quote
+  in memory, through random steps.
+- Reading and setting the floor, the pipeline's sums, and which quotes have expired out of it.
+- The lock that makes a quote's changes take turns, and retries after a crash.
+- Who may call each route, and that a customer can't tell anything of another's acceptance.
+- That the rest of a customer's replies, such as an acceptance or the wording of a refusal, are the
+  same whatever the costs and the floor are.
