@@ -90,7 +90,8 @@ saves nothing. They stop at the database: none of them sees what a statement rea
   The check that breaks are in order, and the reason that a refused revision is given, are only tested.
 
 **Proved,** of what's left of one quote (src/standing.stet and src/outlook.stet, in the terms of
-src/basket.stet). Both leave expiry and waiting aside, and suppose that managers approve.
+src/basket.stet). These suppose that the quote isn't closed, expired or waiting, and that managers
+approve.
 - A line stands `open` just when it could be ordered by itself. No acceptance can have one that stands
   `ordered` or `excluded`. One that `needs_main_item` has a main item that's neither of those.
 - No set of lines that can be ordered is worth more than the highest value, and none that finishes the
