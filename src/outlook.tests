@@ -72,6 +72,20 @@ test "the longest chain and the widest group are exact" {
   expect range_of(List.filled_by(500, i => item("k{i}", Cents(i + 1), group: "g"))) == (1, 500)
 }
 
+test "a quote is exact when only the best of each kind of option needs the large machine" {
+  var lines: List<Line> = [
+    item("small", 30_000, group: "digger"),
+    item("large", 50_000, group: "digger"),
+  ]
+  for i in 0..14 {
+    lines.push(item("basic{i}", 100, group: "option{i}"))
+    lines.push(item("better{i}", 200, group: "option{i}"))
+    lines.push(item("best{i}", 300, group: "option{i}", requires: "large"))
+  }
+
+  expect range_of(lines) == (31_400, 54_200)
+}
+
 // ## Against a slow model
 // The model knows nothing of groups, main items or breaks. It places every sequence of orders that
 // the quote accepts, and notes the value of each that finishes the quote.
