@@ -1,5 +1,5 @@
 import random { Rng }
-import ./line { Cents, Line, Quantity }
+import ./line { Cents, Key, Line, Quantity }
 import ./offer { Offer }
 import ./samples { item }
 
@@ -164,4 +164,58 @@ test "the outlook agrees with trying every order, through orders and revisions" 
 test "bounds that aren't exact say so, and still count a group once" {
   quote = Quote(Offer([item("a", 1, group: "g"), item("b", 2, group: "g"), item("c", 4)]))
   expect of(quote, max_steps: 1) == Outlook { lowest: 0, highest: 6, is_exact: false }
+}
+
+// ## When the values have to be exact
+// The claims let the search give up on any quote, so this holds it to what NOTES.md promises.
+
+// Whether the line at `at` is in the group, or its main item is, and so on.
+fn hangs_on(lines: [Line], main_items: Map<Text, Int>, at: Int, group: Text) -> Bool {
+  var line = copy lines[at]
+  while line.group != some(group) {
+    if line.requires is none { return false }
+    line = lines[main_items[line.group else panic("each line has a group")]]
+  }
+
+  true
+}
+
+// Returns 500 lines, in which each group has at most one main item. Any number of its alternatives
+// may need that. The groups form stars, chains, trees and rings, and their lines may be
+// interleaved.
+fn random_untangled_lines(edit rng: Rng) -> List<Line> {
+  width = [1, 2, 2, 3, 3, 5, 20, 250][rng.below(8)]
+  scatter = [1, 1, 2, 4, 500][rng.below(5)]
+  reach = [1, 2, 4, 10, 500][rng.below(5)]
+  is_star = rng.below(4) == 0
+  (needs_main, is_optional) = (rng.between(2, 10), rng.below(10))
+  optional_groups = List.filled_by(500, _ => rng.below(10) < is_optional)
+
+  var lines = List<Line>(), main_items = Map<Text, Int>()
+  for at in 0..500 {
+    number = (at / width + rng.below(scatter)) % 500.ceil_div(width)
+    group = "g{number}"
+    var line =
+      item("k{at}", Cents(rng.below(100)), optional: optional_groups[number], group: Key(group))
+    if at > 0 and rng.below(10) < needs_main {
+      step = rng.below(min(at, reach * width))
+      main = main_items.get(group) else (if is_star { step } else { at - 1 - step })
+      if not hangs_on(lines, main_items, main, group) {
+        main_items[group] = main
+        line.requires = lines[main].key
+      }
+    }
+
+    lines.push(line)
+  }
+
+  lines
+}
+
+test "the values are exact whenever each group has one main item or none" {
+  set_time_limit(120s)
+  for seed in 0..300 {
+    var rng = random.new(u64(seed))
+    expect of(Quote(Offer(random_untangled_lines(edit rng))))?.is_exact == true
+  }
 }
