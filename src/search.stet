@@ -107,7 +107,11 @@ pub spec fn is_unbeaten(goal: Goal, prospects: [Prospect], value: Int) -> Bool {
 
 // ## The search
 
-type Search { goal: Goal, steps_left: Int }
+// Different alternatives often leave the same cluster behind, so each one's value is kept.
+type Search { goal: Goal, steps_left: Int, known: Map<List<Prospect>, Int> = Map() }
+  claim every cluster, value in @known {
+    is_reached(@goal, cluster, value) and is_unbeaten(@goal, cluster, value)
+  }
 
 // Returns none if the steps run out.
 // allow(may-not-terminate): each level takes at least one line, and an offer has at most 500.
@@ -151,6 +155,8 @@ fn Search.best_in_cluster(edit self, cluster: [Prospect]) -> Int? {
     is_reached(@goal, cluster, value) and is_unbeaten(@goal, cluster, value)
   }
 
+  if @known.get(cluster) is some(value) { return value }
+
   choice = @next_choice(cluster) else {
     proof nothing_is_due(@goal, cluster)
     return 0
@@ -177,6 +183,7 @@ fn Search.best_in_cluster(edit self, cluster: [Prospect]) -> Int? {
 
   found = try if @goal is :lowest { values.min() } else { values.max() }
   proof one_alternative_is_best(@goal, cluster, choice, values, found)
+  @known[cluster] = found
   found
 }
 
