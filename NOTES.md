@@ -53,6 +53,7 @@ SPEC.md leaves these open. Each says what the program does for now.
   each break as late as possible.
 - If many groups have alternatives that hang on different main items, the exact values can take too
   long to find. The pipeline then gives `is_exact: false`, a lowest of 0, and a highest that ignores
-  main items but still counts each group once. That never happens if each group has one main item or none.
+  main items but still counts each group once. That never happens if each group has one main item or
+  none, whether all of its alternatives need that item or only some.
 - A revision has at most 500 lines, and a quote 5,000 different ones. A line has at most 20 breaks and
   100,000 units, at up to 10,000,000,000 cents each.

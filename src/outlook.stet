@@ -15,9 +15,9 @@ import ./standing
 // `highest` is the dearest. If `is_exact` is false, they're only bounds on those.
 pub data Outlook { lowest: Int, highest: Int, is_exact: Bool = true }
 
-// Some quotes are as hard as any puzzle, so a search has to end somewhere. If each group's
-// alternatives share their main item, it takes at most the square of the number of lines.
-const default_steps = 500_000
+// Some quotes are as hard as any puzzle, so a search has to end somewhere. If each group has one
+// main item or none, the longest that's known takes about twice the square of the number of lines.
+const default_steps = 750_000
 
 // Returns none if nothing more can be ordered. A waiting acceptance isn't an order yet, so its
 // lines count like any others.

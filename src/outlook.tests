@@ -86,6 +86,29 @@ test "a quote is exact when only the best of each kind of option needs the large
   expect range_of(lines) == (31_400, 54_200)
 }
 
+test "a quote is exact when its options have grades of accessory too, optional or not" {
+  (optional_digger, optional_arm) = (each(false, true), each(false, true))
+  var lines: List<Line> = [
+    item("small", 30_000, optional: optional_digger, group: "digger"),
+    item("large", 50_000, optional: optional_digger, group: "digger"),
+  ]
+
+  for i in 0..20 {
+    lines.push(item("short{i}", 10, optional: optional_arm, group: "arm{i}"))
+    lines.push(item("long{i}", 20, optional: optional_arm, group: "arm{i}", requires: "large"))
+  }
+
+  for kind in ["hose", "pin"] {
+    for i in 0..20 {
+      lines.push(item("basic-{kind}{i}", 100, group: "{kind}{i}"))
+      lines.push(item("better-{kind}{i}", 200, group: "{kind}{i}"))
+      lines.push(item("fitted-{kind}{i}", 50, group: "{kind}{i}", requires: "short{i}"))
+    }
+  }
+
+  expect range_of(lines) == (if optional_digger { 2_200 } else { 32_200 }, 58_400)
+}
+
 // ## Against a slow model
 // The model knows nothing of groups, main items or breaks. It places every sequence of orders that
 // the quote accepts, and notes the value of each that finishes the quote.
@@ -218,4 +241,17 @@ test "the values are exact whenever each group has one main item or none" {
     var rng = random.new(u64(seed))
     expect of(Quote(Offer(random_untangled_lines(edit rng))))?.is_exact == true
   }
+}
+
+test "the longest ring of groups is exact" {
+  is_optional = List.filled_by(250, i => i % 2 == 0)
+  plain =
+    List.filled_by(250, i => item("plain{i}", 1, optional: is_optional[i], group: Key("g{i}")))
+  fitted = List.filled_by(250, i => Line {
+    ..plain[i],
+    key: Key("fitted{i}"),
+    requires: plain[(i + 249) % 250].key,
+  })
+
+  expect range_of(plain + fitted) == (125, 250)
 }

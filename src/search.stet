@@ -114,7 +114,7 @@ type Search { goal: Goal, steps_left: Int, known: Map<List<Prospect>, Int> = Map
   }
 
 // Returns none if the steps run out.
-// allow(may-not-terminate): each level takes at least one line, and an offer has at most 500.
+// allow(may-not-terminate): each level settles at least one line, and an offer has at most 500.
 fn Search.best(edit self, prospects: [Prospect]) -> Int? {
   proved require are_in_order(prospects)
   claim @goal == old @goal
@@ -181,6 +181,13 @@ fn Search.best_in_cluster(edit self, cluster: [Prospect]) -> Int? {
     values.push(try @best_with(alternative, cluster))
   }
 
+  if is_skippable(@goal, cluster, choice) {
+    @steps_left -= cluster.size
+    if @steps_left < 0 { return none }
+
+    values.push(try @best_without(choice, cluster))
+  }
+
   found = try if @goal is :lowest { values.min() } else { values.max() }
   proof one_alternative_is_best(@goal, cluster, choice, values, found)
   @known[cluster] = found
@@ -199,33 +206,85 @@ fn Search.best_with(edit self, wanted: Prospect, cluster: [Prospect]) -> Int? {
   excluded = excluded_by(taken, decided, cluster)
   spec picked = Picks.of(taken.keys())
   spec dropped = Picks.of(excluded.keys())
-  proof left_is_in_order(cluster, picked, dropped)
+  spec settled = Choices.of(decided.keys())
+  proof left_is_in_order(cluster, picked, settled, dropped)
 
   value = sum_of(@goal, cluster, taken)
   rest = try @best(left_after(taken, excluded, cluster))
-  proof taking_is_reached(@goal, cluster, picked, dropped, rest)
-  proof taking_is_unbeaten(@goal, cluster, wanted.id, picked, dropped, rest)
+  proof taking_is_reached(@goal, cluster, picked, settled, dropped, rest)
+  proof taking_is_unbeaten(@goal, cluster, wanted.id, picked, settled, dropped, rest)
   value + rest
 }
 
-// Returns a choice from which the best answer takes something. For the lowest, that's one that can
-// be made now and isn't optional. For the highest it's any that can be made now, since no price is
-// negative. A lone line goes first, as it needs no search, and then the choice with the most
-// alternatives, as it's likeliest to split the cluster.
+// The best that can be done if none of an optional choice's alternatives is taken.
+fn Search.best_without(edit self, choice: Size, cluster: [Prospect]) -> Int? {
+  proved require are_in_order(cluster) and is_skippable(@goal, cluster, choice)
+  claim @goal == old @goal
+  claim if result is some(value) {
+    is_reached(@goal, cluster, value) and is_unbeaten_without(@goal, cluster, choice, value)
+  }
+
+  (taken, decided) = (Set<Size>(), Set.of([choice]))
+  excluded = excluded_by(taken, decided, cluster)
+  spec picked = Picks.of(taken.keys())
+  spec dropped = Picks.of(excluded.keys())
+  spec settled = Choices.of(decided.keys())
+  proof left_is_in_order(cluster, picked, settled, dropped)
+
+  rest = try @best(left_after(taken, excluded, cluster))
+  proof taking_is_reached(@goal, cluster, picked, settled, dropped, rest)
+  proof skipping_is_unbeaten(@goal, cluster, choice, picked, settled, dropped, rest)
+  rest
+}
+
+// Whether the best answer might take none of the choice. No price is negative, so skipping one
+// can't raise the highest.
+fn is_skippable(goal: Goal, cluster: [Prospect], choice: Size) -> Bool {
+  goal is :lowest and cluster.all(each => each.choice != choice or each.is_optional)
+}
+
+// Returns the choice to make next, or none if nothing is due. For the lowest, a line is due if it
+// can be taken now and isn't optional. For the highest, any that can be taken now is.
 fn Search.next_choice(self, cluster: [Prospect]) -> Size? {
   claim if result is some(choice) {
-    any each in cluster { each.choice == choice and is_due(@goal, each) }
+    is_skippable(@goal, cluster, choice)
+      or any each in cluster { each.choice == choice and is_due(@goal, each) }
   }
 
   claim if result is none {
     every each in cluster { not is_due(@goal, each) }
   }
 
+  due = cluster.filter(each => each.main is none and (@goal is :highest or not each.is_optional))
+  if due.is_empty() { return none }
+  if top_choice(cluster) is some(top)
+      and (due.any(each => each.choice == top) or is_skippable(@goal, cluster, top)) {
+    return top
+  }
+
+  // A lone line goes first, as it needs no search, and then the choice with the most alternatives,
+  // as it's likeliest to split the cluster.
   var sizes = Map<Size, Int>()
   for each in cluster { sizes.increment(each.choice) }
-
-  due = cluster.filter(each => each.main is none and (@goal is :highest or not each.is_optional))
   due.max_by(each => (sizes[each.choice] == 1, sizes[each.choice]))?.choice
+}
+
+// Returns the choice that the rest of the cluster hangs on, or none if some choice's alternatives
+// lead up to different ones. Making it first leaves each branch below it in one of a few states,
+// and those are only solved once. Making a lower one first could leave any mix of the branches.
+fn top_choice(cluster: [Prospect]) -> Size? {
+  var roots = Map<Size, Size>()  // For each id, the choice at the end of its chain of main items.
+  var above = Map<Size, Size>()  // The same for each choice that has an accessory in it.
+  for each in cluster {
+    root = if each.main is some(main) { roots[main] } else { each.choice }
+    roots[each.id] = root
+    if each.main is not none and above.get_or_insert(each.choice, root) != root { return none }
+  }
+
+  // If choices hang on each other in a ring, this stops at one of those.
+  var top = cluster[0].choice
+  for _ in 0..above.size { top = above.get(top) else break }
+  top
 }
 
 // Returns the label of each id's cluster. Lines are in one cluster if they're alternatives, or if
@@ -304,14 +363,15 @@ fn with_main_items(wanted: Prospect, cluster: [Prospect]) -> (Set<Size>, Set<Siz
   (taken, decided)
 }
 
-// Returns the ids of the taken lines' alternatives, and of whatever needed those.
+// Returns the ids of the decided choices' lines that weren't taken, and of whatever needed those.
 fn excluded_by(taken: Set<Size>, decided: Set<Size>, cluster: [Prospect]) -> Set<Size> {
   proved require are_in_order(cluster)
-  proved require every choice: Size {
-    decided.has(choice) == decide(cluster, Picks.of(taken.keys()), choice)
-  }
-
-  claim are_excluded(cluster, Picks.of(taken.keys()), Picks.of(result.keys()))
+  claim are_excluded(
+    cluster,
+    Picks.of(taken.keys()),
+    Choices.of(decided.keys()),
+    Picks.of(result.keys()),
+  )
 
   var excluded = Set<Size>()
   for at, each in cluster {

@@ -16,6 +16,15 @@ spec fn is_unbeaten_with(goal: Goal, prospects: [Prospect], id: Size, value: Int
   }
 }
 
+spec fn is_unbeaten_without(goal: Goal, prospects: [Prospect], choice: Size, value: Int) -> Bool {
+  opaque
+  every picks: Picks {
+    if qualify(goal, prospects, picks) and not decide(prospects, picks, choice) {
+      is_as_good(goal, value, value_of(goal, prospects, picks))
+    }
+  }
+}
+
 proof fn nothing_is_due(goal: Goal, prospects: [Prospect]) {
   require are_in_order(prospects) and every each in prospects { not is_due(goal, each) }
 
@@ -25,7 +34,8 @@ proof fn nothing_is_due(goal: Goal, prospects: [Prospect]) {
   prove qualify(goal, prospects, Picks()) and value_of(goal, prospects, Picks()) == 0
 }
 
-// Any picks either have one of the choice's alternatives, or would be no worse with one.
+// Any picks have one of the choice's alternatives, or would be no worse with one, or else skipping
+// it has been tried too.
 proof fn one_alternative_is_best(
   goal: Goal,
   cluster: [Prospect],
@@ -34,7 +44,8 @@ proof fn one_alternative_is_best(
   found: Int,
 ) {
   require are_in_order(cluster)
-    and any each in cluster { each.choice == choice and is_due(goal, each) }
+  require (any each in cluster { each.choice == choice and is_due(goal, each) })
+    or any value in values { is_unbeaten_without(goal, cluster, choice, value) }
   require every value in values { is_as_good(goal, found, value) }
   require every each in cluster {
     if each.choice == choice {
@@ -67,12 +78,13 @@ spec fn is_least_with(cluster: [Prospect], id: Size, taken: Picks) -> Bool {
   }
 }
 
-spec fn are_excluded(cluster: [Prospect], taken: Picks, excluded: Picks) -> Bool {
+type Choices = SpecSet<Size>
+
+spec fn are_excluded(cluster: [Prospect], taken: Picks, decided: Choices, excluded: Picks) -> Bool {
   every each in cluster {
     excluded.has(each.id)
       == (not taken.has(each.id)
-        and (decide(cluster, taken, each.choice)
-          or (each.main is some(main) and excluded.has(main))))
+        and (decided.has(each.choice) or (each.main is some(main) and excluded.has(main))))
   }
 }
 
@@ -96,8 +108,8 @@ spec fn left_of(cluster: [Prospect], taken: Picks, excluded: Picks) -> [Prospect
     .map(each => freed(each, taken))
 }
 
-proof fn left_is_in_order(cluster: [Prospect], taken: Picks, excluded: Picks) {
-  require are_in_order(cluster) and are_excluded(cluster, taken, excluded)
+proof fn left_is_in_order(cluster: [Prospect], taken: Picks, decided: Choices, excluded: Picks) {
+  require are_in_order(cluster) and are_excluded(cluster, taken, decided, excluded)
 
   claim are_in_order(left_of(cluster, taken, excluded))
 }
@@ -122,12 +134,23 @@ proof fn taking_is_reached(
   goal: Goal,
   cluster: [Prospect],
   taken: Picks,
+  decided: Choices,
   excluded: Picks,
   value: Int,
 ) {
   require are_in_order(cluster)
     and go_together(cluster, taken)
-    and are_excluded(cluster, taken, excluded)
+    and are_excluded(cluster, taken, decided, excluded)
+
+  // A choice is decided by taking one of its lines, or by skipping it if it's optional.
+  require every each in cluster {
+    if decided.has(each.choice) {
+      each.is_optional or decide(cluster, taken, each.choice)
+    } else {
+      not taken.has(each.id)
+    }
+  }
+
   require is_reached(goal, left_of(cluster, taken, excluded), value)
 
   claim is_reached(goal, cluster, value_of(goal, cluster, taken) + value)
@@ -148,12 +171,17 @@ proof fn taking_is_reached(
 proof fn excluded_is_not_picked(
   cluster: [Prospect],
   taken: Picks,
+  decided: Choices,
   excluded: Picks,
   picks: Picks,
   below: Int,
 ) {
-  require are_in_order(cluster) and are_excluded(cluster, taken, excluded)
-  require go_together(cluster, picks) and picks.has_all(taken) and 0 <= below <= cluster.size
+  require are_in_order(cluster) and are_excluded(cluster, taken, decided, excluded)
+  require go_together(cluster, picks) and 0 <= below <= cluster.size
+  require every each in cluster {
+    if decided.has(each.choice) and picks.has(each.id) { taken.has(each.id) }
+  }
+
   decreases below
 
   claim every at in 0..below {
@@ -161,7 +189,7 @@ proof fn excluded_is_not_picked(
   }
 
   if below > 0 {
-    excluded_is_not_picked(cluster, taken, excluded, picks, below - 1)
+    excluded_is_not_picked(cluster, taken, decided, excluded, picks, below - 1)
   }
 }
 
@@ -170,12 +198,14 @@ proof fn taking_is_unbeaten(
   cluster: [Prospect],
   id: Size,
   taken: Picks,
+  decided: Choices,
   excluded: Picks,
   value: Int,
 ) {
   require are_in_order(cluster)
     and is_least_with(cluster, id, taken)
-    and are_excluded(cluster, taken, excluded)
+    and are_excluded(cluster, taken, decided, excluded)
+  require every choice: Size { decided.has(choice) == decide(cluster, taken, choice) }
   require is_unbeaten(goal, left_of(cluster, taken, excluded), value)
 
   claim is_unbeaten_with(goal, cluster, id, value_of(goal, cluster, taken) + value)
@@ -186,7 +216,36 @@ proof fn taking_is_unbeaten(
       is_as_good(goal, value_of(goal, cluster, taken) + value, value_of(goal, cluster, picks))
     }
   } by {
-    excluded_is_not_picked(cluster, taken, excluded, picks, cluster.size)
+    excluded_is_not_picked(cluster, taken, decided, excluded, picks, cluster.size)
+    value_splits(goal, cluster, taken, excluded, picks, picks)
+    prove go_together(left, picks)
+    prove qualify(goal, left, picks)
+  }
+}
+
+proof fn skipping_is_unbeaten(
+  goal: Goal,
+  cluster: [Prospect],
+  choice: Size,
+  taken: Picks,
+  decided: Choices,
+  excluded: Picks,
+  value: Int,
+) {
+  require are_in_order(cluster) and are_excluded(cluster, taken, decided, excluded)
+  require every id: Size { not taken.has(id) and decided.has(id) == (id == choice) }
+  require is_unbeaten(goal, left_of(cluster, taken, excluded), value)
+
+  claim value_of(goal, cluster, taken) == 0 and is_unbeaten_without(goal, cluster, choice, value)
+
+  spec left = left_of(cluster, taken, excluded)
+  prove value_of(goal, cluster, taken) == 0
+  prove every picks: Picks {
+    if qualify(goal, cluster, picks) and not decide(cluster, picks, choice) {
+      is_as_good(goal, value, value_of(goal, cluster, picks))
+    }
+  } by {
+    excluded_is_not_picked(cluster, taken, decided, excluded, picks, cluster.size)
     value_splits(goal, cluster, taken, excluded, picks, picks)
     prove go_together(left, picks)
     prove qualify(goal, left, picks)
