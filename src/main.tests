@@ -62,6 +62,14 @@ test "only a manager hands out tokens, and a new token ends the last one" {
   })
 }
 
+test "the admin's token is a setting, so no manager is told that it was replaced" {
+  with_server(() => {
+    (_, max) = add_account("max", :manager)
+    for manager in [max, admin()] { expect manager.post("/accounts/1/token", "").status() == 409 }
+    expect admin().get("/margin-floor").status() == 200
+  })
+}
+
 test "only sellers list the customers" {
   with_server(() => {
     (_, sam) = add_account("sam", :salesperson)
