@@ -259,5 +259,15 @@ pub Migrations is db.Schema {
           where q.id = new.quote_id)
         """,
     ),
+
+    // The admin signs in with ADMIN_TOKEN, so a stored token would be a second one.
+    db.step(
+      "admin_has_no_stored_token",
+      """
+        update account set token_hash = null where id = 1;
+        alter table account
+          add constraint admin_has_no_stored_token check (id <> 1 or token_hash is null)
+        """,
+    ).ignorable(),
   ]
 }

@@ -70,6 +70,26 @@ test "the admin's token is a setting, so no manager is told that it was replaced
   })
 }
 
+test "each account has just one token that works, whether or not a new one was handed out" {
+  with_server(() => {
+    (_, max) = add_account("max", :manager)
+    for (id, before) in [(1, admin())] + Role.all.map(role => add_account(role.name, role)) {
+      reply = max.post("/accounts/{id}/token", "")
+      if reply.status() == 201 {
+        expect with_token("after", reply.text_at("token")).get("/quotes").status() == 200
+        expect before.get("/quotes").status() == 401
+      } else {
+        expect id == 1 and before.get("/quotes").status() == 200
+      }
+    }
+
+    expect_refused_by(
+      "admin_has_no_stored_token",
+      "update account set token_hash = 'x' where id = 1",
+    )
+  })
+}
+
 test "only sellers list the customers" {
   with_server(() => {
     (_, sam) = add_account("sam", :salesperson)
@@ -888,5 +908,17 @@ test "orders from before the database checked its totals are carried over" {
   test_db.run(main, earlier, inserts: [saved], () => {
     expect test_db.rows("select quote_id from acceptance_line") == [[some("2")]]
     expect_refused_by("accepted_line_is_final", "update acceptance_line set description = 'x'")
+  })
+}
+
+test "a token that was stored for the admin is ended, and the others are kept" {
+  earlier = database.Migrations.steps[..17]
+  saved: Sql = """
+    update account set token_hash = 'x';
+    insert into account (name, role, token_hash) values ('max', 'manager', 'y')
+    """
+
+  test_db.run(main, earlier, inserts: [saved], () => {
+    expect test_db.rows("select name from account where token_hash is not null") == [[some("max")]]
   })
 }
