@@ -41,7 +41,7 @@ only their own quotes, and managers reach all of them. Customers aren't shown co
 | Route | Who | What it does |
 |-|-|-|
 | `POST /accounts` | Manager | Adds a `name` with a `role`: `customer`, `salesperson` or `manager` |
-| `POST /accounts/:id/token` | Manager | Returns a new bearer token, and ends the last one |
+| `POST /accounts/:id/token` | Manager | Returns a new bearer token, and ends the last one. Account 1's is ADMIN_TOKEN, so it's refused |
 | `GET /customers` | Seller | Lists the customers |
 | `GET /margin-floor` | Seller | Shows the floor's `percent`, which starts at 20 |
 | `PUT /margin-floor` | Manager | Sets it |
