@@ -270,6 +270,7 @@ proof fn bound_carries_over(
   prove every basket: Basket {
     if can_order(quote, basket) { most_cost(quote, basket) <= highest }
   } by {
+    // A basket is some picks, which still go together once their main items are ignored.
     to_picks(quote, left, prospects, basket)
     loose_ones_agree(quote, left, prospects, loose, basket, picks_of(left, prospects, basket))
   }

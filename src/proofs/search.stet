@@ -239,7 +239,6 @@ proof fn skipping_is_unbeaten(
   claim value_of(goal, cluster, taken) == 0 and is_unbeaten_without(goal, cluster, choice, value)
 
   spec left = left_of(cluster, taken, excluded)
-  prove value_of(goal, cluster, taken) == 0
   prove every picks: Picks {
     if qualify(goal, cluster, picks) and not decide(cluster, picks, choice) {
       is_as_good(goal, value, value_of(goal, cluster, picks))
