@@ -72,7 +72,8 @@ saves nothing. They stop at the database: none of them sees what a statement rea
 
 **Proved,** of each change to a quote (src/quote.stet and what it imports):
 - Two lines of one group are never both ordered. No revision takes a line out of its group, or
-  forgets an order.
+  forgets an order. Lines and groups are known by their keys, so the same goods under a new key and
+  outside the group aren't covered.
 - An acceptance is refused just when its revision is stale, closed or expired, another is waiting, or
   a line isn't on offer in that quantity, lacks its main item, or has an alternative that's ordered or
   in the same acceptance. A refusal changes nothing.
@@ -98,8 +99,9 @@ approve.
   quote costs less than the lowest. Each line counts at the dearest or the cheapest way to order it.
 - The highest is the value of some lines that are left, no two of which are alternatives. If the
   values are exact, each is that of lines that can really be ordered together.
-- That a quote's values are exact when they should be is only tested. The search also checks on every
-  call that no line needs its own alternative, and panics if one does.
+- The proofs would let any quote be marked as not exact, with a lowest of 0. That it's exact if each
+  group has one main item or none is only tested, on random quotes of 500 lines.
+- The search checks on every call that no line needs its own alternative, and panics if one does.
 
 **Proved,** of the dealer's costs (src/privacy.stet): they make no difference to the quote or the
 revision that a customer is shown, and neither they nor the floor make any to whether an acceptance is
@@ -113,15 +115,19 @@ caller. Whether an acceptance waits does depend on both, as NOTES.md explains.
   edited, an acceptance gains no line later, and only its decision changes, once.
 - An acceptance records the real combined margin. If that's below the floor that it records, it
   becomes an order only with a manager's id on it.
+- The admin has no token but ADMIN_TOKEN.
 
-These add up a quote's orders at each acceptance, which takes about 2 ms, or 10 ms once the quote has
-1,000 orders. The database doesn't check quantity prices, main items or the pipeline's values.
+These add up a quote's accepted lines at each acceptance, even withdrawn ones. That takes about 2 ms,
+or 10 ms once the quote has 1,000 small orders, and 300 ms at 200,000 accepted lines. The database
+doesn't check an order's prices, quantities or main items against the quote, that the floor it records
+was the real one, or the pipeline's values.
 
 **Only tested:**
 - Loading and saving a quote, its orders and its pipeline values. The server is compared with a quote
   in memory, through random steps.
 - Reading and setting the floor, the pipeline's sums, and which quotes have expired out of it.
 - The lock that makes a quote's changes take turns, and retries after a crash.
-- Who may call each route, and that a customer can't tell anything of another's acceptance.
+- Who may call each route, that a new token ends the last, and that a customer can't tell anything of
+  another's acceptance.
 - That the rest of a customer's replies, such as an acceptance or the wording of a refusal, are the
   same whatever the costs and the floor are.
