@@ -6,6 +6,17 @@ SPEC.md leaves these open. Each says what the program does for now.
 - **May a customer see that an acceptance waits?** They do, and that tells them that the margin is
   below the floor. By accepting and withdrawing different mixes of lines, they could work out roughly
   how thin each line is. Hiding it would take a delay on every acceptance, or a limit on withdrawals.
+- **Who vouches for a cost?** The salesperson who writes the line. So by revising its cost to 0, they
+  can have a thin line ordered without a manager. The revision records who did it. The alternative is
+  a list of costs that only managers change.
+- **May a manager sign in as a customer?** They can, since they hand out each token. An order that they
+  place that way looks like the customer's. The alternative is to send tokens straight to their owners.
+- **How often may a customer accept and withdraw?** Without limit. Each time adds to the quote's
+  history, which slows its later changes, and a waiting acceptance holds off any revision.
+- **Is an expired quote live while an acceptance waits?** No, so the pipeline leaves it out, though a
+  manager can still approve that acceptance. The alternative is to count just the waiting lines.
+- **Will bounds do for a very tangled quote?** They do for now, as the rule on `is_exact` below says.
+  Its lowest of 0 then goes into the report's sum. The alternative is to refuse such a revision.
 - **Does a quantity price count one order, or all of them?** It counts all that has been ordered of
   that line on that quote, including the new units. Earlier orders are never repriced or refunded.
 - **What is the lowest value of a quote, when a customer can always walk away?** It's the cheapest
@@ -33,6 +44,7 @@ SPEC.md leaves these open. Each says what the program does for now.
 8. A sound revision is accepted, and puts just its own lines on offer. A waiting acceptance can always
    be approved.
 9. A quote's ordered quantities and totals are those of its orders, and an order never changes.
+10. An account has at most one token that works.
 
 ## Other rules
 - A line that has been in a group stays in it: a revision may drop the line, but can't list it under
