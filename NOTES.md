@@ -1,34 +1,7 @@
 # Notes
 
 ## Open questions
-SPEC.md leaves these open. Each says what the program does for now.
-
-- **May a customer see that an acceptance waits?** They do, and that tells them that the margin is
-  below the floor. By accepting and withdrawing different mixes of lines, they could work out roughly
-  how thin each line is. Hiding it would take a delay on every acceptance, or a limit on withdrawals.
-- **Who vouches for a cost?** The salesperson who writes the line. So by revising its cost to 0, they
-  can have a thin line ordered without a manager. The revision records who did it. The alternative is
-  a list of costs that only managers change.
-- **May a manager sign in as a customer?** They can, since they hand out each token. An order that they
-  place that way looks like the customer's. The alternative is to send tokens straight to their owners.
-- **How often may a customer accept and withdraw?** Without limit. Each time adds to the quote's
-  history, which slows its later changes, and a waiting acceptance holds off any revision.
-- **Is an expired quote live while an acceptance waits?** No, so the pipeline leaves it out, though a
-  manager can still approve that acceptance. The alternative is to count just the waiting lines.
-- **Will bounds do for a very tangled quote?** They do for now, as the rule on `is_exact` below says.
-  Its lowest of 0 then goes into the report's sum. The alternative is to refuse such a revision.
-- **Does a quantity price count one order, or all of them?** It counts all that has been ordered of
-  that line on that quote, including the new units. Earlier orders are never repriced or refunded.
-- **What is the lowest value of a quote, when a customer can always walk away?** It's the cheapest
-  way to finish the quote: all of each line that isn't optional, and one alternative from each group
-  that isn't optional. An accessory only has to be taken if its main item is.
-- **What is the combined margin?** (price − cost) / price, over all of the quote's orders and the new
-  acceptance. So once a manager has let it fall, each acceptance waits until one lifts it to the floor.
-- **What may happen while an acceptance waits?** Nothing else on that quote: no acceptance, revision
-  or closing. So the manager approves exactly the prices and the margin that they see. The customer
-  can withdraw it.
-- **What makes a line the same line in another revision?** Its `key`. The same goods under a new key
-  and outside the group are a new line, which the program can't tell from any other.
+None.
 
 ## Rules that must always hold
 1. Two alternatives from one group are never both ordered, even across revisions.
@@ -47,6 +20,8 @@ SPEC.md leaves these open. Each says what the program does for now.
 10. An account has at most one token that works.
 
 ## Other rules
+- A line is the same line in another revision if it has the same `key`. The same goods under a new key
+  and outside the group are a new line.
 - A line that has been in a group stays in it: a revision may drop the line, but can't list it under
   another group or none. A line may join a group, unless it and one of the group are both ordered.
 - An order for part of an alternative decides its group. The rest of that line stays open.
@@ -55,17 +30,33 @@ SPEC.md leaves these open. Each says what the program does for now.
   revision makes an ordered line an accessory, only its later units need the main item.
 - A line can't depend on one of its own alternatives, and a group is optional or not as a whole.
 - Breaks are listed by rising quantity, from 2, and their prices don't rise.
+- A quantity price counts all that has been ordered of that line on that quote, including the new
+  units. Earlier orders are never repriced or refunded.
+- The combined margin is (price − cost) / price, over all of the quote's orders and the new acceptance.
+  So once a manager has let it fall, each acceptance waits until one lifts it to the floor.
+- The salesperson who writes a line vouches for its cost, even a cost of 0 that lets a thin line be
+  ordered without a manager. The revision records who wrote it.
+- A customer sees that an acceptance waits, though that tells them that the margin is below the floor.
+- While an acceptance waits, nothing else happens on that quote: no acceptance, revision or closing.
+- A customer may accept and withdraw without limit, though each time adds to the quote's history.
+- Managers hand out each token, so they can sign in as a customer. An order that they place that way
+  looks like the customer's.
 - A line that isn't optional needn't be in any one acceptance. It only counts toward the lowest value.
 - A waiting acceptance can still be approved after its quote expires. A new floor only applies to later
   acceptances. A manager may approve an acceptance of a quote that they wrote.
 - A quote is live if it's neither closed nor expired, and has something left to order. A revision can
-  renew one that has expired or is fully ordered.
+  renew one that has expired or is fully ordered. An expired quote isn't live even while an acceptance
+  waits.
+- A quote's lowest value is the cheapest way to finish it: all of each line that isn't optional, and
+  one alternative from each group that isn't optional. An accessory only has to be taken if its main
+  item is.
 - The pipeline leaves out what's been ordered, counts waiting lines as not yet ordered, and assumes
   that managers approve. Its highest value is for a customer who orders a unit at a time, and so gets
   each break as late as possible.
 - If many groups have alternatives that hang on different main items, the exact values can take too
   long to find. The pipeline then gives `is_exact: false`, a lowest of 0, and a highest that ignores
   main items but still counts each group once. That never happens if each group has one main item or
-  none, whether all of its alternatives need that item or only some.
+  none, whether all of its alternatives need that item or only some. Such a revision is still accepted,
+  and its bounds go into the report's sums.
 - A revision has at most 500 lines, and a quote 5,000 different ones. A line has at most 20 breaks and
   100,000 units, at up to 10,000,000,000 cents each.
