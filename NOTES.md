@@ -4,20 +4,28 @@
 None.
 
 ## Rules that must always hold
-1. Two alternatives from one group are never both ordered, even across revisions.
+What *stands ordered* is a quote's orders less its approved cancellations. In every rule here, a unit
+counts as ordered only while it stands.
+
+1. Two alternatives from one group never both stand ordered, even across revisions.
 2. An ordered line keeps the price at which it was accepted.
 3. An acceptance that would put the combined margin below the floor isn't ordered until a manager
    approves it.
 4. I pay the right quantity price, on the revision that I accepted, for no more than was quoted.
-5. An accessory is never ordered without its main item.
+5. An accessory never stands ordered without its main item. A unit needs the main item that its line
+   had in the revision on which it was accepted.
 6. The pipeline never counts alternatives twice. Its lowest and highest values are ones that the
    customer can really reach, or else it says that they're only bounds.
 7. A customer never sees another customer's quotes, or the dealer's costs and margins, even in a
-   refusal.
-8. A sound revision is accepted, and puts just its own lines on offer. A waiting acceptance can always
-   be approved.
-9. A quote's ordered quantities and totals are those of its orders, and an order never changes.
+   refusal. Nor are they shown whether a cancellation needs a manager.
+8. A sound revision is accepted, and puts just its own lines on offer. A manager can always approve an
+   acceptance or a cancellation that waits.
+9. A quote's ordered quantities and totals are those of its orders less its approved cancellations.
+   An order keeps its lines and total as they were accepted.
 10. An account has at most one token that works.
+11. No unit is credited twice, or at any price but the one paid for it.
+12. No cancellation leaves a margin below the floor, or takes away the units that earned a quantity
+    price that's kept, unless a manager approves.
 
 ## Other rules
 - A line is the same line in another revision if it has the same `key`. The same goods under a new key
@@ -25,25 +33,26 @@ None.
 - A line that has been in a group stays in it: a revision may drop the line, but can't list it under
   another group or none. A line may join a group, unless it and one of the group are both ordered.
 - An order for part of an alternative decides its group. The rest of that line stays open.
-- A revision can't set a line's quantity below what has been ordered. It may drop an ordered line.
+- A revision can't set a line's quantity below what stands ordered. It may drop an ordered line.
 - A main item is listed above its accessories, and one unit of it allows any quantity of them. If a
   revision makes an ordered line an accessory, only its later units need the main item.
 - A line can't depend on one of its own alternatives, and a group is optional or not as a whole.
 - Breaks are listed by rising quantity, from 2, and their prices don't rise.
-- A quantity price counts all that has been ordered of that line on that quote, including the new
-  units. Earlier orders are never repriced or refunded.
-- The combined margin is (price − cost) / price, over all of the quote's orders and the new acceptance.
+- A quantity price counts all that stands ordered of that line on that quote, including the new units.
+  Earlier orders are never repriced, and only a cancellation credits them.
+- The combined margin is (price − cost) / price, over all that stands ordered and the new acceptance.
   So once a manager has let it fall, each acceptance waits until one lifts it to the floor.
 - The salesperson who writes a line vouches for its cost, even a cost of 0 that lets a thin line be
   ordered without a manager. The revision records who wrote it.
 - A customer sees that an acceptance waits, though that tells them that the margin is below the floor.
-- While an acceptance waits, nothing else happens on that quote: no acceptance, revision or closing.
+- While an acceptance or a cancellation waits, nothing else happens on that quote: no acceptance,
+  cancellation, revision or closing.
 - A customer may accept and withdraw without limit, though each time adds to the quote's history.
 - Managers hand out each token, so they can sign in as a customer. An order that they place that way
   looks like the customer's.
 - A line that isn't optional needn't be in any one acceptance. It only counts toward the lowest value.
 - A waiting acceptance can still be approved after its quote expires. A new floor only applies to later
-  acceptances. A manager may approve an acceptance of a quote that they wrote.
+  acceptances and cancellations. A manager may approve an acceptance of a quote that they wrote.
 - A quote is live if it's neither closed nor expired, and has something left to order. A revision can
   renew one that has expired or is fully ordered. An expired quote isn't live even while an acceptance
   waits.
@@ -60,3 +69,21 @@ None.
   and its bounds go into the report's sums.
 - A revision has at most 500 lines, and a quote 5,000 different ones. A line has at most 20 breaks and
   100,000 units, at up to 10,000,000,000 cents each.
+
+### Cancellations
+- Any unit that stands ordered may be cancelled, even if its line was dropped, or its quote is closed
+  or expired. The quote stays closed or expired.
+- A line's newest units that aren't yet cancelled go first, each credited at the price paid for it.
+- A request is refused for the first of these that applies: something waits on the quote, it asks for
+  more than stands ordered of a line, or none of a main item would stay while a unit that needs it
+  does. If several lines have that fault, the refusal names the first in the request.
+- Every cancellation waits, and its units count as ordered until it's approved. The quote's salesperson
+  or a manager approves or rejects it, or the customer withdraws it.
+- Only a manager may approve if the combined margin of what would stay is below the floor that applied
+  when the customer asked. If nothing stays, it isn't below.
+- Only a manager may approve if it takes just part of what's left of an order's line, and that order's
+  revision gives a higher unit price than was paid, for all of that line's units that would stay.
+- One that has been decided gets `not_waiting`, even from a salesperson who couldn't have approved it.
+- A customer is shown who decided, so they can see that a manager did, but not whether one had to.
+- Cancelled units may be ordered again on the current revision's terms. When none of an alternative
+  stays, its group is open again.
