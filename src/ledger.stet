@@ -15,7 +15,8 @@ pub type Ledger {
   claim every group, key in @chosen {
     @entries.get(key) is some(entry) and entry.ordered > 0 and entry.group == some(group)
   }
-  claim every method { @follows(old self) }
+  claim every method { @keeps_lines_of(old self) }
+  claim every method except [cancel] { @follows(old self) }
 
 pub fn Ledger.new() -> Ledger { Ledger {} }
 
@@ -29,6 +30,13 @@ pub spec fn Ledger.follows(self, earlier: Ledger) -> Bool {
     @entries.get(key) is some(now)
       and now.ordered >= was.ordered
       and (was.group is none or now.group == was.group)
+  }
+}
+
+// No line is forgotten, or has left its group.
+pub spec fn Ledger.keeps_lines_of(self, earlier: Ledger) -> Bool {
+  every key, was in earlier.entries {
+    @entries.get(key) is some(now) and (was.group is none or now.group == was.group)
   }
 }
 
@@ -102,5 +110,17 @@ pub fn Ledger.order(edit self, key: Text, quantity: Quantity) {
   if @is_excluded(key) { fail Refusal { reason: :excluded, line: key } }
   entry = Entry { group: @group(key), ordered: @ordered(key) + quantity }
   if entry.group is some(group) { @chosen[group] = key }
+  @entries[key] = entry
+}
+
+// When none of the line stays, its group is open again.
+pub fn Ledger.cancel(edit self, key: Text, quantity: Quantity) {
+  require quantity <= @ordered(key)
+  claim @ordered(key) == (old self).ordered(key) - quantity
+  claim every other: Text { other == key or @ordered(other) == (old self).ordered(other) }
+  claim every other: Text { @group(other) == (old self).group(other) }
+
+  entry = Entry { group: @group(key), ordered: Size(@ordered(key) - quantity) }
+  if entry.ordered == 0 and entry.group is some(group) { _ = @chosen.swap_remove(group) }
   @entries[key] = entry
 }

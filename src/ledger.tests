@@ -30,3 +30,15 @@ test "an ordered line that joins a group decides it, unless it's decided already
   expect ledger.is_excluded("small") and not ledger.is_excluded("used")
   expect ledger.list("hired", "digger") fails Refusal { reason: :both_ordered, .. }
 }
+
+test "a group opens again when its last unit is cancelled, and keeps its lines" {
+  var ledger = with_two_alternatives()
+  ledger.order("small", 3)
+  ledger.cancel("small", 2)
+  expect ledger.ordered("small") == 1 and ledger.is_excluded("large")
+
+  ledger.cancel("small", 1)
+  ledger.order("large", 1)
+  expect ledger.is_excluded("small")
+  expect ledger.list("small", none) fails Refusal { reason: :left_group, .. }
+}
