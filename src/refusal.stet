@@ -18,6 +18,8 @@ pub table Reason     | status: u16 | message: Literal {
   needs_main_item    | 409         | "the line's main item has to be ordered first, or along with it"
   acceptance_waiting | 409         | "an acceptance of this quote is waiting for a manager"
   not_waiting        | 409         | "the acceptance isn't waiting"
+  over_ordered       | 409         | "that's more than stands ordered of the line"
+  has_accessories    | 409         | "units that need this main item would stay ordered without it"
   closed             | 409         | "the quote has been closed"
   expired            | 409         | "the quote has expired, and needs a new revision"
 }
