@@ -1,4 +1,5 @@
 // A quote as it stands, and the rules for changing it. Nothing here uses the database or the clock.
+import ./cancellation { Lot, Plan }
 import ./ledger { Ledger }
 import ./line { Quantity }
 import ./offer { Offer }
@@ -8,20 +9,28 @@ import ./refusal { Reason, Refusal }
 // The most lines that all of a quote's revisions may list. It keeps the quote's totals in an Int.
 const max_lines_ever = 5_000
 
+// A cancellation that waits. `staying` is all that will stand ordered if it's approved.
+pub data Cancelling { units: Wanted, staying: Totals, needs_manager: Bool }
+
 pub type Quote {
   pub readonly revision: Int,  // The first is 1.
   pub readonly offer: Offer,
   pub readonly ledger: Ledger,
-  pub readonly ordered: Totals = Totals {},       // All of its orders together.
+  pub readonly ordered: Totals = Totals {},       // Its orders, less its approved cancellations.
   pub readonly waiting: List<OrderLine>? = none,  // The acceptance that's waiting for a manager.
+  pub readonly cancelling: Cancelling? = none,
   pub readonly is_closed: Bool = false,
 }
   claim agree(@offer, @ledger)
   claim if @waiting is some(lines) { go_together(@ledger, lines) }
-  claim every method { @ledger.follows(old @ledger) }
+  claim if @cancelling is some(asked) { @waiting is none and stand_ordered(@ledger, asked.units) }
+  claim every method { @ledger.keeps_lines_of(old @ledger) }
+  claim every method except [approve_cancellation] { @ledger.follows(old @ledger) }
 
-  // Only these two order anything, and nothing reprices what has been ordered.
-  claim every pub method except [accept, approve] { @has_ordered([], old self) }
+  // Only these order or cancel anything, and nothing reprices what has been ordered.
+  claim every pub method except [accept, approve, approve_cancellation] {
+    @has_ordered([], old self)
+  }
 
   // Only a revision changes the terms, and only closing ends them.
   claim every pub method except [revise] {
@@ -34,9 +43,18 @@ pub type Quote {
     if old @waiting is not none { identical(self, old self) }
   }
 
+  // A cancellation holds the quote in the same way.
+  claim every pub method except [approve_cancellation, drop_cancellation] {
+    if old @cancelling is not none { identical(self, old self) }
+  }
+
 // Whether the ledger has each of the offer's lines, in the group that the offer shows.
 fn agree(offer: Offer, ledger: Ledger) -> Bool {
   every key, line in offer.lines { ledger.entries.has(key) and ledger.group(key) == line.group }
+}
+
+fn stand_ordered(ledger: Ledger, units: Wanted) -> Bool {
+  every key, quantity in units { quantity <= ledger.ordered(key) }
 }
 
 pub fn Quote.new(take offer: Offer) -> Quote {
@@ -56,12 +74,14 @@ pub fn Quote.restore(
   ordered: Totals,
   take waiting: List<OrderLine>?,
   is_closed: Bool,
+  take cancelling: Cancelling? = none,
 ) -> Quote {
   require agree(offer, ledger)
+  require if cancelling is some(asked) { waiting is none and stand_ordered(ledger, asked.units) }
   claim succeeds == if old waiting is some(lines) { go_together(old ledger, lines) }
 
   if waiting is some(lines) { _ = with_orders(ledger, lines) }
-  Quote { revision, offer, ledger, ordered, waiting, is_closed }
+  Quote { revision, offer, ledger, ordered, waiting, cancelling, is_closed }
 }
 
 // `revision` is the one that the caller saw. So a customer is never held to terms that came later,
@@ -69,11 +89,16 @@ pub fn Quote.restore(
 fn Quote.check_can_change(self, revision: Int) {
   if @is_closed { fail Refusal { reason: :closed } }
   if revision != @revision { fail Refusal { reason: :stale_revision } }
+  @check_nothing_waits()
+}
+
+fn Quote.check_nothing_waits(self) {
   if @waiting is not none { fail Refusal { reason: :acceptance_waiting } }
+  if @cancelling is not none { fail Refusal { reason: :cancellation_waiting } }
 }
 
 spec fn Quote.can_change(self, revision: Int) -> Bool {
-  revision == @revision and not @is_closed and @waiting is none
+  revision == @revision and not @is_closed and @waiting is none and @cancelling is none
 }
 
 // ## Revising
@@ -305,6 +330,7 @@ pub spec fn Quote.is_first_fault(
   if @is_closed { return refusal == Refusal { reason: :closed } }
   if revision != @revision { return refusal == Refusal { reason: :stale_revision } }
   if @waiting is not none { return refusal == Refusal { reason: :acceptance_waiting } }
+  if @cancelling is not none { return refusal == Refusal { reason: :cancellation_waiting } }
   if @offer.expires_at is some(end) and now >= end {
     return refusal == Refusal { reason: :expired }
   }
@@ -423,5 +449,41 @@ fn with_orders(earlier: Ledger, lines: [OrderLine]) -> Ledger {
     ledger.order(line.key, line.quantity)
   }
 
+  ledger
+}
+
+// ## Cancelling
+
+// Nothing is cancelled until it's approved. It makes no difference if the quote has ended.
+pub fn Quote.ask_to_cancel(edit self, wanted: Wanted, lots: [Lot], floor: Floor) -> Plan {
+  @check_nothing_waits()
+  plan = cancellation.plan(wanted, lots, @ledger, @ordered, floor)
+  @cancelling = Cancelling {
+    units: wanted,
+    staying: plan.staying,
+    needs_manager: plan.needs_manager,
+  }
+
+  plan
+}
+
+pub fn Quote.approve_cancellation(edit self, by_manager: Bool) {
+  asked = @cancelling else fail Refusal { reason: :not_waiting }
+  if asked.needs_manager and not by_manager { fail Refusal { reason: :needs_manager } }
+
+  @ledger = without_units(@ledger, asked.units)
+  @ordered = asked.staying
+  @cancelling = none
+}
+
+// For when a seller rejects the waiting cancellation, or the customer withdraws it.
+pub fn Quote.drop_cancellation(edit self) {
+  if @cancelling is none { fail Refusal { reason: :not_waiting } }
+  @cancelling = none
+}
+
+fn without_units(earlier: Ledger, units: Wanted) -> Ledger {
+  var ledger = copy earlier
+  for key, quantity in units { ledger.cancel(key, quantity) }
   ledger
 }

@@ -161,3 +161,48 @@ test "an offer expires at its own moment, and a revision renews it" {
   quote.revise(1, Offer([item("a", 100)], Moment.epoch() + 1us))
   expect quote.buy([("a", 1)]) == [100]
 }
+
+// ## Cancelling
+
+// Orders these lines, and asks to cancel all of the first.
+fn Quote.buy_and_regret(edit self, wanted: [(Text, Quantity)]) {
+  lots = @accept(@revision, Map.of(wanted, pair => pair), 20, Moment.epoch()).lines
+    .map(line => Lot {
+      order_id: 1,
+      quantity: line.quantity,
+      unit_price: line.unit_price,
+      unit_cost: line.unit_cost,
+      terms: Frozen.of(@offer.lines[line.key]),
+    })
+
+  _ = @ask_to_cancel(Map.of(wanted[..1], pair => pair), lots, 20)
+}
+
+test "a cancellation holds the quote, and its units count until it's approved" {
+  var quote = quote_of(diggers())
+  quote.buy_and_regret([("small", 2)])
+  expect quote.ordered.price == 2000 and quote.ledger.is_excluded("large")
+  expect quote.buy([("small", 1)]) fails Refusal { reason: :cancellation_waiting, .. }
+  expect quote.revise_to(diggers()) fails Refusal { reason: :cancellation_waiting, .. }
+  expect quote.close() fails Refusal { reason: :cancellation_waiting, .. }
+
+  quote.approve_cancellation(by_manager: false)
+  expect quote.ordered == Totals {} and quote.buy([("large", 1)]) == [2000]
+  expect quote.approve_cancellation(by_manager: true) fails Refusal { reason: :not_waiting, .. }
+}
+
+test "a cancellation that's dropped takes nothing" {
+  var quote = quote_of(diggers())
+  quote.buy_and_regret([("small", 1)])
+  quote.drop_cancellation()
+  expect quote.buy([("large", 1)]) fails Refusal { reason: :excluded, .. }
+  expect quote.drop_cancellation() fails Refusal { reason: :not_waiting, .. }
+}
+
+test "only a manager approves a cancellation that leaves a thin margin" {
+  var quote = thin_and_rich()
+  quote.buy_and_regret([("rich", 1), ("thin", 1)])
+  expect quote.approve_cancellation(by_manager: false) fails Refusal { reason: :needs_manager, .. }
+  quote.approve_cancellation(by_manager: true)
+  expect quote.ordered == Totals { price: 1000, cost: 900 }
+}
