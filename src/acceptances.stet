@@ -44,8 +44,10 @@ data Summary is Json, Row {
   decided_at: Moment?,
 }
 
-// What the floor was compared with, when the lines were accepted.
-data Margin is Json, Row { floor_percent: Floor, combined_price: Int, combined_cost: Int }
+// What the floor was compared with, when the customer asked.
+pub data Margin { floor_percent: Floor, combined_price: Int, combined_cost: Int }
+pub Margin is Json
+pub Margin is Row
 
 data AcceptanceRow is Row { summary: Summary, margin: Margin }
 
@@ -77,8 +79,9 @@ fn show_acceptance(user: User, edit tx: Tx, id: Int) -> AcceptanceView {
   }
 }
 
-type Paging = owned.Wanted<100>
-data OfQuote is http.Query { quote_id: Int? = none }
+pub type Paging = owned.Wanted<100>
+pub data OfQuote { quote_id: Int? = none }
+pub OfQuote is http.Query
 data WithStatus is http.Query { status: Status? = none }
 
 fn list_acceptances(user: User, of: OfQuote, only: WithStatus, paging: Paging) -> Page<Summary> {
@@ -94,7 +97,7 @@ fn list_orders(user: User, of: OfQuote, paging: Paging) -> Page<Summary> {
 
 // ## Accepting
 
-type SomeLines = Wanted where not it.is_empty(), "must name at least one line"
+pub type SomeLines = Wanted where not it.is_empty(), "must name at least one line"
 data NewAcceptance is Json { revision: Int, lines: SomeLines }
 
 fn accept(customer: Customer, edit tx: Tx, id: Int, new: NewAcceptance) -> Created<AcceptanceView> {

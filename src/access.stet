@@ -53,7 +53,7 @@ pub User is verbs.Caller<Text> {
 
 pub fn User.sees_costs(self) -> Bool { @role is :salesperson | :manager }
 
-// Only a customer may accept, so the dealer can't place an order in their name.
+// Only a customer may accept or cancel, so the dealer can't do either in their name.
 pub check Customer { pub readonly user: User }
 
 pub Customer is verbs.Caller<Text> {
@@ -178,6 +178,35 @@ AcceptanceLines is tables.OfParent {
 
 pub fn acceptance_lines(user: User) -> sql.Writable<AcceptanceLines, sql.Children> {
   AcceptanceLines.under(acceptances(user).as_parents()).writable()
+}
+
+pub type Cancellations {}
+
+Cancellations is tables.OfParent {
+  Parent = Quotes
+  name = "cancellation"
+  parent_column = "quote_id"
+}
+
+pub Cancellations is row_ids.Table {
+  Key = Int
+  fn column() -> row_ids.Column { Cancellations.whole(Quotes.whole()).ids_in("id") }
+}
+
+pub fn cancellations(user: User) -> sql.Writable<Cancellations, sql.Children> {
+  Cancellations.under(quotes(user).as_parents()).writable()
+}
+
+pub type CancellationLines {}
+
+CancellationLines is tables.OfParent {
+  Parent = Cancellations
+  name = "cancellation_line"
+  parent_column = "cancellation_id"
+}
+
+pub fn cancellation_lines(user: User) -> sql.Writable<CancellationLines, sql.Children> {
+  CancellationLines.under(cancellations(user).as_parents()).writable()
 }
 
 pub type MarginFloor {}

@@ -1,4 +1,5 @@
 // Which units a cancellation takes, what they're credited, and whether it needs a manager.
+import sql { Row }
 import ./ledger { Ledger }
 import ./line { Cents, Line, Quantity }
 import ./order { Floor, Totals, Wanted }
@@ -20,6 +21,8 @@ pub data CancelledLine {
   unit_price: Cents,
   unit_cost: Cents,
 }
+
+pub CancelledLine is Row
 
 // `staying` is all that would stand ordered on the quote afterward.
 pub data Plan { lines: List<CancelledLine>, staying: Totals, needs_manager: Bool }

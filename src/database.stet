@@ -269,5 +269,47 @@ pub Migrations is db.Schema {
           add constraint admin_has_no_stored_token check (id <> 1 or token_hash is null)
         """,
     ).ignorable(),
+    db.step(
+      "create_cancellation",
+      """
+        create table cancellation (
+          id bigserial primary key,
+          quote_id bigint not null references quote,
+          asked_at timestamptz not null default now(),
+          credit bigint not null,
+          status text not null default 'waiting'
+            check (status in ('waiting', 'approved', 'rejected', 'withdrawn')),
+          needs_manager boolean not null,
+          floor_percent numeric(5, 2) not null,
+          combined_price bigint not null,
+          combined_cost bigint not null,
+          decided_by bigint references account,
+          decided_at timestamptz);
+        create index cancellation_by_quote on cancellation (quote_id, id);
+        create index cancellation_by_status on cancellation (status, id);
+        create unique index one_cancellation_waits on cancellation (quote_id) where status = 'waiting';
+
+        -- An order isn't edited, so what stands of it is its lines less those that are approved here.
+        create table cancellation_line (
+          cancellation_id bigint not null references cancellation,
+          quote_id bigint,
+          order_id bigint not null,
+          key text not null,
+          quantity bigint not null check (quantity > 0),
+          unit_price bigint not null,
+          unit_cost bigint not null,
+          primary key (cancellation_id, order_id, key));
+        create index cancellation_line_by_order on cancellation_line (order_id, key);
+        create index cancellation_line_by_quote on cancellation_line (quote_id, cancellation_id);
+
+        create function copy_cancellation_quote_id() returns trigger language plpgsql as $$
+          begin
+            new.quote_id := (select quote_id from cancellation where id = new.cancellation_id);
+            return new;
+          end $$;
+        create trigger copy_quote_id before insert on cancellation_line
+          for each row execute function copy_cancellation_quote_id()
+        """,
+    ),
   ]
 }

@@ -12,6 +12,7 @@ import server/http
 import ./acceptances
 import ./access { Role }
 import ./accounts
+import ./cancellations
 import ./database
 import ./margin
 import ./pipeline
@@ -35,6 +36,7 @@ fn add_routes(edit router: http.Router<Text>) {
   router.with(http.Options { cpu: 2s }, group => {
     quotes.add_routes(edit group)
     acceptances.add_routes(edit group)
+    cancellations.add_routes(edit group)
   })
 
   margin.add_routes(edit router)

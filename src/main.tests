@@ -473,6 +473,119 @@ test "the pipeline's sums are only exact if each of its quotes is" {
   })
 }
 
+// ## Asking to cancel
+
+fn site_lines() -> List<Line> {
+  [
+    item("small", 3000, unit_cost: 2000, group: "digger"),
+    item("large", 5000, unit_cost: 4500, group: "digger"),
+    item("bucket", 100, 10, [(10, 80)], unit_cost: 60, optional: true, requires: "small"),
+    item("service", 1000, unit_cost: 100, optional: true),
+  ]
+}
+
+// Starts a deal for `site_lines`, and orders these.
+fn start_site_deal(wanted: [(Text, Int)]) -> Deal {
+  deal = start_deal(site_lines())
+  expect deal.accept(1, wanted).text_at("status") == "ordered"
+  deal
+}
+
+fn Deal.cancel(self, wanted: [(Text, Int)]) -> Reply {
+  body = json.object().put("lines", Map.of(wanted, pair => pair))
+  @customer.post("{@path}/cancellations", body.finish())
+}
+
+fn cancellation_at(asked: Reply) -> Text { "/cancellations/{asked.int_at("id")}" }
+
+test "a cancellation waits, and holds the quote while its units still count" {
+  with_server(() => {
+    deal = start_site_deal([("small", 1)])
+    expect deal.customer.get(deal.path).json_at("has_waiting_cancellation") == "false"
+    asked = deal.cancel([("small", 1)])
+    expect asked.status() == 201 and asked.int_at("quote_id") == 1
+    expect asked.text_at("status") == "waiting" and asked.int_at("credit") == 3000
+    expect deal.salesperson.get(cancellation_at(asked)).json_at("needs_manager") == "false"
+
+    shown = deal.customer.get(deal.path)
+    expect shown.json_at("has_waiting_cancellation") == "true"
+    expect shown.json_at("has_waiting_acceptance") == "false"
+    expect shown.text_at("lines.1.standing") == "excluded" and shown.int_at("ordered_total") == 3000
+    expect pipeline_of(admin()) == (1, 0, 1980)
+    for refused in [
+      deal.accept(1, [("service", 1)]),
+      deal.revise(1, site_lines()),
+      deal.customer.post("{deal.path}/close", ""),
+      deal.cancel([("small", 1)]),
+      deal.cancel([("crane", 1)]),
+    ] {
+      expect refusal(refused) == (409, "cancellation_waiting")
+    }
+  })
+}
+
+test "a cancellation's lines are sorted by key, and then newest order first" {
+  with_server(() => {
+    deal = start_site_deal([("small", 1), ("bucket", 9)])
+    _ = deal.accept(1, [("service", 1), ("bucket", 1)])
+    expect deal.cancel([("service", 1), ("bucket", 3)]).json_at("lines")
+      == `[{"order_id":2,"key":"bucket","quantity":1,"unit_price":80},`
+        + `{"order_id":1,"key":"bucket","quantity":2,"unit_price":100},`
+        + `{"order_id":2,"key":"service","quantity":1,"unit_price":1000}]`
+  })
+}
+
+test "an accessory keeps the main item that it was accepted with, whatever is revised" {
+  with_server(() => {
+    deal = start_site_deal([("small", 1)])
+    _ = deal.accept(1, [("bucket", 2)])
+    is_needed = Refusal { reason: :has_accessories, line: "small" }
+    expect_told(deal.cancel([("small", 1)]), is_needed)
+    expect deal.revise(1, site_lines()[..2]).status() == 201
+    expect_told(deal.cancel([("small", 1)]), is_needed)
+    expect deal.revise(2, site_lines()[..2] + [item("bucket", 100, 10)]).status() == 201
+    expect_told(deal.cancel([("small", 1)]), is_needed)
+
+    expect_told(deal.cancel([("bucket", 3)]), Refusal { reason: :over_ordered, line: "bucket" })
+    expect_told(deal.cancel([("small", 1), ("crane", 1)]), Refusal {
+      reason: :over_ordered,
+      line: "crane",
+    })
+
+    expect deal.cancel([]).status() == 400 and deal.cancel([("small", 0)]).status() == 400
+    expect deal.cancel([("small", 1), ("bucket", 2)]).int_at("credit") == 3200
+  })
+}
+
+test "only the quote's customer asks to cancel, once for each key, and no stranger sees it" {
+  with_server(() => {
+    set_floor("30")
+    var deal = start_site_deal([("service", 1)])
+    waiting = address_of(deal.accept(1, [("large", 1)]))
+    expect refusal(deal.cancel([("service", 1)])) == (409, "acceptance_waiting")
+    _ = deal.customer.post("{waiting}/withdraw", "")
+    expect refusal(deal.cancel([("large", 1)])) == (409, "over_ordered")
+    for seller in [deal.salesperson, admin()] {
+      expect Deal { ..deal, customer: seller }.cancel([("service", 1)]).status() == 403
+    }
+
+    deal.customer = deal.customer.with_header("idempotency-key", "k")
+    (first, again) = (deal.cancel([("service", 1)]), deal.cancel([("service", 1)]))
+    expect again.status() == 201 and again.body == first.body
+    for client in [deal.customer, deal.salesperson, admin()] {
+      expect client.get("/cancellations?quote_id=1&status=waiting").int_at("items.size") == 1
+      expect client.get("/cancellations?quote_id=2").int_at("items.size") == 0
+      expect client.get("/cancellations?status=approved").int_at("items.size") == 0
+    }
+
+    for role in [Role.customer, :salesperson] {
+      (_, stranger) = add_account("bo", role)
+      expect stranger.get(cancellation_at(first)).status() == 404
+      expect stranger.get("/cancellations").int_at("items.size") == 0
+    }
+  })
+}
+
 // ## Against a quote in memory
 // The rules are proved, but the routes and the tables around them aren't. So these take each step
 // both on the server and on a Quote that's never saved.

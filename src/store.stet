@@ -6,12 +6,13 @@ import server/db { Tx }
 import server/row
 import server/row_ids { Id }
 import ./access { Quotes, Seller, User }
+import ./cancellation { Lot }
 import ./ledger { Ledger }
-import ./line { Line, Quantity }
+import ./line { Cents, Line, Quantity }
 import ./offer { Offer }
-import ./order { OrderLine, Totals }
+import ./order { OrderLine, Totals, Wanted }
 import ./outlook { Outlook }
-import ./quote { Quote }
+import ./quote { Cancelling, Quote }
 import ./refusal { Refusal }
 
 pub data Heading { id: Id<Quotes>, title: Text, customer_id: Int, salesperson_id: Int }
@@ -43,6 +44,7 @@ pub fn load(edit tx: Tx, user: User, id: Int) -> Stored {
   entries = tx.all<EntryRow>("select * from {access.quote_lines(user)} where quote_id = {id}")
   ordered = Totals { price: found.ordered_price, cost: found.ordered_cost }
   waiting = waiting_lines(edit tx, user, id)
+  cancelling = waiting_cancellation(edit tx, user, id)
   quote = Quote.restore(
     found.revision,
     Offer(saved.lines, saved.expires_at),
@@ -50,6 +52,7 @@ pub fn load(edit tx: Tx, user: User, id: Int) -> Stored {
     ordered,
     waiting,
     found.is_closed,
+    cancelling,
   ) catch e {
     fail error.other("quote {id} was saved with a broken rule: {e.reason}")
   }
@@ -75,6 +78,71 @@ pub fn accepted_lines(edit tx: Tx, user: User, acceptance_id: Int) -> List<Order
   tx.all<OrderLine>("""
     select * from {access.acceptance_lines(user)} where acceptance_id = {acceptance_id} order by key
     """)
+}
+
+data WaitingRow is Row { id: Int, needs_manager: Bool, combined_price: Int, combined_cost: Int }
+data UnitsRow is Row { key: Text, units: Quantity }
+
+fn waiting_cancellation(edit tx: Tx, user: User, id: Int) -> Cancelling? {
+  found = try tx.one<WaitingRow>(
+    "select * from {access.cancellations(user)} where quote_id = {id} and status = 'waiting'"
+  )
+
+  rows = tx.all<UnitsRow>("""
+    select key, sum(quantity)::bigint as units from {access.cancellation_lines(user)}
+    where cancellation_id = {found.id} group by key
+    """)
+
+  Cancelling {
+    units: Map.of(rows, each => (each.key, each.units)),
+    staying: Totals { price: found.combined_price, cost: found.combined_cost },
+    needs_manager: found.needs_manager,
+  }
+}
+
+data LotRow is Row {
+  order_id: Int,
+  revision: Int,
+  key: Text,
+  quantity: Quantity,
+  unit_price: Cents,
+  unit_cost: Cents,
+}
+
+// Returns the lots of the wanted lines and of their accessories, newest first. It locks the quote,
+// so they stay as they are until the commit.
+pub fn lots_for(edit tx: Tx, user: User, id: Int, wanted: Wanted) -> List<Lot> {
+  lock(edit tx, user, id)
+  rows = tx.all<LotRow>("""
+    select order_id, revision, key, sum(quantity)::bigint as quantity, unit_price, unit_cost
+    from (
+      select acceptance_id as order_id, key, quantity, unit_price, unit_cost
+      from {access.acceptance_lines(user)} where quote_id = {id}
+      union all
+      select order_id, key, -quantity, unit_price, unit_cost
+      from {access.cancellation_lines(user)} where cancellation_id in (
+        select id from {access.cancellations(user)} where quote_id = {id} and status = 'approved')
+    ) both_sides
+    join {access.acceptances(user)} on acceptance.id = order_id
+    where acceptance.quote_id = {id} and status = 'ordered'
+    group by order_id, revision, key, unit_price, unit_cost having sum(quantity) > 0
+    order by order_id desc
+    """)
+
+  var lots = List<Lot>()
+  for same_revision in rows.chunks_by(each => each.revision) {
+    revision = row.required(find_revision(edit tx, user, id, same_revision[0].revision))
+    terms = Map.of(revision.offer.value.lines, line => (Text(line.key), Frozen.of(line)))
+    for each in same_revision {
+      line = terms[each.key]
+      if wanted.has(line.key) or line.requires is some(main) and wanted.has(main) {
+        LotRow { order_id, quantity, unit_price, unit_cost, .. } = each
+        lots.push(Lot { order_id, quantity, unit_price, unit_cost, terms: line })
+      }
+    }
+  }
+
+  lots
 }
 
 fn ledger_of(entries: [EntryRow]) -> Ledger {
@@ -108,7 +176,7 @@ pub fn update<T: Owned>(
   id: Int,
   change: pure fn(edit Quote) -> T fails Refusal,
 ) -> (T, Stored) {
-  _ = error.found(tx.find_for_update<QuoteRow>(access.quotes(user), id))
+  lock(edit tx, user, id)
   Stored { heading, quote: before } = load(edit tx, user, id)
 
   var quote = copy before
@@ -118,6 +186,11 @@ pub fn update<T: Owned>(
   save_ledger(edit tx, user, id, before.ledger, quote.ledger)
   save_state(edit tx, user, id, quote)
   (outcome, Stored { heading, quote })
+}
+
+// Fails with 404 unless the user may see the quote.
+fn lock(edit tx: Tx, user: User, id: Int) {
+  _ = error.found(tx.find_for_update<QuoteRow>(access.quotes(user), id))
 }
 
 // The outlook and the expiry follow from the rest, and are only here for the pipeline report.

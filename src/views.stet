@@ -47,6 +47,7 @@ pub data QuoteView {
   expires_at: Moment?,
   is_closed: Bool,
   has_waiting_acceptance: Bool,
+  has_waiting_cancellation: Bool,
   ordered_total: Int,
   lines: List<CurrentLine>,
 }
@@ -66,6 +67,7 @@ pub fn of_quote(stored: Stored, viewer: User) -> QuoteView {
     expires_at: quote.offer.expires_at,
     is_closed: quote.is_closed,
     has_waiting_acceptance: quote.waiting is not none,
+    has_waiting_cancellation: quote.cancelling is not none,
     ordered_total: quote.ordered.price,
     lines: quote.offer.lines.map((key, line) => CurrentLine {
       terms: Flat(of_line(line, viewer)),

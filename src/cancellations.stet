@@ -1,0 +1,101 @@
+// The routes by which a customer asks to cancel ordered units, and a seller decides.
+import error
+import format
+import json { Json }
+import sql { Row }
+import server/db { Page, Tx }
+import server/http { Created }
+import server/row
+import server/row_ids { Id }
+import server/verbs { Verbs }
+import ./acceptances { Margin, OfQuote, Paging, SomeLines }
+import ./access { Cancellations, Customer, User }
+import ./margin
+import ./store
+
+pub fn add_routes(edit router: http.Router<Text>) {
+  // This has room for every line that a quote's revisions may have listed.
+  router.with(http.Options { max_body: 1_000_000 }, group => {
+    group.change("POST /quotes/:id/cancellations", ask)
+  })
+
+  router.read("GET /cancellations", list_cancellations)
+  router.query("GET /cancellations/:id", show_cancellation)
+}
+
+// ## Showing
+
+type Status = waiting | approved | rejected | withdrawn
+Status is Json
+Status is Row
+
+data Summary is Json, Row {
+  id: Id<Cancellations>,
+  quote_id: Int,
+  asked_at: Moment,
+  credit: Int,
+  status: Status,
+  decided_by: Int?,
+  decided_at: Moment?,
+}
+
+data CancellationRow is Row { summary: Summary, needs_manager: Bool, margin: Margin }
+data LineView is Json, Row { order_id: Int, key: Text, quantity: Int, unit_price: Int }
+
+data CancellationView is Json {
+  summary: format.Flat<Summary>,
+  needs_manager: Bool?,
+  margin: Margin?,
+  lines: List<LineView>,
+}
+
+CancellationView is row_ids.Searchable { skip lines }
+
+fn show_cancellation(user: User, edit tx: Tx, id: Int) -> CancellationView {
+  found = error.found(tx.find<CancellationRow>(access.cancellations(user), id))
+  CancellationView {
+    summary: format.Flat(found.summary),
+    needs_manager: if user.sees_costs() { found.needs_manager } else { none },
+    margin: if user.sees_costs() { found.margin } else { none },
+    lines: tx.all<LineView>("""
+      select order_id, key, quantity, unit_price from {access.cancellation_lines(user)}
+      where cancellation_id = {id} order by key collate "C", order_id desc
+      """),
+  }
+}
+
+data WithStatus is http.Query { status: Status? = none }
+
+fn list_cancellations(user: User, of: OfQuote, only: WithStatus, paging: Paging) -> Page<Summary> {
+  var rows = access.cancellations(user)
+  if of.quote_id is some(quote_id) { rows = rows.where("quote_id = {quote_id}") }
+  if only.status is some(status) { rows = rows.where("status = {status}") }
+  db.page<Summary>(rows, "id", paging.page())
+}
+
+// ## Asking
+
+data NewCancellation is Json { lines: SomeLines }
+
+fn ask(
+  customer: Customer,
+  edit tx: Tx,
+  id: Int,
+  new: NewCancellation,
+) -> Created<CancellationView> {
+  user = customer.user
+  floor = margin.current_floor(edit tx)
+  lots = store.lots_for(edit tx, user, id, new.lines)
+  (plan, _) = store.update(edit tx, user, id, quote => quote.ask_to_cancel(new.lines, lots, floor))
+
+  cancellation_id = row.required(tx.execute_one<Int>("""
+    insert into {access.cancellations(user).under_parent(id)}
+      (credit, needs_manager, floor_percent, combined_price, combined_cost)
+    values ({plan.lines.sum(line => line.quantity * line.unit_price)}, {plan.needs_manager},
+      {floor}, {plan.staying.price}, {plan.staying.cost})
+    returning id
+    """))
+
+  _ = tx.insert_all(access.cancellation_lines(user).under_parent(cancellation_id), plan.lines)
+  Created(show_cancellation(user, edit tx, cancellation_id))
+}
