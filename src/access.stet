@@ -53,6 +53,8 @@ pub User is verbs.Caller<Text> {
 
 pub fn User.sees_costs(self) -> Bool { @role is :salesperson | :manager }
 
+pub fn User.is_manager(self) -> Bool { @role is :manager }
+
 // Only a customer may accept or cancel, so the dealer can't do either in their name.
 pub check Customer { pub readonly user: User }
 

@@ -9,8 +9,10 @@ import server/row
 import server/row_ids { Id }
 import server/verbs { Verbs }
 import ./acceptances { Margin, OfQuote, Paging, SomeLines }
-import ./access { Cancellations, Customer, User }
+import ./access { Cancellations, Customer, Seller, User }
 import ./margin
+import ./quote { Quote }
+import ./refusal { Reason, Refusal }
 import ./store
 
 pub fn add_routes(edit router: http.Router<Text>) {
@@ -19,6 +21,9 @@ pub fn add_routes(edit router: http.Router<Text>) {
     group.change("POST /quotes/:id/cancellations", ask)
   })
 
+  router.change("POST /cancellations/:id/approve", approve)
+  router.change("POST /cancellations/:id/reject", reject)
+  router.change("POST /cancellations/:id/withdraw", withdraw)
   router.read("GET /cancellations", list_cancellations)
   router.query("GET /cancellations/:id", show_cancellation)
 }
@@ -98,4 +103,43 @@ fn ask(
 
   _ = tx.insert_all(access.cancellation_lines(user).under_parent(cancellation_id), plan.lines)
   Created(show_cancellation(user, edit tx, cancellation_id))
+}
+
+// ## Deciding
+
+fn approve(seller: Seller, edit tx: Tx, id: Int) -> CancellationView {
+  by_manager = seller.user.is_manager()
+  decide(edit tx, seller.user, id, :approved, quote => quote.approve_cancellation(by_manager))
+}
+
+fn reject(seller: Seller, edit tx: Tx, id: Int) -> CancellationView {
+  decide(edit tx, seller.user, id, :rejected, quote => quote.drop_cancellation())
+}
+
+fn withdraw(customer: Customer, edit tx: Tx, id: Int) -> CancellationView {
+  decide(edit tx, customer.user, id, :withdrawn, quote => quote.drop_cancellation())
+}
+
+fn decide(
+  edit tx: Tx,
+  user: User,
+  id: Int,
+  status: Status,
+  change: pure fn(edit Quote) fails Refusal,
+) -> CancellationView {
+  rows = access.cancellations(user)
+  quote_id = error.found(tx.find<Summary>(rows, id)).quote_id
+
+  // `change` acts on whichever cancellation is waiting, so that has to be this one, under the lock.
+  store.lock(edit tx, user, quote_id)
+  if row.required(tx.find<Summary>(rows, id)).status != :waiting {
+    fail error.conflict("the cancellation isn't waiting", code: "{Reason.not_waiting}")
+  }
+
+  _ = store.update(edit tx, user, quote_id, change)
+  tx.must_change("""
+    update {rows} set status = {status}, decided_by = {user.id}, decided_at = now() where id = {id}
+    """)
+
+  show_cancellation(user, edit tx, id)
 }

@@ -311,5 +311,45 @@ pub Migrations is db.Schema {
           for each row execute function copy_cancellation_quote_id()
         """,
     ),
+
+    // What stands ordered is now the orders less the approved cancellations.
+    db_rules.always(
+      "totals_match_the_orders_that_stand",
+      "quote",
+      """
+        (ordered_price, ordered_cost) = (
+          select coalesce(sum(both_sides.units::numeric * both_sides.unit_price), 0),
+            coalesce(sum(both_sides.units::numeric * both_sides.unit_cost), 0)
+          from (
+            select l.quantity as units, l.unit_price, l.unit_cost from acceptance_line l
+            where l.quote_id = quote.id and l.acceptance_id not in (
+              select id from acceptance where quote_id = quote.id and status <> 'ordered')
+            union all
+            select -c.quantity, c.unit_price, c.unit_cost from cancellation_line c
+            where c.quote_id = quote.id and c.cancellation_id not in (
+              select id from cancellation where quote_id = quote.id and status <> 'approved')) both_sides)
+        """,
+    ),
+    db_rules.always(
+      "ledger_matches_the_orders_that_stand",
+      "quote",
+      """
+        not exists (
+          select 1 from (
+            select key, ordered as units from quote_line where quote_id = quote.id and ordered > 0
+            union all
+            select l.key, -l.quantity from acceptance_line l
+            where l.quote_id = quote.id and l.acceptance_id not in (
+              select id from acceptance where quote_id = quote.id and status <> 'ordered')
+            union all
+            select c.key, c.quantity from cancellation_line c
+            where c.quote_id = quote.id and c.cancellation_id not in (
+              select id from cancellation where quote_id = quote.id and status <> 'approved')) all_sides
+          group by all_sides.key having sum(all_sides.units) <> 0)
+        """,
+    ),
+    db_rules.drop("totals_match_the_orders"),
+    db_rules.drop("ledger_matches_the_orders"),
+    db_rules.drop("ordered_never_falls"),
   ]
 }

@@ -586,6 +586,181 @@ test "only the quote's customer asks to cancel, once for each key, and no strang
   })
 }
 
+// ## Deciding on a cancellation
+
+fn decide(decider: TestClient, asked: Reply, ending: Str) -> Reply {
+  decider.post("{cancellation_at(asked)}/{ending}", "")
+}
+
+fn Deal.ordered_total(self) -> Int { @customer.get(@path).int_at("ordered_total") }
+
+test "an approved cancellation opens the group again" {
+  with_server(() => {
+    deal = start_site_deal([("small", 1)])
+    approved = decide(deal.salesperson, deal.cancel([("small", 1)]), "approve")
+    expect approved.text_at("status") == "approved" and approved.int_at("decided_by") == 2
+    expect approved.text_at("decided_at") >= approved.text_at("asked_at")
+
+    shown = deal.customer.get(deal.path)
+    expect shown.int_at("ordered_total") == 0
+      and shown.json_at("has_waiting_cancellation") == "false"
+    expect shown.text_at("lines.1.standing") == "open"
+    expect shown.text_at("lines.2.standing") == "needs_main_item"
+    expect pipeline_of(admin()) == (1, 3000, 6000)
+
+    accepted = deal.accept(1, [("large", 1), ("service", 1)])
+    expect accepted.text_at("status") == "ordered" and accepted.int_at("total") == 6000
+    expect deal.customer.get(deal.path).text_at("lines.0.standing") == "excluded"
+  })
+}
+
+test "cancelled units no longer count toward a quantity price, or against a revision" {
+  with_server(() => {
+    deal = start_site_deal([("small", 1), ("bucket", 9)])
+    expect deal.ordered_total() == 3900 and deal.accept(1, [("bucket", 1)]).int_at("total") == 80
+    asked = deal.cancel([("bucket", 3)])
+    expect asked.int_at("credit") == 280
+      and decide(deal.salesperson, asked, "approve").status() == 200
+    expect deal.customer.get(deal.path).int_at("lines.2.ordered") == 7
+      and deal.ordered_total() == 3700
+    expect deal.accept(1, [("bucket", 2)]).int_at("total") == 200
+
+    expect refusal(deal.revise(1, [item("bucket", 100, 8)])) == (409, "below_ordered")
+    expect deal.revise(1, [item("bucket", 100, 9)]).status() == 201
+
+    // The second order has none left, so this goes from the third to the first.
+    again = deal.cancel([("bucket", 3)])
+    expect again.int_at("credit") == 300 and again.int_at("lines.1.order_id") == 1
+  })
+}
+
+test "keeping a quantity price without its units needs a manager, whatever is revised" {
+  is_revised = each(false, true)
+  with_server(() => {
+    deal = start_site_deal([("small", 1), ("bucket", 10)])
+    all = deal.cancel([("bucket", 10)])
+    expect deal.ordered_total() == 3800 and all.int_at("credit") == 800
+    expect admin().get(cancellation_at(all)).json_at("needs_manager") == "false"
+    expect decide(deal.customer, all, "withdraw").text_at("status") == "withdrawn"
+    if is_revised {
+      expect deal.revise(1, [item("bucket", 80, 10)]).status() == 201
+    }
+
+    most = deal.cancel([("bucket", 9)])
+    expect most.int_at("credit") == 720
+    expect refusal(decide(deal.salesperson, most, "approve")) == (403, "needs_manager")
+    expect decide(admin(), most, "approve").status() == 200 and deal.ordered_total() == 3080
+    expect deal.cancel([("bucket", 1)]).int_at("credit") == 80
+  })
+}
+
+test "leaving a thin margin needs a manager, by the floor that applied when the customer asked" {
+  with_server(() => {
+    deal = start_site_deal([("large", 1), ("service", 1)])
+    asked = deal.cancel([("service", 1)])
+    set_floor("5")
+    shown = deal.salesperson.get(cancellation_at(asked))
+    expect shown.int_at("credit") == 1000 and shown.json_at("needs_manager") == "true"
+    expect shown.json_at("margin")
+      == `{"floor_percent":20.00,"combined_price":5000,"combined_cost":4500}`
+    expect refusal(decide(deal.salesperson, asked, "approve")) == (403, "needs_manager")
+    for reply in [
+      asked,
+      deal.customer.get(cancellation_at(asked)),
+      deal.customer.get("/cancellations"),
+    ] {
+      for word in ["manager", "margin", "cost", "floor"] { expect not reply.contains(word) }
+    }
+
+    expect decide(deal.salesperson, asked, "reject").text_at("status") == "rejected"
+    expect deal.ordered_total() == 6000
+    expect refusal(decide(deal.salesperson, asked, "approve")) == (409, "not_waiting")
+  })
+}
+
+test "a quote that has ended stays so when its units are cancelled" {
+  is_closed = each(true, false)
+  with_server(() => {
+    deal = start_site_deal([("service", 1)])
+    _ = deal.revise(1, [item("service", 1500)], Clock.now() + 10m)
+    if is_closed { _ = deal.customer.post("{deal.path}/close", "") } else { wait(10m) }
+
+    asked = deal.cancel([("service", 1)])
+    expect asked.int_at("credit") == 1000
+      and decide(deal.salesperson, asked, "approve").status() == 200
+    expect deal.ordered_total() == 0 and pipeline_of(admin()) == (0, 0, 0)
+    expect refusal(deal.accept(2, [("service", 1)]))
+      == (409, if is_closed { "closed" } else { "expired" })
+    expect refusal(deal.cancel([("service", 1)])) == (409, "over_ordered")
+  })
+}
+
+test "each side ends the wait in its own way, and a stranger can't" {
+  with_server(() => {
+    deal = start_site_deal([("service", 1)])
+    asked = deal.cancel([("service", 1)])
+    for ending in ["approve", "reject"] {
+      expect decide(deal.customer, asked, ending).status() == 403
+      expect decide(add_account("bo", :salesperson).1, asked, ending).status() == 404
+    }
+
+    for seller in [deal.salesperson, admin()] {
+      expect decide(seller, asked, "withdraw").status() == 403
+    }
+
+    expect decide(add_account("bo", :customer).1, asked, "withdraw").status() == 404
+    expect refusal(admin().post("/acceptances/1/reject", "")) == (409, "not_waiting")
+    expect decide(admin(), asked, "reject").int_at("decided_by") == 1
+  })
+}
+
+test "a second decision doesn't reach the cancellation after it" {
+  with_server(() => {
+    deal = start_site_deal([("large", 1), ("service", 1)])
+    first = deal.cancel([("large", 1)])
+    _ = decide(deal.customer, first, "withdraw")
+    second = deal.cancel([("service", 1)])
+    for seller in [deal.salesperson, admin()] {
+      for ending in ["approve", "reject"] {
+        expect refusal(decide(seller, first, ending)) == (409, "not_waiting")
+      }
+    }
+
+    expect deal.customer.get(cancellation_at(second)).text_at("status") == "waiting"
+  })
+}
+
+test "when decisions on a cancellation cross, only one takes effect" {
+  with_server(() => {
+    deal = start_site_deal([("small", 1), ("bucket", 4)])
+    asked = deal.cancel([("bucket", 1)])
+    calls = [
+      (admin(), "approve"),
+      (copy deal.salesperson, "approve"),
+      (copy deal.customer, "withdraw"),
+    ]
+    statuses = tasks.map_index(3, i => decide(calls[i].0, asked, calls[i].1).status())
+    expect statuses.sorted() == [200, 409, 409]
+    expect deal.ordered_total() == if statuses[2] == 200 { 3400 } else { 3300 }
+  })
+}
+
+test "when a main item is cancelled as its accessory is accepted, only one goes through" {
+  with_server(() => {
+    deal = start_site_deal([("small", 1)])
+    accepting = each(0, 1)
+    statuses = tasks.map_index(2, i => {
+      (if i == accepting {
+        deal.accept(1, [("bucket", 1)])
+      } else {
+        deal.cancel([("small", 1)])
+      }).status()
+    })
+
+    expect statuses.sorted() == [201, 409]
+  })
+}
+
 // ## Against a quote in memory
 // The rules are proved, but the routes and the tables around them aren't. So these take each step
 // both on the server and on a Quote that's never saved.
@@ -881,7 +1056,7 @@ test "the database refuses a write that breaks a rule, whoever sends it" {
     expect deal.accept(1, [("thin", 1)]).text_at("status") == "waiting"
 
     expect_refused_by("one_alternative_ordered", "update quote_line set ordered = 1")
-    expect_refused_by("ordered_never_falls", "update quote_line set ordered = 0")
+    expect_refused_by("ledger_matches_the_orders", "update quote_line set ordered = 0")
     expect_refused_by("line_keeps_its_group", "update quote_line set group_name = null")
     expect_refused_by("revision_is_final", "update revision set created_at = now()")
     expect_refused_by("accepted_line_is_final", "update acceptance_line set unit_price = 1")

@@ -189,7 +189,7 @@ pub fn update<T: Owned>(
 }
 
 // Fails with 404 unless the user may see the quote.
-fn lock(edit tx: Tx, user: User, id: Int) {
+pub fn lock(edit tx: Tx, user: User, id: Int) {
   _ = error.found(tx.find_for_update<QuoteRow>(access.quotes(user), id))
 }
 
