@@ -39,6 +39,7 @@ data Summary is Json, Row {
   revision: Int,
   accepted_at: Moment,
   total: Int,
+  credited: Int,
   status: Status,
   decided_by: Int?,
   decided_at: Moment?,
@@ -51,7 +52,15 @@ pub Margin is Row
 
 data AcceptanceRow is Row { summary: Summary, margin: Margin }
 
-data LineView { key: Text, description: Text, quantity: Int, unit_price: Int, unit_cost: Int? }
+data LineView {
+  key: Text,
+  description: Text,
+  quantity: Int,
+  cancelled: Int,
+  unit_price: Int,
+  unit_cost: Int?,
+}
+
 LineView is Json
 
 data AcceptanceView is Json {
@@ -62,12 +71,31 @@ data AcceptanceView is Json {
 
 AcceptanceView is row_ids.Searchable { skip lines }
 
+// The user's acceptances, each with what its approved cancellations have credited.
+fn with_credits(user: User) -> sql.Rows<AcceptanceRow> {
+  """
+    select acceptance.*, (
+      select coalesce(sum(quantity * unit_price), 0)::bigint from {access.cancelled_lines(user)}
+      where order_id = acceptance.id) as credited
+    from {access.acceptances(user)}
+    """
+}
+
+data CancelledRow is Row { key: Text, units: Int }
+
 fn show_acceptance(user: User, edit tx: Tx, id: Int) -> AcceptanceView {
-  found = error.found(tx.find<AcceptanceRow>(access.acceptances(user), id))
+  found = error.found(tx.find<AcceptanceRow>(with_credits(user), id))
+  cancelled_rows = tx.all<CancelledRow>("""
+    select key, sum(quantity)::bigint as units from {access.cancelled_lines(user)}
+    where order_id = {id} group by key
+    """)
+
+  cancelled = Map.of(cancelled_rows, each => (each.key, each.units))
   lines = store.accepted_lines(edit tx, user, id).map(line => LineView {
     key: line.key,
     description: line.description,
     quantity: line.quantity,
+    cancelled: cancelled.get(line.key) else 0,
     unit_price: line.unit_price,
     unit_cost: if user.sees_costs() { line.unit_cost } else { none },
   })
@@ -85,7 +113,7 @@ pub OfQuote is http.Query
 data WithStatus is http.Query { status: Status? = none }
 
 fn list_acceptances(user: User, of: OfQuote, only: WithStatus, paging: Paging) -> Page<Summary> {
-  var rows = access.acceptances(user)
+  var rows = with_credits(user)
   if of.quote_id is some(quote_id) { rows = rows.where("quote_id = {quote_id}") }
   if only.status is some(status) { rows = rows.where("status = {status}") }
   db.page<Summary>(rows, "id", paging.page())
@@ -140,7 +168,7 @@ fn decide(
   status: Status,
   change: pure fn(edit Quote) fails Refusal,
 ) -> AcceptanceView {
-  quote_id = error.found(tx.find<Summary>(access.acceptances(user), id)).quote_id
+  quote_id = error.found(tx.find<Summary>(with_credits(user), id)).quote_id
   _ = store.update(edit tx, user, quote_id, change)
 
   // `change` acted on whichever acceptance was waiting. If that wasn't this one, failing undoes it.

@@ -211,6 +211,11 @@ pub fn cancellation_lines(user: User) -> sql.Writable<CancellationLines, sql.Chi
   CancellationLines.under(cancellations(user).as_parents()).writable()
 }
 
+// The lines of the cancellations that were approved.
+pub fn cancelled_lines(user: User) -> sql.Rows<CancellationLines> {
+  CancellationLines.under(cancellations(user).where("status = 'approved'").as_parents()).readable()
+}
+
 pub type MarginFloor {}
 MarginFloor is tables.Shared { name = "margin_floor" }
 

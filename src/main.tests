@@ -611,6 +611,10 @@ test "an approved cancellation opens the group again" {
     accepted = deal.accept(1, [("large", 1), ("service", 1)])
     expect accepted.text_at("status") == "ordered" and accepted.int_at("total") == 6000
     expect deal.customer.get(deal.path).text_at("lines.0.standing") == "excluded"
+
+    first = deal.customer.get("/acceptances/1")
+    expect first.int_at("total") == 3000 and first.int_at("lines.0.quantity") == 1
+    expect first.int_at("credited") == 3000 and first.int_at("lines.0.cancelled") == 1
   })
 }
 
@@ -631,6 +635,27 @@ test "cancelled units no longer count toward a quantity price, or against a revi
     // The second order has none left, so this goes from the third to the first.
     again = deal.cancel([("bucket", 3)])
     expect again.int_at("credit") == 300 and again.int_at("lines.1.order_id") == 1
+  })
+}
+
+test "an order shows just what approved cancellations have taken from it, in lists too" {
+  with_server(() => {
+    deal = start_site_deal([("small", 1), ("bucket", 9)])
+    expect deal.accept(1, [("bucket", 1)]).int_at("credited") == 0
+    for ending in ["approve", "reject", "approve"] {
+      expect decide(admin(), deal.cancel([("bucket", 2)]), ending).status() == 200
+    }
+
+    expect deal.cancel([("bucket", 1)]).text_at("status") == "waiting"
+    first = deal.customer.get("/acceptances/1")
+    expect first.int_at("total") == 3900 and first.int_at("credited") == 300
+    expect first.int_at("lines.0.quantity") == 9 and first.int_at("lines.0.cancelled") == 3
+    expect first.int_at("lines.1.cancelled") == 0
+    for path in ["/orders", "/acceptances"] {
+      page = deal.customer.get("{path}?limit=1")
+      expect page.int_at("items.0.credited") == 300
+      expect admin().get("{path}?after={page.text_at("next")}").int_at("items.0.credited") == 80
+    }
   })
 }
 

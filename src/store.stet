@@ -120,8 +120,7 @@ pub fn lots_for(edit tx: Tx, user: User, id: Int, wanted: Wanted) -> List<Lot> {
       from {access.acceptance_lines(user)} where quote_id = {id}
       union all
       select order_id, key, -quantity, unit_price, unit_cost
-      from {access.cancellation_lines(user)} where cancellation_id in (
-        select id from {access.cancellations(user)} where quote_id = {id} and status = 'approved')
+      from {access.cancelled_lines(user)} where quote_id = {id}
     ) both_sides
     join {access.acceptances(user)} on acceptance.id = order_id
     where acceptance.quote_id = {id} and status = 'ordered'
