@@ -351,5 +351,98 @@ pub Migrations is db.Schema {
     db_rules.drop("totals_match_the_orders"),
     db_rules.drop("ledger_matches_the_orders"),
     db_rules.drop("ordered_never_falls"),
+
+    // A cancellation is kept as an acceptance is, and only its decision changes, once.
+    db_rules.on_update(
+      "cancellation_keeps_its_terms",
+      "cancellation",
+      """
+        old.status = 'waiting'
+          and (new.quote_id, new.asked_at, new.credit, new.needs_manager)
+            = (old.quote_id, old.asked_at, old.credit, old.needs_manager)
+          and (new.floor_percent, new.combined_price, new.combined_cost)
+            = (old.floor_percent, old.combined_price, old.combined_cost)
+        """,
+    ),
+    db_rules.on_update("cancelled_line_is_final", "cancellation_line", "false"),
+    db_rules.on_delete("cancelled_line_is_kept", "cancellation_line", "false"),
+    db_rules.on_insert(
+      "line_comes_with_its_cancellation",
+      "cancellation_line",
+      "exists (select 1 from cancellation where id = new.cancellation_id and asked_at = now())",
+    ),
+
+    // One thing waits at a time, so a cancellation is approved on the totals that it recorded.
+    db_rules.on_insert(
+      "cancellation_waits_alone",
+      "cancellation",
+      """
+        new.status = 'waiting'
+          and not exists (select 1 from acceptance where quote_id = new.quote_id and status = 'waiting')
+        """,
+    ),
+    db_rules.on_insert(
+      "cancellation_holds_the_quote",
+      "acceptance",
+      "not exists (select 1 from cancellation where quote_id = new.quote_id and status = 'waiting')",
+    ),
+    db_rules.on_insert(
+      "cancellation_adds_up",
+      "cancellation",
+      """
+        (new.credit, new.combined_price, new.combined_cost) = (
+          select taken.price, q.ordered_price - taken.price, q.ordered_cost - taken.cost
+          from quote q, (
+            select sum(quantity::numeric * unit_price) as price, sum(quantity::numeric * unit_cost) as cost
+            from cancellation_line where quote_id = new.quote_id and cancellation_id = new.id) taken
+          where q.id = new.quote_id)
+        """,
+    ),
+    db_rules.on_insert(
+      "credit_is_the_price_paid",
+      "cancellation",
+      """
+        not exists (
+          select order_id, key, unit_price, unit_cost from cancellation_line
+          where quote_id = new.quote_id and cancellation_id = new.id
+          except
+          select l.acceptance_id, l.key, l.unit_price, l.unit_cost from acceptance_line l
+          where l.quote_id = new.quote_id and l.acceptance_id not in (
+            select id from acceptance where quote_id = new.quote_id and status <> 'ordered'))
+        """,
+    ),
+    db_rules.on_update(
+      "no_unit_is_credited_twice",
+      "cancellation",
+      """
+        new.status <> 'approved' or not exists (
+          select 1 from (
+            select acceptance_id as order_id, key, quantity as units from acceptance_line
+            where quote_id = new.quote_id
+            union all
+            select c.order_id, c.key, -c.quantity from cancellation_line c
+            where c.quote_id = new.quote_id and c.cancellation_id not in (
+              select id from cancellation where quote_id = new.quote_id and status <> 'approved')) both_sides
+          group by both_sides.order_id, both_sides.key having sum(both_sides.units) < 0)
+        """,
+    ),
+    db_rules.on_insert(
+      "thin_cancellation_needs_a_manager",
+      "cancellation",
+      """
+        new.needs_manager
+          or (new.combined_price::numeric - new.combined_cost) * 100 >= new.floor_percent * new.combined_price
+        """,
+    ),
+    db_rules.on_update(
+      "the_right_seller_approves",
+      "cancellation",
+      """
+        new.status <> 'approved'
+          or exists (select 1 from account where id = new.decided_by and role = 'manager')
+          or not new.needs_manager
+            and exists (select 1 from quote where id = new.quote_id and salesperson_id = new.decided_by)
+        """,
+    ),
   ]
 }

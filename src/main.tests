@@ -1205,6 +1205,123 @@ test "an order that skips the server can't take a second alternative, or hide a 
   })
 }
 
+// Orders 1 and 2 each have a service, and 1 has the large digger too. Acceptance 3, of a third, was
+// withdrawn. Cancellation 1 has taken the service of order 2. Account 2 is the salesperson's.
+fn start_deal_with_a_cancellation() -> Deal {
+  deal =
+    start_deal([item("large", 5000, 2, unit_cost: 4500), item("service", 1000, 3, unit_cost: 100)])
+
+  _ = deal.accept(1, [("large", 1), ("service", 1)])
+  _ = deal.accept(1, [("service", 1)])
+  set_floor("100")
+  _ = deal.customer.post("{address_of(deal.accept(1, [("service", 1)]))}/withdraw", "")
+  set_floor("20")
+  expect decide(deal.salesperson, deal.cancel([("service", 1)]), "approve").status() == 200
+  deal
+}
+
+// Saves a request to cancel one service. `recorded` is its credit, and the price and cost that
+// stay.
+fn forge_cancellation(
+  order_id: Int = 1,
+  unit_price: Int = 1000,
+  recorded: (Int, Int, Int) = (1000, 5000, 4500),
+  needs_manager: Bool = true,
+  status: Str = "waiting",
+) {
+  with db.Pool = db.new_pool(), Db = test_db.of_scene() {
+    _ = db.execute(db.unchecked("""
+      with added as (
+        insert into cancellation
+          (quote_id, floor_percent, status, needs_manager, credit, combined_price, combined_cost)
+        values (1, 20, {status}, {needs_manager}, {recorded.0}, {recorded.1}, {recorded.2}) returning id)
+      insert into cancellation_line (cancellation_id, order_id, key, quantity, unit_price, unit_cost)
+      select id, {order_id}, 'service', 1, {unit_price}, 100 from added
+      """))
+  }
+}
+
+fn forge_approval(decider_id: Int) {
+  with db.Pool = db.new_pool(), Db = test_db.of_scene() {
+    _ = db.execute(db.unchecked("""
+      with listed as (update quote_line set ordered = 0 where key = 'service'),
+        counted as (update quote set ordered_price = 5000, ordered_cost = 4500)
+      update cancellation set status = 'approved', decided_by = {decider_id} where status = 'waiting'
+      """))
+  }
+}
+
+test "a cancellation that skips the server can't take a false credit, or hide a thin margin" {
+  with_server(() => {
+    _ = start_deal_with_a_cancellation()
+    expect_refused(
+      "credit_is_the_price_paid",
+      () => forge_cancellation(1, 1001, (1001, 4999, 4500)),
+    )
+    expect_refused("credit_is_the_price_paid", () => forge_cancellation(order_id: 3))
+    expect_refused("cancellation_adds_up", () => forge_cancellation(recorded: (1001, 5000, 4500)))
+    expect_refused("cancellation_adds_up", () => forge_cancellation(recorded: (1000, 9000, 4500)))
+    expect_refused("cancellation_adds_up", () => forge_cancellation(recorded: (1000, 5000, 0)))
+    expect_refused("thin_cancellation_needs", () => forge_cancellation(needs_manager: false))
+    expect_refused("cancellation_waits_alone", () => forge_cancellation(status: "rejected"))
+
+    forge_cancellation()
+    expect_refused("one_cancellation_waits", () => forge_cancellation())
+    expect_refused("the_right_seller_approves", () => forge_approval(2))
+    expect_refused_by(
+      "totals_match_the_orders",
+      """
+        with listed as (update quote_line set ordered = 0 where key = 'service')
+        update cancellation set status = 'approved', decided_by = 1 where status = 'waiting'
+        """,
+    )
+
+    forge_approval(1)
+  })
+}
+
+test "the database doesn't let a unit be credited twice, even if the counts add up" {
+  with_server(() => {
+    _ = start_deal_with_a_cancellation()
+    forge_cancellation(order_id: 2)
+    expect_refused("no_unit_is_credited_twice", () => forge_approval(1))
+  })
+}
+
+test "the database keeps a cancellation as it was asked, and lets one thing wait at a time" {
+  with_server(() => {
+    deal = start_deal_with_a_cancellation()
+    waiting = address_of(deal.accept(1, [("large", 1)]))
+    expect_refused("cancellation_waits_alone", () => forge_cancellation())
+    _ = deal.customer.post("{waiting}/withdraw", "")
+    expect deal.cancel([("service", 1)]).status() == 201
+    expect_refused(
+      "cancellation_holds_the_quote",
+      () => forge_order("service", 0, (500, 6500, 4600)),
+    )
+
+    expect_refused_by("cancelled_line_is_final", "update cancellation_line set order_id = 1")
+    expect_refused_by("cancelled_line_is_kept", "delete from cancellation_line where order_id = 1")
+    expect_refused_by(
+      "line_comes_with_its_cancellation",
+      """
+        insert into cancellation_line (cancellation_id, order_id, key, quantity, unit_price, unit_cost)
+        select max(id), 1, 'large', 1, 5000, 4500 from cancellation
+        """,
+    )
+
+    changes: List<Sql> = [
+      "update cancellation set decided_by = 1 where status = 'approved'",
+      "update cancellation set credit = 1 where status = 'waiting'",
+      "update cancellation set needs_manager = false where status = 'waiting'",
+      "update cancellation set floor_percent = 0 where status = 'waiting'",
+      "update cancellation set combined_cost = 0 where status = 'waiting'",
+    ]
+
+    for change in changes { expect_refused_by("cancellation_keeps_its_terms", change) }
+  })
+}
+
 test "orders from before the database checked its totals are carried over" {
   earlier = database.Migrations.steps[..17]  // The last of these is add_outlook.
   saved: Sql = """
