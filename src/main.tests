@@ -11,9 +11,10 @@ import server/request_search
 import server/scenarios { Reply, TestClient, anonymous, as_user, wait }
 import server/test_db
 import server/two_worlds
+import ./cancellation { Lot }
 import ./line { Cents, Line, Quantity }
 import ./offer { Offer }
-import ./order { Floor, OrderLine, Wanted }
+import ./order { Floor, OrderLine, Totals, Wanted }
 import ./outlook
 import ./refusal { Refusal }
 import ./samples { item }
@@ -790,8 +791,39 @@ test "when a main item is cancelled as its accessory is accepted, only one goes 
 // The rules are proved, but the routes and the tables around them aren't. So these take each step
 // both on the server and on a Quote that's never saved.
 
-data Accepted { path: Text, lines: List<OrderLine>, status: Text }
-data Model { quote: Quote, floor: Floor = 20, acceptances: List<Accepted> = [] }
+data Accepted { id: Int, lines: List<OrderLine>, status: Text, offer: Offer }
+
+// Cancellations are worked out again here from the ticket's words, a unit at a time.
+data Unit { order_id: Int, price: Cents, terms: Line }
+data Asked { reply: Reply, taken: List<Unit>, staying: List<Unit>, needs_manager: Bool }
+
+data Model {
+  quote: Quote,
+  floor: Floor = 20,
+  acceptances: List<Accepted> = [],
+  units: List<Unit> = [],  // Those that stand ordered, oldest first.
+  cancelled: List<Unit> = [],
+  asked: Asked? = none,
+}
+
+fn Accepted.path(self) -> Text { "/acceptances/{@id}" }
+
+fn Accepted.units(self) -> List<Unit> {
+  @lines.flat_map(line => List.filled(line.quantity, Unit {
+    order_id: @id,
+    price: line.unit_price,
+    terms: @offer.lines[line.key],
+  }))
+}
+
+fn count_of(units: [Unit], key: Str) -> Int { units.count(unit => unit.terms.key == key) }
+
+fn totals_of(units: [Unit]) -> Totals {
+  Totals {
+    price: units.sum(unit => Int(unit.price)),
+    cost: units.sum(unit => Int(unit.terms.unit_cost)),
+  }
+}
 
 fn random_lines(edit rng: Rng) -> List<Line> {
   var lines = [
@@ -832,7 +864,9 @@ fn Model.accept(edit self, deal: Deal, edit rng: Rng) {
 
   status = if accepted.waits { "waiting" } else { "ordered" }
   expect reply.text_at("status") == status
-  @acceptances.push(Accepted { path: address_of(reply), lines: accepted.lines, status })
+  made = Accepted { id: reply.int_at("id"), lines: accepted.lines, status, offer: @quote.offer }
+  if not accepted.waits { @units += made.units() }
+  @acceptances.push(made)
 }
 
 fn Model.revise(edit self, deal: Deal, edit rng: Rng) {
@@ -848,13 +882,123 @@ fn Model.decide(edit self, deal: Deal, edit rng: Rng) {
   (ending, status) =
     [("approve", "ordered"), ("reject", "rejected"), ("withdraw", "withdrawn")][rng.below(3)]
   decider = if ending == "withdraw" { copy deal.customer } else { admin() }
-  reply = decider.post("{last.path}/{ending}", "")
+  reply = decider.post("{last.path()}/{ending}", "")
   (if ending == "approve" { @quote.approve() } else { @quote.drop_waiting() }) catch e {
     return expect_told(reply, e)
   }
 
   expect reply.text_at("status") == status
   last.status = status
+  if ending == "approve" { @units += last.units() }
+}
+
+// Returns the units that are taken, in the order of a reply's lines, and those that stay.
+fn Model.split(self, wanted: Wanted) -> (List<Unit>, List<Unit>) fails Refusal {
+  if @quote.waiting is not none { fail Refusal { reason: :acceptance_waiting } }
+  if @asked is not none { fail Refusal { reason: :cancellation_waiting } }
+
+  var taken = List<Unit>(), staying = @units
+  for key, quantity in wanted {
+    for _ in 0..quantity {
+      newest = staying.find_last_where(unit => unit.terms.key == key)
+        else fail Refusal { reason: :over_ordered, line: key }
+      taken.push(staying.remove(newest))
+    }
+  }
+
+  for key, _ in wanted {
+    if count_of(staying, key) == 0
+        and staying.any(unit => unit.terms.requires is some(main) and main == key) {
+      fail Refusal { reason: :has_accessories, line: key }
+    }
+  }
+
+  (taken.sorted_by(unit => unit.terms.key[..]), staying)
+}
+
+fn Model.cancel(edit self, deal: Deal, edit rng: Rng) {
+  var wanted = Wanted()
+  for _ in 0..=rng.below(2) {
+    key = Text(rng.choice(@units)?.terms.key else "teeth")
+    standing_units = count_of(@units, key)
+    is_too_many = standing_units == 0 or rng.below(10) == 0
+    wanted[key] = Quantity(1 + if is_too_many { standing_units } else { rng.below(standing_units) })
+  }
+
+  reply = deal.cancel(wanted.map((key, quantity) => (key, Int(quantity))))
+  (taken, staying) = @split(wanted) catch e { return expect_told(reply, e) }
+  expect reply.int_at("credit") == totals_of(taken).price
+
+  var at = 0
+  for same in taken.chunks_by(unit => (unit.order_id, Text(unit.terms.key))) {
+    expect reply.json_at("lines.{at}")
+      == json.object()
+        .put("order_id", same[0].order_id)
+        .put("key", same[0].terms.key)
+        .put("quantity", same.size)
+        .put("unit_price", same[0].price)
+        .finish()
+    at += 1
+  }
+
+  left = totals_of(staying)
+  needs_manager = (left.price - left.cost) * 10_000 < left.price * @floor.units
+    or taken.any(
+      unit => staying.has(unit)
+        and unit.terms.price_at(count_of(staying, unit.terms.key)) > unit.price
+    )
+
+  shown = deal.salesperson.get(cancellation_at(reply))
+  expect shown.json_at("needs_manager") == "{needs_manager}" and shown.int_at("lines.size") == at
+  expect shown.int_at("margin.combined_price") == left.price
+  expect shown.int_at("margin.combined_cost") == left.cost
+
+  lots = @units.reversed().map(unit => Lot {
+    order_id: unit.order_id,
+    quantity: 1,
+    unit_price: unit.price,
+    unit_cost: unit.terms.unit_cost,
+    terms: Frozen.of(unit.terms),
+  })
+
+  _ = @quote.ask_to_cancel(wanted, lots, @floor)
+  @asked = Asked { reply, taken, staying, needs_manager }
+}
+
+fn Model.decide_cancellation(edit self, deal: Deal, edit rng: Rng) {
+  asked = copy @asked else return
+  if rng.below(4) == 0 {
+    (decider, ending) =
+      [(copy deal.customer, "withdraw"), (copy deal.salesperson, "reject")][rng.below(2)]
+    expect decide(decider, asked.reply, ending).status() == 200
+    @quote.drop_cancellation()
+  } else {
+    status = decide(deal.salesperson, asked.reply, "approve").status()
+    expect status == if asked.needs_manager { 403 } else { 200 }
+    if asked.needs_manager {
+      expect decide(admin(), asked.reply, "approve").status() == 200
+    }
+
+    @quote.approve_cancellation(by_manager: true)
+    @units = asked.staying
+    @cancelled += asked.taken
+  }
+
+  @asked = none
+}
+
+fn Model.expect_sound_units(self) {
+  expect @quote.ordered == totals_of(@units)
+  for key, entry in @quote.ledger.entries { expect entry.ordered == count_of(@units, key) }
+  for unit in @units {
+    if unit.terms.requires is some(main) { expect count_of(@units, main) > 0 }
+    if @quote.ledger.group(unit.terms.key) is some(group) {
+      expect @units.all(
+        other => other.terms.key == unit.terms.key
+          or @quote.ledger.group(other.terms.key) != some(group)
+      )
+    }
+  }
 }
 
 fn Model.expect_same_quote(self, deal: Deal) {
@@ -862,6 +1006,7 @@ fn Model.expect_same_quote(self, deal: Deal) {
   expect shown.int_at("revision") == @quote.revision
     and shown.int_at("ordered_total") == @quote.ordered.price
   expect shown.json_at("has_waiting_acceptance") == "{@quote.waiting is not none}"
+  expect shown.json_at("has_waiting_cancellation") == "{@asked is not none}"
   expect shown.int_at("lines.size") == @quote.offer.lines.size
 
   standings = standing.of_lines(@quote)
@@ -877,8 +1022,10 @@ fn Model.expect_same_quote(self, deal: Deal) {
     == if live is some(range) { (1, range.lowest, range.highest) } else { (0, 0, 0) }
 }
 
-fn Accepted.expect_kept(self) {
-  shown = admin().get(@path)
+fn Accepted.expect_kept(self, all_cancelled: [Unit]) {
+  shown = admin().get(@path())
+  cancelled = all_cancelled.filter(unit => unit.order_id == @id)
+  expect shown.int_at("credited") == totals_of(cancelled).price
   expect shown.text_at("status") == @status and shown.int_at("lines.size") == @lines.size
   expect shown.int_at("total") == @lines.sum(line => line.quantity * line.unit_price)
   for at, line in @lines.sorted_by(line => line.key[..]) {
@@ -886,6 +1033,7 @@ fn Accepted.expect_kept(self) {
       and shown.int_at("lines.{at}.quantity") == line.quantity
     expect shown.int_at("lines.{at}.unit_price") == line.unit_price
     expect shown.int_at("lines.{at}.unit_cost") == line.unit_cost
+    expect shown.int_at("lines.{at}.cancelled") == count_of(cancelled, line.key)
   }
 }
 
@@ -897,12 +1045,15 @@ test "the server agrees with a quote in memory, through any mix of steps" {
     lines = random_lines(edit rng)
     deal = start_deal(lines)
     var model = Model { quote: Quote(Offer(lines)) }
-    for _ in 0..50 {
-      match rng.below(20) {
+    for _ in 0..100 {
+      // A cancellation holds up every other step, so it's soon decided.
+      if rng.below(3) > 0 { model.decide_cancellation(deal, edit rng) }
+      match rng.below(24) {
         0..=9 => model.accept(deal, edit rng)
         10..=14 => model.decide(deal, edit rng)
         15..=17 => model.revise(deal, edit rng)
         18 => wait(10m)
+        19..=22 => model.cancel(deal, edit rng)
         else => {
           percent = rng.below(40)
           set_floor("{percent}")
@@ -911,9 +1062,10 @@ test "the server agrees with a quote in memory, through any mix of steps" {
       }
 
       model.expect_same_quote(deal)
+      model.expect_sound_units()
     }
 
-    for accepted in model.acceptances { accepted.expect_kept() }
+    for accepted in model.acceptances { accepted.expect_kept(model.cancelled) }
   })
 }
 
