@@ -787,6 +787,19 @@ test "when a main item is cancelled as its accessory is accepted, only one goes 
   })
 }
 
+test "whatever fails, a retried approval credits its units once" {
+  set_time_limit(5m)
+  with_server(() => {
+    deal = start_site_deal([("small", 1), ("bucket", 4)])
+    asked = deal.cancel([("bucket", 1)])
+    seller = deal.salesperson.with_header("idempotency-key", "k")
+    _ = simulate(() => decide(seller, asked, "approve"))
+    expect decide(seller, asked, "approve").status() == 200
+    expect deal.ordered_total() == 3300
+    expect deal.customer.get("/orders").int_at("items.0.credited") == 100
+  })
+}
+
 // ## Against a quote in memory
 // The rules are proved, but the routes and the tables around them aren't. So these take each step
 // both on the server and on a Quote that's never saved.
@@ -1125,6 +1138,36 @@ test "no reply or refusal tells a customer the costs or the floor" {
   })
 }
 
+test "no reply or refusal tells a customer whether a cancellation needs a manager" {
+  set_time_limit(5m)
+  two_worlds.run(with_server, worlds => {
+    deal = start_deal(diggers())
+    _ = worlds.secretly_either(
+      owner: deal.salesperson,
+      outsiders: [deal.customer],
+      () => deal.revise(1, site_lines()),
+      () => deal.revise(1, site_lines().map(line => Line { ..line, unit_cost: 0 })),
+    )
+
+    // Without the service, the margin is below the floor in just the first world.
+    expect deal.accept(2, [("large", 1), ("service", 1)]).text_at("status") == "ordered"
+    expect refusal(deal.customer.post("/acceptances/1/withdraw", "")) == (409, "not_waiting")
+    expect refusal(deal.cancel([("service", 2)])) == (409, "over_ordered")
+    for (decider, ending) in [
+      (copy deal.customer, "withdraw"),
+      (admin(), "reject"),
+      (admin(), "approve"),
+    ] {
+      asked = deal.cancel([("service", 1)])
+      expect refusal(deal.cancel([("large", 1)])) == (409, "cancellation_waiting")
+      expect decide(deal.customer, asked, "approve").status() == 403
+      expect decide(decider, asked, ending).status() == 200
+      expect deal.customer.get(cancellation_at(asked)).status() == 200
+      expect refusal(decide(deal.customer, asked, "withdraw")) == (409, "not_waiting")
+    }
+  })
+}
+
 test "no reply or refusal tells a customer what another has accepted" {
   set_time_limit(5m)
   two_worlds.run(with_server, worlds => {
@@ -1141,12 +1184,13 @@ test "no reply or refusal tells a customer what another has accepted" {
     expect stranger.post("{path}/withdraw", "").status() == 404
     expect stranger.post("{deal.path}/close", "").status() == 404
     expect Deal { ..deal, customer: stranger }.accept(1, [("rich", 1)]).status() == 404
+    expect Deal { ..deal, customer: stranger }.cancel([("thin", 1)]).status() == 404
   })
 }
 
 // ## Every route, and the database's own rules
 
-// A customer and their salesperson, with an order, and a quote for each way to end a wait.
+// A customer and their salesperson, with orders, and each way to end each kind of wait.
 fn set_up_deals(name: Str) -> access_test.Customer {
   (_, salesperson) = add_account("{name}'s salesperson", :salesperson)
   (customer_id, customer) = add_account(name, :customer)
@@ -1174,6 +1218,18 @@ fn set_up_deals(name: Str) -> access_test.Customer {
     }
   }
 
+  crane = item("crane", 900_000_000, 2, unit_cost: 87_654_321)
+  id = post_quote(salesperson, customer_id, lines + [crane]).int_at("id")
+  deal = Deal { path: "/quotes/{id}", salesperson, customer }
+  expect deal.accept(1, [("small", 1), ("teeth", 9), ("crane", 2)]).status() == 201
+  for ending in ["withdraw", "reject", "approve"] {
+    asked = deal.cancel([("small", 1), ("teeth", 9)])
+    decider = if ending == "withdraw" { copy customer } else { copy salesperson }
+    expect decide(decider, asked, ending).status() == 200
+  }
+
+  expect deal.cancel([("crane", 1)]).status() == 201
+
   access_test.Customer {
     people: [salesperson, customer],
     staff: [admin()],
@@ -1181,10 +1237,15 @@ fn set_up_deals(name: Str) -> access_test.Customer {
       "/accounts/*", "PUT /margin-floor", "/acceptances/:id/approve", "/acceptances/:id/reject",
     ],
     refused: [(customer, "/customers"), (customer, "/pipeline"), (customer, "/margin-floor")],
-    never_sees: [([customer], "select unit_cost from acceptance_line")],
+    never_sees: [
+      ([customer], "select unit_cost from acceptance_line"),
+      ([customer], "select combined_cost from cancellation"),
+    ],
     never_changes: [
       ([salesperson], "select * from acceptance"),
+      ([salesperson], "select * from cancellation_line"),
       ([customer], "select * from revision"),
+      ([customer], "select * from cancellation where status = 'approved'"),
     ],
   }
 }
@@ -1490,6 +1551,36 @@ test "orders from before the database checked its totals are carried over" {
   test_db.run(main, earlier, inserts: [saved], () => {
     expect test_db.rows("select quote_id from acceptance_line") == [[some("2")]]
     expect_refused_by("accepted_line_is_final", "update acceptance_line set description = 'x'")
+  })
+}
+
+test "an order from before there were cancellations can be cancelled, on its own revision's terms" {
+  earlier = database.Migrations.steps[..17]
+  saved: Sql = """
+    insert into account (name, role) values ('ann', 'customer');
+    insert into quote (title, customer_id, salesperson_id, revision, ordered_price)
+    values ('Site works', 2, 1, 1, 3800);
+    insert into revision (quote_id, number, author_id, offer)
+    values (1, 1, 1, jsonb_build_object('lines', jsonb_build_array(
+      jsonb_build_object('key', 'small', 'description', 'A line', 'quantity', 1,
+        'unit_price', 3000, 'unit_cost', 0),
+      jsonb_build_object('key', 'bucket', 'description', 'A line', 'quantity', 10,
+        'unit_price', 100, 'unit_cost', 0, 'requires', 'small',
+        'breaks', jsonb_build_array(jsonb_build_object('from', 10, 'unit_price', 80))))));
+    insert into quote_line (quote_id, key, ordered) values (1, 'small', 1), (1, 'bucket', 10);
+    insert into acceptance
+      (quote_id, revision, floor_percent, status, total, combined_price, combined_cost)
+    values (1, 1, 20, 'ordered', 3800, 3800, 0);
+    insert into acceptance_line
+    values (1, 'small', 'A line', 1, 3000, 0), (1, 'bucket', 'A line', 10, 80, 0)
+    """
+
+  test_db.run(main, earlier, inserts: [saved], () => {
+    customer = with_token("ann", admin().post("/accounts/2/token", "").text_at("token"))
+    deal = Deal { path: "/quotes/1", salesperson: admin(), customer }
+    expect refusal(deal.cancel([("small", 1)])) == (409, "has_accessories")
+    approved = decide(admin(), deal.cancel([("bucket", 9)]), "approve")
+    expect approved.json_at("needs_manager") == "true" and deal.ordered_total() == 3080
   })
 }
 
