@@ -56,6 +56,11 @@ class Customer:
         return succeed(ADMIN, "/quotes", body)["id"]
 
 
+def cancel(ann, quote, lines):
+    asked = succeed(ann.token, f"/quotes/{quote}/cancellations", {"lines": lines})
+    return succeed(ADMIN, f"/cancellations/{asked['id']}/approve", {})
+
+
 def pipeline_entry(quote):
     return next(each for each in succeed(ADMIN, "/pipeline")["items"] if each["id"] == quote)
 
@@ -92,6 +97,15 @@ def order_the_largest_quote(ann):
     assert succeed(ann.token, f"/quotes/{quote}")["ordered_total"] == 5_000 * MAX_QUANTITY * MAX_PRICE
     assert len(succeed(ann.token, f"/quotes/{quote}/revisions/1")["lines"]) == MAX_LINES
 
+    keys = [each["key"] for revision in range(1, 11) for each in largest_lines(revision)]
+    approved = cancel(ann, quote, dict.fromkeys(keys, MAX_QUANTITY))
+    assert approved["credit"] == 5_000 * MAX_QUANTITY * MAX_PRICE
+    assert [each["key"] for each in approved["lines"]] == sorted(keys)
+    orders = succeed(ann.token, f"/orders?quote_id={quote}")["items"]
+    assert [each["credited"] for each in orders] == [MAX_LINES * MAX_QUANTITY * MAX_PRICE] * 10
+    assert pipeline_entry(quote)["highest"] == MAX_LINES * MAX_QUANTITY * MAX_PRICE
+    succeed(ann.token, f"/quotes/{quote}/close", {})  # A later check adds up the whole pipeline.
+
 
 def order_a_unit_at_a_time(ann):
     # The database adds up a quote's orders at each change, so this shows if a long history is slow.
@@ -99,6 +113,10 @@ def order_a_unit_at_a_time(ann):
     for i in range(1_000):
         succeed(ann.token, f"/quotes/{quote}/acceptances", {"revision": 1, "lines": {f"k{i % 10}": 1}})
     assert succeed(ann.token, f"/quotes/{quote}")["ordered_total"] == 100_000
+    assert len(cancel(ann, quote, {f"k{i}": 99 for i in range(10)})["lines"]) == 990
+    assert succeed(ann.token, f"/quotes/{quote}")["ordered_total"] == 1_000
+    assert pipeline_entry(quote)["highest"] == 99_000
+    succeed(ann.token, f"/quotes/{quote}/close", {})
 
 
 def sum_past_64_bits(ann):
@@ -147,6 +165,37 @@ def race_for_alternatives(ann):
             assert sorted(pool.map(accept, range(8))) == [(201, None)] + [(409, "excluded")] * 7
 
 
+def race_to_cancel(ann):
+    # Each of these orders two units and cancels one, trying again while another holds the quote.
+    quote = ann.quote([line("a", 100, quantity=99, breaks=[{"from": n, "unit_price": 100 - n} for n in range(2, 20)])])
+
+    def persist(path, body, copy):
+        for _ in range(2_000):
+            status, reply = call(ann.token, f"/quotes/{quote}/{path}", body, copy)
+            if status == 201:
+                return reply
+            assert reply["code"] == "cancellation_waiting", reply
+        raise SystemExit("the quote was never free")
+
+    def order_and_cancel(i):
+        total = persist("acceptances", {"revision": 1, "lines": {"a": 2}}, i % 2)["total"]
+        asked = persist("cancellations", {"lines": {"a": 1}}, i % 2)
+        return total, succeed(ADMIN, f"/cancellations/{asked['id']}/approve", {})["credit"]
+
+    with ThreadPoolExecutor(8) as pool:
+        totals, credits = zip(*pool.map(order_and_cancel, range(24)))
+    shown = succeed(ann.token, f"/quotes/{quote}")
+    assert (shown["lines"][0]["ordered"], shown["ordered_total"]) == (24, sum(totals) - sum(credits))
+    assert sum(each["credited"] for each in succeed(ann.token, f"/orders?quote_id={quote}")["items"]) == sum(credits)
+
+
+def cancel_odd_keys(ann):
+    quote = ann.quote([line("a", 1)])
+    for key in ["", "\0", "\N{TRACTOR}" * 1000, "a'"]:
+        status, reply = call(ann.token, f"/quotes/{quote}/cancellations", {"lines": {key: 1}})
+        assert (status, reply.get("code")) == (409, "over_ordered"), (key, reply)
+
+
 servers = [
     subprocess.Popen([os.environ["PROGRAM"]], env=os.environ | {"PORT": str(port), "ADMIN_TOKEN": ADMIN})
     for port in PORTS
@@ -163,6 +212,8 @@ try:
         report_a_large_catalog,
         expire_at_the_ends_of_time,
         race_for_alternatives,
+        race_to_cancel,
+        cancel_odd_keys,
     ]:
         started = time.monotonic()
         check(customer)
