@@ -29,6 +29,11 @@ claim before Quote.accept(_, _, _, _, now) inside db.change {
   any Clock.now() returned time { now == time }
 }
 
+// A cancellation is held to the floor in the same way.
+claim before Quote.ask_to_cancel(_, _, _, floor) inside db.change {
+  last margin.current_floor(_) returned saved and floor == saved
+}
+
 fn add_routes(edit router: http.Router<Text>) {
   accounts.add_routes(edit router)
 

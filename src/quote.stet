@@ -456,6 +456,33 @@ fn with_orders(earlier: Ledger, lines: [OrderLine]) -> Ledger {
 
 // Nothing is cancelled until it's approved. It makes no difference if the quote has ended.
 pub fn Quote.ask_to_cancel(edit self, wanted: Wanted, lots: [Lot], floor: Floor) -> Plan {
+  claim if fails { identical(self, old self) }
+  claim succeeds
+    == (old @waiting is none
+      and old @cancelling is none
+      and cancellation.may_cancel(wanted, lots, old @ledger))
+
+  claim if fails refusal {
+    if old @waiting is not none {
+      refusal == Refusal { reason: :acceptance_waiting }
+    } else if old @cancelling is not none {
+      refusal == Refusal { reason: :cancellation_waiting }
+    } else {
+      cancellation.is_first_fault(refusal, wanted, lots, old @ledger)
+    }
+  }
+
+  claim if succeeds {
+    cancellation.is_right(result, wanted, lots, old @ledger, old @ordered, floor)
+  }
+
+  claim if succeeds {
+    @cancelling is some(asked)
+      and identical(asked.units, wanted)
+      and asked.staying == result.staying
+      and asked.needs_manager == result.needs_manager
+  }
+
   @check_nothing_waits()
   plan = cancellation.plan(wanted, lots, @ledger, @ordered, floor)
   @cancelling = Cancelling {
@@ -468,6 +495,17 @@ pub fn Quote.ask_to_cancel(edit self, wanted: Wanted, lots: [Lot], floor: Floor)
 }
 
 pub fn Quote.approve_cancellation(edit self, by_manager: Bool) {
+  // A manager can always approve one that waits.
+  claim succeeds == (old @cancelling is some(asked) and (by_manager or not asked.needs_manager))
+  claim if fails { identical(self, old self) }
+  claim if succeeds { @cancelling is none and @waiting is none }
+  claim if succeeds and old @cancelling is some(asked) {
+    @ordered == asked.staying and every key: Text {
+      @ledger.ordered(key)
+        == (old @ledger).ordered(key) - cancellation.units_wanted(asked.units, key)
+    }
+  }
+
   asked = @cancelling else fail Refusal { reason: :not_waiting }
   if asked.needs_manager and not by_manager { fail Refusal { reason: :needs_manager } }
 
@@ -478,11 +516,21 @@ pub fn Quote.approve_cancellation(edit self, by_manager: Bool) {
 
 // For when a seller rejects the waiting cancellation, or the customer withdraws it.
 pub fn Quote.drop_cancellation(edit self) {
+  claim succeeds == (old @cancelling is not none)
+  claim identical(self, Quote { ..old self, cancelling: none })
+
   if @cancelling is none { fail Refusal { reason: :not_waiting } }
   @cancelling = none
 }
 
 fn without_units(earlier: Ledger, units: Wanted) -> Ledger {
+  proved require stand_ordered(earlier, units)
+  claim result.keeps_lines_of(earlier)
+    and every key: Text { result.group(key) == earlier.group(key) }
+  claim every key: Text {
+    result.ordered(key) == earlier.ordered(key) - cancellation.units_wanted(units, key)
+  }
+
   var ledger = copy earlier
   for key, quantity in units { ledger.cancel(key, quantity) }
   ledger
