@@ -1145,8 +1145,14 @@ test "no reply or refusal tells a customer whether a cancellation needs a manage
     _ = worlds.secretly_either(
       owner: deal.salesperson,
       outsiders: [deal.customer],
-      () => deal.revise(1, site_lines()),
-      () => deal.revise(1, site_lines().map(line => Line { ..line, unit_cost: 0 })),
+      () => {
+        set_floor("20.00")
+        deal.revise(1, site_lines())
+      },
+      () => {
+        set_floor("33.33")
+        deal.revise(1, site_lines().map(line => Line { ..line, unit_cost: 0 }))
+      },
     )
 
     // Without the service, the margin is below the floor in just the first world.
