@@ -2,7 +2,8 @@
 
 An HTTP service for an equipment dealer, whose customers order from a quote a few lines at a time.
 A quote can have optional lines, either-or choices, accessories and quantity prices. Salespeople
-revise it, managers approve thin margins, and a pipeline report shows what can still be won.
+revise it, managers approve thin margins, and a pipeline report shows what can still be won. A customer
+can cancel ordered units, with a seller's approval.
 NOTES.md has the choices that were made where SPEC.md is silent.
 
 ## Running it
@@ -55,40 +56,64 @@ only their own quotes, and managers reach all of them. Customers aren't shown co
 | `POST /acceptances/:id/withdraw` | Customer | Takes a waiting acceptance back |
 | `GET /acceptances`, `GET /acceptances/:id` | Any | Filter by `quote_id` or `status`. A manager's queue is `?status=waiting` |
 | `GET /orders` | Any | Lists the acceptances that became orders. Filter by `quote_id` |
+| `POST /quotes/:id/cancellations` | Customer | Asks to cancel `lines`, a quantity for each key. The reply has the `credit`, and the units taken from each order. Its `status` is `waiting` |
+| `POST /cancellations/:id/approve`, `…/reject` | Seller | Decides on a waiting cancellation. Only a manager may approve one that `needs_manager` |
+| `POST /cancellations/:id/withdraw` | Customer | Takes a waiting cancellation back |
+| `GET /cancellations`, `GET /cancellations/:id` | Any | Filter by `quote_id` or `status`. On a single one, sellers also see `needs_manager`, and the `margin` of what would stay |
 | `GET /pipeline` | Seller | The `lowest` and `highest` value left in each live quote, and in all of them |
 | `GET /healthz` | Public | Says whether the server is ready |
 
 A line has a `key`, a `description`, a `unit_price`, a `unit_cost` and a `quantity`, which is the most
-that may be ordered over all revisions. It may also have `breaks`, `optional`, a `group` of
+that may stand ordered over all revisions. It may also have `breaks`, `optional`, a `group` of
 alternatives, and the key of a main item that it `requires`.
+
+An order keeps its lines and `total`. It also shows the amount `credited` by approved cancellations,
+and how many of each line are `cancelled`. Those units no longer count as ordered, here or below.
 
 A list has `items`, and a `next` to pass as `after` if there are more. A refusal has an `error`, and
 often a `code` and a `field`. src/refusal.stet lists the codes. Send an `idempotency-key` header with
-an acceptance, so that a retry can't order twice.
+an acceptance or a cancellation, so that a retry can't make a second one. If the first reply was over
+1 MiB, the retry gets 409 `already_done`.
 
 ## What's proved, and what isn't
 The proofs are about calls that return, so they don't rule out a panic, which fails its request and
 saves nothing. They stop at the database: none of them sees what a statement reads or writes.
 
 **Proved,** of each change to a quote (src/quote.stet and what it imports):
-- Two lines of one group are never both ordered. No revision takes a line out of its group, or
-  forgets an order. Lines and groups are known by their keys, so the same goods under a new key and
-  outside the group aren't covered.
-- An acceptance is refused just when its revision is stale, closed or expired, another is waiting, or
-  a line isn't on offer in that quantity, lacks its main item, or has an alternative that's ordered or
-  in the same acceptance. A refusal changes nothing.
+- Two lines of one group are never both ordered. No revision or cancellation takes a line out of its
+  group, and no revision forgets an order. Lines and groups are known by their keys, so the same goods
+  under a new key and outside the group aren't covered.
+- An acceptance is refused just when its revision is stale, closed or expired, another or a
+  cancellation is waiting, or a line isn't on offer in that quantity, lacks its main item, or has an
+  alternative that's ordered or in the same acceptance. A refusal changes nothing.
 - Each line is priced at the largest break that its units so far have reached, and buying more never
   makes a unit dearer.
 - An acceptance waits just when the combined margin is below the floor, with no rounding. One that
   would leave the quote at a loss waits, whatever the floor is. Every route passes it the floor that
   it read in the same transaction (src/main.stet).
 - A waiting acceptance can always be approved or dropped. An approval adds the lines at the prices at
-  which they were accepted. Nothing but an acceptance or an approval changes the ordered quantities or
-  totals.
+  which they were accepted. Nothing but an acceptance, or the approval of an acceptance or a
+  cancellation, changes the ordered quantities or totals.
 - A revision is accepted just when it replaces the current one of an open quote with nothing waiting,
   and keeps NOTES.md's rules about keys, main items, groups, breaks, ordered quantities and the 5,000
   lines. Its lines and expiry are then on offer as they were written, and nothing else changes those.
   The check that breaks are in order, and the reason that a refused revision is given, are only tested.
+
+**Proved,** of a cancellation (src/cancellation.stet and src/quote.stet). These trust the list of what's
+left of each order, and of its revision's terms, which is read from the database. That it's newest
+first, and adds up to the ordered count of each line that's asked for, is checked on every call.
+- It's refused just when something waits on the quote, it asks for more than stands ordered, or a unit
+  would stay without its main item. The refusal gives the first of those, and a line that has that
+  fault. It changes nothing.
+- It takes just the quantities that were asked for, newest first, at the prices paid for them.
+- It needs a manager just when what stays is below the floor, or it splits an order's line whose price
+  the remaining units wouldn't earn. So no other cancellation leaves a loss, or keeps a quantity price
+  while taking units that were needed to earn it. Every route passes it the floor that it read in the
+  same transaction.
+- While it waits, nothing changes the quote but a decision on it. A manager can always approve it, and
+  anyone else only if it needs no manager. That trusts the route to say which the caller is.
+- An approval takes just those units and their credit off the quote. It doesn't reopen a closed quote,
+  or change its terms or expiry.
 
 **Proved,** of what's left of one quote (src/standing.stet and src/outlook.stet, in the terms of
 src/basket.stet). These suppose that the quote isn't closed, expired or waiting, and that managers
@@ -109,25 +134,37 @@ refused, or to the reason and the line that the refusal names. That trusts each 
 caller. Whether an acceptance waits does depend on both, as NOTES.md explains.
 
 **Checked by the database** at each commit, whichever program writes:
-- Each line's ordered count, a quote's totals and an acceptance's total are those of the accepted
-  lines. A group has one ordered line, and a line keeps the group that a revision gave it.
+- Each line's ordered count and a quote's totals are those of its orders less its approved
+  cancellations, and an acceptance's total is that of its lines. A group has one ordered line, and a
+  line keeps the group that a revision gave it.
 - No revision, quote line, acceptance or accepted line is deleted. A revision or an accepted line isn't
   edited, an acceptance gains no line later, and only its decision changes, once.
 - An acceptance records the real combined margin. If that's below the floor that it records, it
   becomes an order only with a manager's id on it.
+- A cancellation is kept as an acceptance is. Its lines are from that quote's orders, at the prices
+  paid, and no unit is credited twice. It records the real credit, and the margin of what would stay.
+- A cancellation starts as waiting, and no acceptance waits or is added meanwhile. It's approved only
+  with the id of a manager or the quote's salesperson on it. That has to be a manager's if it records
+  that it needs one, which it must if the margin is below the floor that it records.
 - The admin has no token but ADMIN_TOKEN.
 
 These add up a quote's accepted lines at each acceptance, even withdrawn ones. That takes about 2 ms,
 or 10 ms once the quote has 1,000 small orders, and 300 ms at 200,000 accepted lines. The database
 doesn't check an order's prices, quantities or main items against the quote, that the floor it records
-was the real one, or the pipeline's values.
+was the real one, or the pipeline's values. Nor does it check that a cancellation takes the newest
+units, leaves each accessory its main item, or needs a manager for a quantity price.
+
+Asking to cancel also reads each revision that has units standing. It takes about 1 s at 200,000
+accepted lines, or 14 s to cancel them all at once, and 3 s with orders on 400 of the largest revisions.
 
 **Only tested:**
 - Loading and saving a quote, its orders and its pipeline values. The server is compared with a quote
   in memory, through random steps.
+- Finding what's left of each order for a cancellation, saving it, and an order's `cancelled` and
+  `credited`. Those steps compare them with a model that counts single units.
 - Reading and setting the floor, the pipeline's sums, and which quotes have expired out of it.
 - The lock that makes a quote's changes take turns, and retries after a crash.
 - Who may call each route, that a new token ends the last, and that a customer can't tell anything of
-  another's acceptance.
-- That the rest of a customer's replies, such as an acceptance or the wording of a refusal, are the
-  same whatever the costs and the floor are.
+  another's acceptance, or read their cancellation.
+- That the rest of a customer's replies, such as an acceptance, a cancellation or the wording of a
+  refusal, are the same whatever the costs and the floor are.
