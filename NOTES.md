@@ -1,7 +1,10 @@
 # Notes
 
 ## Open questions
-None.
+- What should happen when a salesperson's own cancellation needs a manager? The ticket says that a
+  seller's takes effect at once, but rule 12 forbids that here. So it's refused with 403
+  `needs_manager`, and a manager has to send it. It could wait for a manager instead, but the customer
+  could then tell that it needs one, against rule 7.
 
 ## Rules that must always hold
 What *stands ordered* is a quote's orders less its approved cancellations. In every rule here, a unit
@@ -26,6 +29,9 @@ counts as ordered only while it stands.
 11. No unit is credited twice, or at any price but the one paid for it.
 12. No cancellation leaves a margin below the floor, or takes away the units that earned a quantity
     price that's kept, unless a manager approves.
+13. Every cancellation shows who really asked for it, and that never changes.
+14. A seller's cancellation credits the customer exactly what their own would have.
+15. A request that's refused leaves nothing behind.
 
 ## Other rules
 - A line is the same line in another revision if it has the same `key`. The same goods under a new key
@@ -48,8 +54,8 @@ counts as ordered only while it stands.
 - While an acceptance or a cancellation waits, nothing else happens on that quote: no acceptance,
   cancellation, revision or closing.
 - A customer may accept and withdraw without limit, though each time adds to the quote's history.
-- Managers hand out each token, so they can sign in as a customer. An order that they place that way
-  looks like the customer's.
+- Managers hand out each token, so they can sign in as a customer. An order or a cancellation that
+  they send that way looks like the customer's.
 - A line that isn't optional needn't be in any one acceptance. It only counts toward the lowest value.
 - A waiting acceptance can still be approved after its quote expires. A new floor only applies to later
   acceptances and cancellations. A manager may approve an acceptance of a quote that they wrote.
@@ -77,10 +83,15 @@ counts as ordered only while it stands.
 - A request is refused for the first of these that applies: something waits on the quote, it asks for
   more than stands ordered of a line, or none of a main item would stay while a unit that needs it
   does. If several lines have that fault, the refusal names the first in the request.
-- Every cancellation waits, and its units count as ordered until it's approved. The quote's salesperson
-  or a manager approves or rejects it, or the customer withdraws it.
+- A customer's cancellation waits, and its units count as ordered until it's approved. The quote's
+  salesperson or a manager approves or rejects it, or the customer withdraws it.
+- The quote's salesperson or a manager may cancel too, without the customer's consent. That's approved
+  at once, in their own name. If only a manager could approve it, a salesperson gets `needs_manager`,
+  after the other refusals.
+- `asked_by` is the account that sent the cancellation. For one from before sellers could cancel, it's
+  the quote's customer.
 - Only a manager may approve if the combined margin of what would stay is below the floor that applied
-  when the customer asked. If nothing stays, it isn't below.
+  when it was asked for. If nothing stays, it isn't below.
 - Only a manager may approve if it takes just part of what's left of an order's line, and that order's
   revision gives a higher unit price than was paid, for all of that line's units that would stay.
 - One that has been decided gets `not_waiting`, even from a salesperson who couldn't have approved it.
