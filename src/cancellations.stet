@@ -37,6 +37,7 @@ Status is Row
 data Summary is Json, Row {
   id: Id<Cancellations>,
   quote_id: Int,
+  asked_by: Int,
   asked_at: Moment,
   credit: Int,
   status: Status,
@@ -95,9 +96,9 @@ fn ask(
 
   cancellation_id = row.required(tx.execute_one<Int>("""
     insert into {access.cancellations(user).under_parent(id)}
-      (credit, needs_manager, floor_percent, combined_price, combined_cost)
-    values ({plan.lines.sum(line => line.quantity * line.unit_price)}, {plan.needs_manager},
-      {floor}, {plan.staying.price}, {plan.staying.cost})
+      (asked_by, credit, needs_manager, floor_percent, combined_price, combined_cost)
+    values ({user.id}, {plan.lines.sum(line => line.quantity * line.unit_price)},
+      {plan.needs_manager}, {floor}, {plan.staying.price}, {plan.staying.cost})
     returning id
     """))
 

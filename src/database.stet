@@ -444,5 +444,31 @@ pub Migrations is db.Schema {
             and exists (select 1 from quote where id = new.quote_id and salesperson_id = new.decided_by)
         """,
     ),
+
+    // A build from before this step lets only the quote's customer ask, and doesn't record that. A
+    // trigger fills it in, so such a build can go on serving.
+    db.step(
+      "add_asked_by",
+      """
+        alter table cancellation add column asked_by bigint references account;
+        alter table cancellation disable trigger user;
+        update cancellation set asked_by = (select customer_id from quote where id = quote_id);
+        alter table cancellation enable trigger user;
+        alter table cancellation alter column asked_by set not null;
+
+        create function copy_customer_id() returns trigger language plpgsql as $$
+          begin
+            new.asked_by := (select customer_id from quote where id = new.quote_id);
+            return new;
+          end $$;
+        create trigger copy_customer_id before insert on cancellation
+          for each row when (new.asked_by is null) execute function copy_customer_id()
+        """,
+    ),
+    db_rules.on_update(
+      "cancellation_keeps_its_asker",
+      "cancellation",
+      "new.asked_by = old.asked_by",
+    ),
   ]
 }

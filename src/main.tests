@@ -575,6 +575,8 @@ test "only the quote's customer asks to cancel, once for each key, and no strang
     expect again.status() == 201 and again.body == first.body
     for client in [deal.customer, deal.salesperson, admin()] {
       expect client.get("/cancellations?quote_id=1&status=waiting").int_at("items.size") == 1
+      expect client.get("/cancellations").int_at("items.0.asked_by") == 3
+      expect client.get(cancellation_at(first)).int_at("asked_by") == 3
       expect client.get("/cancellations?quote_id=2").int_at("items.size") == 0
       expect client.get("/cancellations?status=approved").int_at("items.size") == 0
     }
@@ -1538,6 +1540,10 @@ test "the database keeps a cancellation as it was asked, and lets one thing wait
     ]
 
     for change in changes { expect_refused_by("cancellation_keeps_its_terms", change) }
+    expect_refused_by(
+      "cancellation_keeps_its_asker",
+      "update cancellation set asked_by = 2 where status = 'waiting'",
+    )
   })
 }
 
@@ -1587,6 +1593,80 @@ test "an order from before there were cancellations can be cancelled, on its own
     expect refusal(deal.cancel([("small", 1)])) == (409, "has_accessories")
     approved = decide(admin(), deal.cancel([("bucket", 9)]), "approve")
     expect approved.json_at("needs_manager") == "true" and deal.ordered_total() == 3080
+  })
+}
+
+test "cancellations from before sellers could cancel were asked for by their quote's customer" {
+  earlier = database.Migrations.steps[..46]  // The last of these is the_right_seller_approves.
+
+  // The rules only hold after a whole step, so each is one statement.
+  ordered: Sql = """
+    do $$ begin
+      insert into account (name, role)
+      values ('sam', 'salesperson'), ('ann', 'customer'), ('bo', 'customer');
+      insert into quote (title, customer_id, salesperson_id, revision, ordered_price, ordered_cost)
+      values ('Empty', 4, 2, 1, 0, 0), ('Site works', 3, 2, 1, 3400, 2240);
+      insert into revision (quote_id, number, author_id, offer)
+      values (2, 1, 2, jsonb_build_object('lines', jsonb_build_array(
+        jsonb_build_object('key', 'small', 'description', 'A line', 'quantity', 1,
+          'unit_price', 3000, 'unit_cost', 2000),
+        jsonb_build_object('key', 'bucket', 'description', 'A line', 'quantity', 10,
+          'unit_price', 100, 'unit_cost', 60, 'requires', 'small'))));
+      insert into quote_line (quote_id, key, ordered) values (2, 'small', 1), (2, 'bucket', 4);
+      insert into acceptance
+        (quote_id, revision, floor_percent, status, total, combined_price, combined_cost)
+      values (2, 1, 20, 'ordered', 3400, 3400, 2240);
+      insert into acceptance_line
+      values (1, 'small', 'A line', 1, 3000, 2000), (1, 'bucket', 'A line', 4, 100, 60);
+    end $$
+    """
+
+  asked: Sql = """
+    do $$ begin
+      insert into cancellation
+        (quote_id, floor_percent, needs_manager, credit, combined_price, combined_cost)
+      values (2, 20, false, 100, 3300, 2180);
+      insert into cancellation_line values (1, 2, 1, 'bucket', 1, 100, 60);
+    end $$
+    """
+
+  approved: Sql = """
+    do $$ begin
+      update cancellation set status = 'approved', decided_by = 1, decided_at = now();
+      update quote_line set ordered = 3 where key = 'bucket';
+      update quote set ordered_price = 3300, ordered_cost = 2180 where id = 2;
+    end $$
+    """
+
+  asked_again: Sql = """
+    do $$ begin
+      insert into cancellation
+        (quote_id, floor_percent, needs_manager, credit, combined_price, combined_cost)
+      values (2, 20, false, 100, 3200, 2120);
+      insert into cancellation_line values (2, 2, 1, 'bucket', 1, 100, 60);
+    end $$
+    """
+
+  test_db.run(main, earlier, inserts: [ordered, asked, approved, asked_again], () => {
+    salesperson = with_token("sam", admin().post("/accounts/2/token", "").text_at("token"))
+    customer = with_token("ann", admin().post("/accounts/3/token", "").text_at("token"))
+    listed = customer.get("/cancellations")
+    for at, status in ["approved", "waiting"] {
+      expect listed.text_at("items.{at}.status") == status
+      expect listed.int_at("items.{at}.asked_by") == 3
+    }
+
+    second = salesperson.post("/cancellations/2/approve", "")
+    expect second.int_at("asked_by") == 3 and second.int_at("decided_by") == 2
+    expect customer.get("/quotes/2").int_at("ordered_total") == 3200
+  })
+}
+
+test "a cancellation that an older build saves, with no asker, is the customer's" {
+  with_server(() => {
+    deal = start_deal_with_a_cancellation()
+    forge_cancellation()
+    expect deal.customer.get("/cancellations?status=waiting").int_at("items.0.asked_by") == 3
   })
 }
 
