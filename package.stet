@@ -13,3 +13,4 @@ limits src/main.stet
   only src/store may use src/access.revisions, src/access.quote_lines, src/quote.Quote.restore
   only src/acceptances may use src/quote.Quote.approve
   only src/cancellations may use src/quote.Quote.approve_cancellation
+  only src/cancellations may use src/quote.Quote.cancel_at_once

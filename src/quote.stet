@@ -25,10 +25,10 @@ pub type Quote {
   claim if @waiting is some(lines) { go_together(@ledger, lines) }
   claim if @cancelling is some(asked) { @waiting is none and stand_ordered(@ledger, asked.units) }
   claim every method { @ledger.keeps_lines_of(old @ledger) }
-  claim every method except [approve_cancellation] { @ledger.follows(old @ledger) }
+  claim every method except [approve_cancellation, cancel_at_once] { @ledger.follows(old @ledger) }
 
   // Only these order or cancel anything, and nothing reprices what has been ordered.
-  claim every pub method except [accept, approve, approve_cancellation] {
+  claim every pub method except [accept, approve, approve_cancellation, cancel_at_once] {
     @has_ordered([], old self)
   }
 
@@ -521,6 +521,24 @@ pub fn Quote.drop_cancellation(edit self) {
 
   if @cancelling is none { fail Refusal { reason: :not_waiting } }
   @cancelling = none
+}
+
+// A seller asks and approves in one step, so they can only cancel what they could have approved.
+// The rest is refused, since a wait would show the customer that it needs a manager.
+pub fn Quote.cancel_at_once(
+  edit self,
+  wanted: Wanted,
+  lots: [Lot],
+  floor: Floor,
+  by_manager: Bool,
+) -> Plan {
+  plan = @ask_to_cancel(wanted, lots, floor)
+  @approve_cancellation(by_manager) catch refusal {
+    @drop_cancellation()
+    fail refusal
+  }
+
+  plan
 }
 
 fn without_units(earlier: Ledger, units: Wanted) -> Ledger {

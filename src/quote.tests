@@ -164,17 +164,19 @@ test "an offer expires at its own moment, and a revision renews it" {
 
 // ## Cancelling
 
+fn Quote.buy_lots(edit self, wanted: [(Text, Quantity)]) -> List<Lot> {
+  @accept(@revision, Map.of(wanted, pair => pair), 20, Moment.epoch()).lines.map(line => Lot {
+    order_id: 1,
+    quantity: line.quantity,
+    unit_price: line.unit_price,
+    unit_cost: line.unit_cost,
+    terms: Frozen.of(@offer.lines[line.key]),
+  })
+}
+
 // Orders these lines, and asks to cancel all of the first.
 fn Quote.buy_and_regret(edit self, wanted: [(Text, Quantity)]) {
-  lots = @accept(@revision, Map.of(wanted, pair => pair), 20, Moment.epoch()).lines
-    .map(line => Lot {
-      order_id: 1,
-      quantity: line.quantity,
-      unit_price: line.unit_price,
-      unit_cost: line.unit_cost,
-      terms: Frozen.of(@offer.lines[line.key]),
-    })
-
+  lots = @buy_lots(wanted)
   _ = @ask_to_cancel(Map.of(wanted[..1], pair => pair), lots, 20)
 }
 
@@ -204,5 +206,27 @@ test "only a manager approves a cancellation that leaves a thin margin" {
   quote.buy_and_regret([("rich", 1), ("thin", 1)])
   expect quote.approve_cancellation(by_manager: false) fails Refusal { reason: :needs_manager, .. }
   quote.approve_cancellation(by_manager: true)
+  expect quote.ordered == Totals { price: 1000, cost: 900 }
+}
+
+test "a seller's cancellation takes its units at once" {
+  var quote = quote_of(diggers())
+  lots = quote.buy_lots([("small", 2)])
+  _ = quote.cancel_at_once(Map.of_pairs([("small", 2)]), lots, 20, by_manager: each(false, true))
+  expect quote.ordered == Totals {} and quote.buy([("large", 1)]) == [2000]
+}
+
+test "a salesperson's cancellation that leaves a thin margin is refused, and doesn't wait" {
+  var quote = thin_and_rich()
+  lots = quote.buy_lots([("rich", 1), ("thin", 1)])
+  wanted: Wanted = Map.of_pairs([("rich", 1)])
+  expect quote.cancel_at_once(wanted, lots, 20, by_manager: false) fails Refusal {
+    reason: :needs_manager,
+    ..,
+  }
+
+  expect quote.cancelling is none and quote.ordered.price == 2000
+
+  _ = quote.cancel_at_once(wanted, lots, 20, by_manager: true)
   expect quote.ordered == Totals { price: 1000, cost: 900 }
 }
