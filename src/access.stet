@@ -53,9 +53,11 @@ pub User is verbs.Caller<Text> {
 
 pub fn User.sees_costs(self) -> Bool { @role is :salesperson | :manager }
 
+pub fn User.is_seller(self) -> Bool { @role is :salesperson | :manager }
+
 pub fn User.is_manager(self) -> Bool { @role is :manager }
 
-// Only a customer may accept or cancel, so the dealer can't do either in their name.
+// Only a customer may accept or withdraw, so the dealer can't do either in their name.
 pub check Customer { pub readonly user: User }
 
 pub Customer is verbs.Caller<Text> {

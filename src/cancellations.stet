@@ -1,4 +1,4 @@
-// The routes by which a customer asks to cancel ordered units, and a seller decides.
+// The routes that cancel ordered units. A customer's request waits for a seller's decision.
 import error
 import format
 import json { Json }
@@ -83,16 +83,16 @@ fn list_cancellations(user: User, of: OfQuote, only: WithStatus, paging: Paging)
 
 data NewCancellation is Json { lines: SomeLines }
 
-fn ask(
-  customer: Customer,
-  edit tx: Tx,
-  id: Int,
-  new: NewCancellation,
-) -> Created<CancellationView> {
-  user = customer.user
+fn ask(user: User, edit tx: Tx, id: Int, new: NewCancellation) -> Created<CancellationView> {
   floor = margin.current_floor(edit tx)
   lots = store.lots_for(edit tx, user, id, new.lines)
-  (plan, _) = store.update(edit tx, user, id, quote => quote.ask_to_cancel(new.lines, lots, floor))
+  (plan, _) = store.update(edit tx, user, id, quote => {
+    if user.is_seller() {
+      quote.cancel_at_once(new.lines, lots, floor, by_manager: user.is_manager())
+    } else {
+      quote.ask_to_cancel(new.lines, lots, floor)
+    }
+  })
 
   cancellation_id = row.required(tx.execute_one<Int>("""
     insert into {access.cancellations(user).under_parent(id)}
@@ -103,6 +103,9 @@ fn ask(
     """))
 
   _ = tx.insert_all(access.cancellation_lines(user).under_parent(cancellation_id), plan.lines)
+
+  // The database checks an approval as a change to a waiting row, so this is a second statement.
+  if user.is_seller() { save_decision(edit tx, user, cancellation_id, :approved) }
   Created(show_cancellation(user, edit tx, cancellation_id))
 }
 
@@ -138,9 +141,13 @@ fn decide(
   }
 
   _ = store.update(edit tx, user, quote_id, change)
-  tx.must_change("""
-    update {rows} set status = {status}, decided_by = {user.id}, decided_at = now() where id = {id}
-    """)
-
+  save_decision(edit tx, user, id, status)
   show_cancellation(user, edit tx, id)
+}
+
+fn save_decision(edit tx: Tx, user: User, id: Int, status: Status) {
+  tx.must_change("""
+    update {access.cancellations(user)}
+    set status = {status}, decided_by = {user.id}, decided_at = now() where id = {id}
+    """)
 }

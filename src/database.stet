@@ -470,5 +470,22 @@ pub Migrations is db.Schema {
       "cancellation",
       "new.asked_by = old.asked_by",
     ),
+
+    // A seller's cancellation is approved before the commit, so the quote's totals already lack it.
+    db_rules.on_insert(
+      "cancellation_adds_up_at_commit",
+      "cancellation",
+      """
+        (new.credit, new.combined_price, new.combined_cost) = (
+          select taken.price,
+            q.ordered_price - case when c.status = 'approved' then 0 else taken.price end,
+            q.ordered_cost - case when c.status = 'approved' then 0 else taken.cost end
+          from quote q, cancellation c, (
+            select sum(quantity::numeric * unit_price) as price, sum(quantity::numeric * unit_cost) as cost
+            from cancellation_line where quote_id = new.quote_id and cancellation_id = new.id) taken
+          where q.id = new.quote_id and c.quote_id = new.quote_id and c.id = new.id)
+        """,
+    ),
+    db_rules.drop("cancellation_adds_up"),
   ]
 }

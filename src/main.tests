@@ -492,9 +492,11 @@ fn start_site_deal(wanted: [(Text, Int)]) -> Deal {
   deal
 }
 
-fn Deal.cancel(self, wanted: [(Text, Int)]) -> Reply {
+fn Deal.cancel(self, wanted: [(Text, Int)]) -> Reply { @cancel_as(@customer, wanted) }
+
+fn Deal.cancel_as(self, asker: TestClient, wanted: [(Text, Int)]) -> Reply {
   body = json.object().put("lines", Map.of(wanted, pair => pair))
-  @customer.post("{@path}/cancellations", body.finish())
+  asker.post("{@path}/cancellations", body.finish())
 }
 
 fn cancellation_at(asked: Reply) -> Text { "/cancellations/{asked.int_at("id")}" }
@@ -558,7 +560,7 @@ test "an accessory keeps the main item that it was accepted with, whatever is re
   })
 }
 
-test "only the quote's customer asks to cancel, once for each key, and no stranger sees it" {
+test "a customer asks to cancel once for each key, and no stranger sees it" {
   with_server(() => {
     set_floor("30")
     var deal = start_site_deal([("service", 1)])
@@ -566,9 +568,6 @@ test "only the quote's customer asks to cancel, once for each key, and no strang
     expect refusal(deal.cancel([("service", 1)])) == (409, "acceptance_waiting")
     _ = deal.customer.post("{waiting}/withdraw", "")
     expect refusal(deal.cancel([("large", 1)])) == (409, "over_ordered")
-    for seller in [deal.salesperson, admin()] {
-      expect Deal { ..deal, customer: seller }.cancel([("service", 1)]).status() == 403
-    }
 
     deal.customer = deal.customer.with_header("idempotency-key", "k")
     (first, again) = (deal.cancel([("service", 1)]), deal.cancel([("service", 1)]))
@@ -799,6 +798,118 @@ test "whatever fails, a retried approval credits its units once" {
     expect decide(seller, asked, "approve").status() == 200
     expect deal.ordered_total() == 3300
     expect deal.customer.get("/orders").int_at("items.0.credited") == 100
+  })
+}
+
+// ## A seller's cancellation
+// In each of these, the admin is account 1, the salesperson 2 and the customer 3.
+
+test "a salesperson's cancellation takes effect at once, and opens the group again" {
+  with_server(() => {
+    deal = start_site_deal([("small", 1)])
+    made = deal.cancel_as(deal.salesperson, [("small", 1)])
+    expect made.status() == 201 and made.text_at("status") == "approved"
+    expect made.int_at("credit") == 3000 and made.json_at("needs_manager") == "false"
+    expect made.int_at("asked_by") == 2 and made.int_at("decided_by") == 2
+    expect made.text_at("decided_at") == made.text_at("asked_at")
+
+    shown = deal.customer.get(deal.path)
+    expect shown.json_at("has_waiting_cancellation") == "false"
+    expect shown.int_at("ordered_total") == 0 and shown.text_at("lines.1.standing") == "open"
+    expect pipeline_of(admin()) == (1, 3000, 6000)
+
+    first = deal.customer.get("/acceptances/1")
+    expect first.int_at("total") == 3000
+    expect first.int_at("credited") == 3000 and first.int_at("lines.0.cancelled") == 1
+
+    accepted = deal.accept(1, [("large", 1), ("service", 1)])
+    expect accepted.text_at("status") == "ordered" and accepted.int_at("total") == 6000
+  })
+}
+
+test "a manager's cancellation takes the newest units, and the customer sees who asked" {
+  with_server(() => {
+    deal = start_site_deal([("small", 1), ("bucket", 9)])
+    expect deal.accept(1, [("bucket", 1)]).int_at("total") == 80
+    made = deal.cancel_as(admin(), [("bucket", 3)])
+    expect made.json_at("lines")
+      == `[{"order_id":2,"key":"bucket","quantity":1,"unit_price":80},`
+        + `{"order_id":1,"key":"bucket","quantity":2,"unit_price":100}]`
+    expect made.text_at("status") == "approved" and made.int_at("credit") == 280
+    expect deal.ordered_total() == 3700
+
+    expect deal.customer.get(cancellation_at(made)).int_at("asked_by") == 1
+    expect deal.customer.get("/cancellations?status=approved").int_at("items.0.asked_by") == 1
+    expect refusal(decide(deal.customer, made, "withdraw")) == (409, "not_waiting")
+  })
+}
+
+test "a seller's cancellation is refused as a customer's is, and leaves nothing behind" {
+  with_server(() => {
+    deal = start_site_deal([("small", 1), ("bucket", 2)])
+    sam = deal.salesperson
+    is_needed = Refusal { reason: :has_accessories, line: "small" }
+    expect_told(deal.cancel_as(sam, [("small", 1)]), is_needed)
+    expect refusal(deal.cancel_as(sam, [("bucket", 3)])) == (409, "over_ordered")
+    expect deal.cancel_as(sam, []).status() == 400
+    expect deal.cancel_as(add_account("bo", :salesperson).1, [("bucket", 1)]).status() == 404
+
+    expect admin().get("/cancellations").int_at("items.size") == 0 and deal.ordered_total() == 3200
+    expect Deal { ..deal, customer: sam }.accept(1, [("bucket", 1)]).status() == 403
+  })
+}
+
+test "whatever waits holds up a seller's cancellation, and a customer's still waits" {
+  with_server(() => {
+    set_floor("30")
+    deal = start_site_deal([("service", 1)])
+    waiting = address_of(deal.accept(1, [("large", 1)]))
+    expect refusal(deal.cancel_as(deal.salesperson, [("service", 1)]))
+      == (409, "acceptance_waiting")
+    _ = deal.customer.post("{waiting}/withdraw", "")
+
+    asked = deal.cancel([("service", 1)])
+    expect asked.text_at("status") == "waiting" and asked.int_at("asked_by") == 3
+    expect refusal(deal.cancel_as(admin(), [("service", 1)])) == (409, "cancellation_waiting")
+    approved = decide(deal.salesperson, asked, "approve")
+    expect approved.int_at("asked_by") == 3 and approved.int_at("decided_by") == 2
+  })
+}
+
+test "a seller cancels once for each key, on a quote that has ended and stays so" {
+  is_closed = each(true, false)
+  with_server(() => {
+    deal = start_site_deal([("small", 1), ("bucket", 4)])
+    _ = deal.revise(1, site_lines(), Clock.now() + 10m)
+    if is_closed { _ = deal.customer.post("{deal.path}/close", "") } else { wait(10m) }
+
+    seller = deal.salesperson.with_header("idempotency-key", "k")
+    first = deal.cancel_as(seller, [("bucket", 1)])
+    again = deal.cancel_as(seller, [("bucket", 1)])
+    expect again.status() == 201 and again.body == first.body and first.int_at("credit") == 100
+    expect deal.customer.get("/cancellations").int_at("items.size") == 1
+    expect deal.ordered_total() == 3300 and pipeline_of(admin()) == (0, 0, 0)
+    expect refusal(deal.accept(2, [("bucket", 1)]))
+      == (409, if is_closed { "closed" } else { "expired" })
+  })
+}
+
+test "only a manager's cancellation may leave a thin margin, or a price that's no longer earned" {
+  (digger, key, quantity, total, credit) =
+    each(("large", "service", 1, 6000, 1000), ("small", "bucket", 10, 3800, 80))
+  with_server(() => {
+    deal = start_site_deal([(digger, 1), (key, quantity)])
+    before = deal.customer.get(deal.path).body
+    expect refusal(deal.cancel_as(deal.salesperson, [(key, 1)])) == (403, "needs_manager")
+    expect refusal(deal.cancel_as(deal.salesperson, [(key, 1), ("crane", 1)]))
+      == (409, "over_ordered")
+    expect deal.customer.get(deal.path).body == before
+    expect admin().get("/cancellations").int_at("items.size") == 0
+
+    // The refusals didn't even use up an id.
+    made = deal.cancel_as(admin(), [(key, 1)])
+    expect made.int_at("id") == 1 and made.text_at("status") == "approved"
+    expect made.json_at("needs_manager") == "true" and deal.ordered_total() == total - credit
   })
 }
 
@@ -1200,7 +1311,7 @@ test "no reply or refusal tells a customer what another has accepted" {
 
 // A customer and their salesperson, with orders, and each way to end each kind of wait.
 fn set_up_deals(name: Str) -> access_test.Customer {
-  (_, salesperson) = add_account("{name}'s salesperson", :salesperson)
+  (salesperson_id, salesperson) = add_account("{name}'s salesperson", :salesperson)
   (customer_id, customer) = add_account(name, :customer)
   lines = diggers() + [
     Line {
@@ -1236,6 +1347,8 @@ fn set_up_deals(name: Str) -> access_test.Customer {
     expect decide(decider, asked, ending).status() == 200
   }
 
+  expect deal.accept(1, [("small", 1), ("teeth", 9)]).status() == 201
+  expect deal.cancel_as(salesperson, [("teeth", 1)]).status() == 201
   expect deal.cancel([("crane", 1)]).status() == 201
 
   access_test.Customer {
@@ -1251,7 +1364,13 @@ fn set_up_deals(name: Str) -> access_test.Customer {
     ],
     never_changes: [
       ([salesperson], "select * from acceptance"),
-      ([salesperson], "select * from cancellation_line"),
+      (
+        [salesperson],
+        """
+          select * from cancellation_line
+          where cancellation_id not in (select id from cancellation where asked_by = {salesperson_id})
+          """,
+      ),
       ([customer], "select * from revision"),
       ([customer], "select * from cancellation where status = 'approved'"),
     ],
