@@ -487,5 +487,18 @@ pub Migrations is db.Schema {
         """,
     ),
     db_rules.drop("cancellation_adds_up"),
+
+    // Anyone else has to approve their own, so `the_right_seller_approves` says who they may be.
+    db_rules.on_insert(
+      "only_the_customers_request_waits",
+      "cancellation",
+      """
+        exists (
+          select 1 from quote q, cancellation c
+          where q.id = new.quote_id and c.quote_id = new.quote_id and c.id = new.id
+            and case when new.asked_by = q.customer_id then c.status = 'waiting'
+              else (c.status, c.decided_by) = ('approved', new.asked_by) end)
+        """,
+    ),
   ]
 }

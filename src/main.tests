@@ -1568,28 +1568,30 @@ fn forge_cancellation(
   recorded: (Int, Int, Int) = (1000, 5000, 4500),
   needs_manager: Bool = true,
   status: Str = "waiting",
+  asker_id: Int? = none,
 ) {
   with db.Pool = db.new_pool(), Db = test_db.of_scene() {
     _ = db.execute(db.unchecked("""
       with added as (
         insert into cancellation
-          (quote_id, floor_percent, status, needs_manager, credit, combined_price, combined_cost)
-        values (1, 20, {status}, {needs_manager}, {recorded.0}, {recorded.1}, {recorded.2}) returning id)
+          (quote_id, asked_by, floor_percent, status, needs_manager, credit, combined_price, combined_cost)
+        values (1, {asker_id}, 20, {status}, {needs_manager}, {recorded.0}, {recorded.1}, {recorded.2})
+        returning id)
       insert into cancellation_line (cancellation_id, order_id, key, quantity, unit_price, unit_cost)
       select id, {order_id}, 'service', 1, {unit_price}, 100 from added
       """))
   }
 }
 
-fn forge_approval(decider_id: Int) {
-  with db.Pool = db.new_pool(), Db = test_db.of_scene() {
-    _ = db.execute(db.unchecked("""
-      with listed as (update quote_line set ordered = 0 where key = 'service'),
-        counted as (update quote set ordered_price = 5000, ordered_cost = 4500)
-      update cancellation set status = 'approved', decided_by = {decider_id} where status = 'waiting'
-      """))
-  }
+fn approval_by(decider_id: Int) -> Sql {
+  """
+    with listed as (update quote_line set ordered = 0 where key = 'service'),
+      counted as (update quote set ordered_price = 5000, ordered_cost = 4500)
+    update cancellation set status = 'approved', decided_by = {decider_id} where status = 'waiting'
+    """
 }
+
+fn forge_approval(decider_id: Int) { send_sql(approval_by(decider_id)) }
 
 test "a cancellation that skips the server can't take a false credit, or hide a thin margin" {
   with_server(() => {
@@ -1617,6 +1619,49 @@ test "a cancellation that skips the server can't take a false credit, or hide a 
     )
 
     forge_approval(1)
+  })
+}
+
+// Cancels one service and approves that in one transaction, as a seller's request does. `recorded`
+// is as in `forge_cancellation`.
+fn forge_at_once(
+  asker_id: Int = 1,
+  decider_id: Int = 1,
+  order_id: Int = 1,
+  recorded: (Int, Int, Int) = (1000, 5000, 4500),
+) {
+  with db.Pool = db.new_pool(), Db = test_db.of_scene() {
+    db.transaction(tx => {
+      tx.execute(db.unchecked("""
+        with added as (
+          insert into cancellation
+            (quote_id, asked_by, floor_percent, needs_manager, credit, combined_price, combined_cost)
+          values (1, {asker_id}, 20, true, {recorded.0}, {recorded.1}, {recorded.2}) returning id)
+        insert into cancellation_line (cancellation_id, order_id, key, quantity, unit_price, unit_cost)
+        select id, {order_id}, 'service', 1, 1000, 100 from added
+        """))
+      tx.execute(db.unchecked(approval_by(decider_id)))
+    })
+  }
+}
+
+test "a seller's cancellation that skips the server is held to the same rules, and to who asked" {
+  with_server(() => {
+    _ = start_deal_with_a_cancellation()
+    for recorded in [(1001, 5000, 4500), (1000, 4000, 4500), (1000, 5000, 4400)] {
+      expect_refused("cancellation_adds_up", () => forge_at_once(recorded: recorded))
+    }
+
+    expect_refused("no_unit_is_credited_twice", () => forge_at_once(order_id: 2))
+    expect_refused("the_right_seller_approves", () => forge_at_once(asker_id: 2, decider_id: 2))
+
+    // A manager can't put it in the name of the salesperson or the customer, or leave it waiting.
+    for asker_id in [2, 3] {
+      expect_refused("only_the_customers_request_waits", () => forge_at_once(asker_id))
+    }
+
+    expect_refused("only_the_customers_request_waits", () => forge_cancellation(asker_id: 1))
+    forge_at_once()
   })
 }
 
