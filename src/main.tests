@@ -913,6 +913,42 @@ test "only a manager's cancellation may leave a thin margin, or a price that's n
   })
 }
 
+test "when everyone cancels the same unit at once, only one of them does" {
+  with_server(() => {
+    deal = start_site_deal([("small", 1)])
+    askers = [admin(), copy deal.salesperson, copy deal.customer]
+    statuses = tasks.map_index(3, i => deal.cancel_as(askers[i], [("small", 1)]).status())
+    expect statuses.sorted() == [201, 409, 409]
+
+    listed = deal.customer.get("/cancellations")
+    expect listed.int_at("items.size") == 1
+      and statuses[listed.int_at("items.0.asked_by") - 1] == 201
+    expect deal.ordered_total() == if statuses[2] == 201 { 3000 } else { 0 }
+  })
+}
+
+test "a salesperson's two cancellations at once can't each lean on the other's units" {
+  with_server(() => {
+    deal =
+      start_deal([item("large", 5000, unit_cost: 4500), item("service", 1000, 2, unit_cost: 100)])
+    _ = deal.accept(1, [("large", 1), ("service", 2)])
+    statuses = tasks.map_index(2, _ => deal.cancel_as(deal.salesperson, [("service", 1)]).status())
+    expect statuses.sorted() == [201, 403] and deal.ordered_total() == 6000
+  })
+}
+
+test "whatever fails, a seller's retried cancellation credits its units once" {
+  set_time_limit(5m)
+  with_server(() => {
+    deal = start_site_deal([("small", 1), ("bucket", 4)])
+    seller = deal.salesperson.with_header("idempotency-key", "k")
+    _ = simulate(() => deal.cancel_as(seller, [("bucket", 1)]))
+    expect deal.cancel_as(seller, [("bucket", 1)]).text_at("status") == "approved"
+    expect deal.ordered_total() == 3300
+    expect deal.customer.get("/cancellations").int_at("items.size") == 1
+  })
+}
+
 // ## Against a quote in memory
 // The rules are proved, but the routes and the tables around them aren't. So these take each step
 // both on the server and on a Quote that's never saved.
@@ -1042,7 +1078,7 @@ fn Model.split(self, wanted: Wanted) -> (List<Unit>, List<Unit>) fails Refusal {
   (taken.sorted_by(unit => unit.terms.key[..]), staying)
 }
 
-fn Model.cancel(edit self, deal: Deal, edit rng: Rng) {
+fn Model.cancel(edit self, deal: Deal, role: Role, edit rng: Rng) {
   var wanted = Wanted()
   for _ in 0..=rng.below(2) {
     key = Text(rng.choice(@units)?.terms.key else "teeth")
@@ -1051,9 +1087,27 @@ fn Model.cancel(edit self, deal: Deal, edit rng: Rng) {
     wanted[key] = Quantity(1 + if is_too_many { standing_units } else { rng.below(standing_units) })
   }
 
-  reply = deal.cancel(wanted.map((key, quantity) => (key, Int(quantity))))
+  (asker_id, asker) = match role {
+    :manager => (1, admin())
+    :salesperson => (2, copy deal.salesperson)
+    :customer => (3, copy deal.customer)
+  }
+
+  reply = deal.cancel_as(asker, wanted.map((key, quantity) => (key, Int(quantity))))
   (taken, staying) = @split(wanted) catch e { return expect_told(reply, e) }
-  expect reply.int_at("credit") == totals_of(taken).price
+  left = totals_of(staying)
+  needs_manager = (left.price - left.cost) * 10_000 < left.price * @floor.units
+    or taken.any(
+      unit => staying.has(unit)
+        and unit.terms.price_at(count_of(staying, unit.terms.key)) > unit.price
+    )
+
+  if needs_manager and role is :salesperson {
+    return expect_told(reply, Refusal { reason: :needs_manager })
+  }
+
+  expect reply.int_at("credit") == totals_of(taken).price and reply.int_at("asked_by") == asker_id
+  expect reply.text_at("status") == if role is :customer { "waiting" } else { "approved" }
 
   var at = 0
   for same in taken.chunks_by(unit => (unit.order_id, Text(unit.terms.key))) {
@@ -1066,13 +1120,6 @@ fn Model.cancel(edit self, deal: Deal, edit rng: Rng) {
         .finish()
     at += 1
   }
-
-  left = totals_of(staying)
-  needs_manager = (left.price - left.cost) * 10_000 < left.price * @floor.units
-    or taken.any(
-      unit => staying.has(unit)
-        and unit.terms.price_at(count_of(staying, unit.terms.key)) > unit.price
-    )
 
   shown = deal.salesperson.get(cancellation_at(reply))
   expect shown.json_at("needs_manager") == "{needs_manager}" and shown.int_at("lines.size") == at
@@ -1088,7 +1135,14 @@ fn Model.cancel(edit self, deal: Deal, edit rng: Rng) {
   })
 
   _ = @quote.ask_to_cancel(wanted, lots, @floor)
-  @asked = Asked { reply, taken, staying, needs_manager }
+  asked = Asked { reply, taken, staying, needs_manager }
+  if role is :customer { @asked = asked } else { @take_units(asked) }
+}
+
+fn Model.take_units(edit self, asked: Asked) {
+  @quote.approve_cancellation(by_manager: true)
+  @units = asked.staying
+  @cancelled += asked.taken
 }
 
 fn Model.decide_cancellation(edit self, deal: Deal, edit rng: Rng) {
@@ -1105,9 +1159,7 @@ fn Model.decide_cancellation(edit self, deal: Deal, edit rng: Rng) {
       expect decide(admin(), asked.reply, "approve").status() == 200
     }
 
-    @quote.approve_cancellation(by_manager: true)
-    @units = asked.staying
-    @cancelled += asked.taken
+    @take_units(asked)
   }
 
   @asked = none
@@ -1171,15 +1223,17 @@ test "the server agrees with a quote in memory, through any mix of steps" {
     lines = random_lines(edit rng)
     deal = start_deal(lines)
     var model = Model { quote: Quote(Offer(lines)) }
-    for _ in 0..100 {
+    for _ in 0..115 {
       // A cancellation holds up every other step, so it's soon decided.
       if rng.below(3) > 0 { model.decide_cancellation(deal, edit rng) }
-      match rng.below(24) {
+      match rng.below(27) {
         0..=9 => model.accept(deal, edit rng)
         10..=14 => model.decide(deal, edit rng)
         15..=17 => model.revise(deal, edit rng)
         18 => wait(10m)
-        19..=22 => model.cancel(deal, edit rng)
+        19..=22 => model.cancel(deal, :customer, edit rng)
+        23 | 24 => model.cancel(deal, :salesperson, edit rng)
+        25 => model.cancel(deal, :manager, edit rng)
         else => {
           percent = rng.below(40)
           set_floor("{percent}")
@@ -1284,6 +1338,10 @@ test "no reply or refusal tells a customer whether a cancellation needs a manage
       expect deal.customer.get(cancellation_at(asked)).status() == 200
       expect refusal(decide(deal.customer, asked, "withdraw")) == (409, "not_waiting")
     }
+
+    expect deal.accept(2, [("service", 1)]).text_at("status") == "ordered"
+    made = deal.cancel_as(admin(), [("service", 1)])
+    expect deal.customer.get(cancellation_at(made)).text_at("status") == "approved"
   })
 }
 
