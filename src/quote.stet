@@ -473,6 +473,10 @@ pub fn Quote.ask_to_cancel(edit self, wanted: Wanted, lots: [Lot], floor: Floor)
   }
 
   claim if succeeds {
+    result == cancellation.plan(wanted, lots, old @ledger, old @ordered, floor)
+  }
+
+  claim if succeeds {
     cancellation.is_right(result, wanted, lots, old @ledger, old @ordered, floor)
   }
 
@@ -532,6 +536,48 @@ pub fn Quote.cancel_at_once(
   floor: Floor,
   by_manager: Bool,
 ) -> Plan {
+  claim if fails { identical(self, old self) }
+  claim succeeds
+    == (old @waiting is none
+      and old @cancelling is none
+      and cancellation.may_cancel(wanted, lots, old @ledger)
+      and (by_manager
+        or not cancellation.plan(wanted, lots, old @ledger, old @ordered, floor).needs_manager))
+
+  claim if fails refusal {
+    if old @waiting is not none {
+      refusal == Refusal { reason: :acceptance_waiting }
+    } else if old @cancelling is not none {
+      refusal == Refusal { reason: :cancellation_waiting }
+    } else if not cancellation.may_cancel(wanted, lots, old @ledger) {
+      cancellation.is_first_fault(refusal, wanted, lots, old @ledger)
+    } else {
+      refusal == Refusal { reason: :needs_manager }
+    }
+  }
+
+  // It takes the same units for the same credit as `ask_to_cancel` would.
+  claim if succeeds {
+    result == cancellation.plan(wanted, lots, old @ledger, old @ordered, floor)
+  }
+
+  claim if succeeds {
+    cancellation.is_right(result, wanted, lots, old @ledger, old @ordered, floor)
+  }
+
+  claim if succeeds {
+    @cancelling is none and @waiting is none and @ordered == result.staying
+  }
+
+  claim if succeeds {
+    every key: Text {
+      @ledger.ordered(key) == (old @ledger).ordered(key) - cancellation.units_wanted(wanted, key)
+    }
+  }
+
+  // Whatever the floor is, a quote isn't left at a loss without a manager.
+  claim if succeeds and not by_manager and @ordered.price >= 0 { @ordered.price >= @ordered.cost }
+
   plan = @ask_to_cancel(wanted, lots, floor)
   @approve_cancellation(by_manager) catch refusal {
     @drop_cancellation()
