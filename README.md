@@ -3,7 +3,7 @@
 An HTTP service for an equipment dealer, whose customers order from a quote a few lines at a time.
 A quote can have optional lines, either-or choices, accessories and quantity prices. Salespeople
 revise it, managers approve thin margins, and a pipeline report shows what can still be won. A customer
-can cancel ordered units, with a seller's approval.
+can cancel ordered units, with a seller's approval, and a seller can cancel those that can't be supplied.
 NOTES.md has the choices that were made where SPEC.md is silent.
 
 ## Running it
@@ -56,10 +56,10 @@ only their own quotes, and managers reach all of them. Customers aren't shown co
 | `POST /acceptances/:id/withdraw` | Customer | Takes a waiting acceptance back |
 | `GET /acceptances`, `GET /acceptances/:id` | Any | Filter by `quote_id` or `status`. A manager's queue is `?status=waiting` |
 | `GET /orders` | Any | Lists the acceptances that became orders. Filter by `quote_id` |
-| `POST /quotes/:id/cancellations` | Customer | Asks to cancel `lines`, a quantity for each key. The reply has the `credit`, and the units taken from each order. Its `status` is `waiting` |
+| `POST /quotes/:id/cancellations` | Any | Asks to cancel `lines`, a quantity for each key. The reply has the `credit`, and the units taken from each order. A customer's is `waiting`, and a seller's is `approved` at once. A salesperson gets 403 `needs_manager` if only a manager could approve it |
 | `POST /cancellations/:id/approve`, `…/reject` | Seller | Decides on a waiting cancellation. Only a manager may approve one that `needs_manager` |
 | `POST /cancellations/:id/withdraw` | Customer | Takes a waiting cancellation back |
-| `GET /cancellations`, `GET /cancellations/:id` | Any | Filter by `quote_id` or `status`. On a single one, sellers also see `needs_manager`, and the `margin` of what would stay |
+| `GET /cancellations`, `GET /cancellations/:id` | Any | Filter by `quote_id` or `status`. Each shows the account that it was `asked_by`. On a single one, sellers also see `needs_manager`, and the `margin` of what would stay |
 | `GET /pipeline` | Seller | The `lowest` and `highest` value left in each live quote, and in all of them |
 | `GET /healthz` | Public | Says whether the server is ready |
 
@@ -92,8 +92,8 @@ saves nothing. They stop at the database: none of them sees what a statement rea
   would leave the quote at a loss waits, whatever the floor is. Every route passes it the floor that
   it read in the same transaction (src/main.stet).
 - A waiting acceptance can always be approved or dropped. An approval adds the lines at the prices at
-  which they were accepted. Nothing but an acceptance, or the approval of an acceptance or a
-  cancellation, changes the ordered quantities or totals.
+  which they were accepted. Nothing but an acceptance, a seller's cancellation, or the approval of an
+  acceptance or a cancellation, changes the ordered quantities or totals.
 - A revision is accepted just when it replaces the current one of an open quote with nothing waiting,
   and keeps NOTES.md's rules about keys, main items, groups, breaks, ordered quantities and the 5,000
   lines. Its lines and expiry are then on offer as they were written, and nothing else changes those.
@@ -101,19 +101,21 @@ saves nothing. They stop at the database: none of them sees what a statement rea
 
 **Proved,** of a cancellation (src/cancellation.stet and src/quote.stet). These trust the list of what's
 left of each order, and of its revision's terms, which is read from the database. That it's newest
-first, and adds up to the ordered count of each line that's asked for, is checked on every call.
-- It's refused just when something waits on the quote, it asks for more than stands ordered, or a unit
-  would stay without its main item. The refusal gives the first of those, and a line that has that
-  fault. It changes nothing.
-- It takes just the quantities that were asked for, newest first, at the prices paid for them.
+first, and adds up to the ordered count of each line that's asked for, is checked on every call. They
+also trust the route to say whether the caller is the customer, a salesperson or a manager.
+- It's refused just when something waits on the quote, it asks for more than stands ordered, a unit
+  would stay without its main item, or it's a salesperson's and needs a manager. The refusal gives the
+  first of those, and for the second or third, a line that has that fault. It changes nothing.
+- It takes just the quantities that were asked for, newest first, at the prices paid for them. A
+  seller's takes the same units for the same credit as the customer's would.
 - It needs a manager just when what stays is below the floor, or it splits an order's line whose price
   the remaining units wouldn't earn. So no other cancellation leaves a loss, or keeps a quantity price
   while taking units that were needed to earn it. Every route passes it the floor that it read in the
   same transaction.
-- While it waits, nothing changes the quote but a decision on it. A manager can always approve it, and
-  anyone else only if it needs no manager. That trusts the route to say which the caller is.
-- An approval takes just those units and their credit off the quote. It doesn't reopen a closed quote,
-  or change its terms or expiry.
+- While a customer's waits, nothing changes the quote but a decision on it. A manager can always approve
+  it, and anyone else only if it needs no manager.
+- An approval, or a seller's own cancellation, takes just those units and their credit off the quote, and
+  leaves nothing waiting. It doesn't reopen a closed quote, or change its terms or expiry.
 
 **Proved,** of what's left of one quote (src/standing.stet and src/outlook.stet, in the terms of
 src/basket.stet). These suppose that the quote isn't closed, expired or waiting, and that managers
@@ -146,6 +148,9 @@ caller. Whether an acceptance waits does depend on both, as NOTES.md explains.
 - A cancellation starts as waiting, and no acceptance waits or is added meanwhile. It's approved only
   with the id of a manager or the quote's salesperson on it. That has to be a manager's if it records
   that it needs one, which it must if the margin is below the floor that it records.
+- Who asked for a cancellation never changes. One in the customer's name is left waiting, and anyone
+  else's is approved in their own name before the commit. One that's saved with no asker, as by an older
+  build, is the customer's.
 - The admin has no token but ADMIN_TOKEN.
 
 These add up a quote's accepted lines at each acceptance, even withdrawn ones. That takes about 2 ms,
@@ -162,6 +167,8 @@ accepted lines, or 14 s to cancel them all at once, and 3 s with orders on 400 o
   in memory, through random steps.
 - Finding what's left of each order for a cancellation, saving it, and an order's `cancelled` and
   `credited`. Those steps compare them with a model that counts single units.
+- That `asked_by` is the caller, or the customer for an older cancellation, and that a refused
+  cancellation saves nothing.
 - Reading and setting the floor, the pipeline's sums, and which quotes have expired out of it.
 - The lock that makes a quote's changes take turns, and retries after a crash.
 - Who may call each route, that a new token ends the last, and that a customer can't tell anything of
