@@ -61,6 +61,10 @@ def cancel(ann, quote, lines):
     return succeed(ADMIN, f"/cancellations/{asked['id']}/approve", {})
 
 
+def cancel_as_seller(_ann, quote, lines):
+    return succeed(ADMIN, f"/quotes/{quote}/cancellations", {"lines": lines})
+
+
 def pipeline_entry(quote):
     return next(each for each in succeed(ADMIN, "/pipeline")["items"] if each["id"] == quote)
 
@@ -84,7 +88,7 @@ def largest_lines(revision):
     ]
 
 
-def order_the_largest_quote(ann):
+def order_the_largest_quote(ann, cancel=cancel):
     quote = ann.quote(largest_lines(1))
     for revision in range(1, 11):
         wanted = {each["key"]: MAX_QUANTITY for each in largest_lines(revision)}
@@ -105,6 +109,10 @@ def order_the_largest_quote(ann):
     assert [each["credited"] for each in orders] == [MAX_LINES * MAX_QUANTITY * MAX_PRICE] * 10
     assert pipeline_entry(quote)["highest"] == MAX_LINES * MAX_QUANTITY * MAX_PRICE
     succeed(ann.token, f"/quotes/{quote}/close", {})  # A later check adds up the whole pipeline.
+
+
+def cancel_the_largest_quote_as_seller(ann):
+    order_the_largest_quote(ann, cancel_as_seller)
 
 
 def order_a_unit_at_a_time(ann):
@@ -206,6 +214,7 @@ try:
     customer = Customer()
     for check in [
         order_the_largest_quote,
+        cancel_the_largest_quote_as_seller,
         order_a_unit_at_a_time,
         sum_past_64_bits,
         report_a_tangled_quote,
