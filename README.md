@@ -161,6 +161,7 @@ units, leaves each accessory its main item, or needs a manager for a quantity pr
 
 Asking to cancel also reads each revision that has units standing. It takes about 1 s at 200,000
 accepted lines, or 14 s to cancel them all at once, and 3 s with orders on 400 of the largest revisions.
+A seller's cancellation includes its approval, so those first two take about 2 s and 17 s.
 
 **Only tested:**
 - Loading and saving a quote, its orders and its pipeline values. The server is compared with a quote
