@@ -76,18 +76,20 @@ an acceptance or a cancellation, so that a retry can't make a second one. If the
 1 MiB, the retry gets 409 `already_done`.
 
 ## What's proved, and what isn't
-The proofs are about calls that return, so they don't rule out a panic, which fails its request and
-saves nothing. They stop at the database: none of them sees what a statement reads or writes.
+The proofs are about calls that return, so they don't rule out a panic or a timeout, either of which
+fails its request. They stop at the database: none of them sees what a statement reads or writes.
+They also trust each route to say whether the caller is the customer, a salesperson or a manager.
 
 **Proved,** of each change to a quote (src/quote.stet and what it imports):
 - Two lines of one group are never both ordered. No revision or cancellation takes a line out of its
   group, and no revision forgets an order. Lines and groups are known by their keys, so the same goods
   under a new key and outside the group aren't covered.
-- An acceptance is refused just when its revision is stale, closed or expired, another or a
-  cancellation is waiting, or a line isn't on offer in that quantity, lacks its main item, or has an
-  alternative that's ordered or in the same acceptance. A refusal changes nothing.
-- Each line is priced at the largest break that its units so far have reached, and buying more never
-  makes a unit dearer.
+- An acceptance is refused just when its revision is stale, the quote is closed or expired, something
+  waits on the quote, or a line can't be ordered. A line can't if it isn't on offer in that quantity,
+  lacks its main item, or has an alternative that's ordered or in the same acceptance. A refusal
+  changes nothing.
+- New units are priced at the largest break that their line reaches, counting them and those that
+  stand ordered. On one revision, buying more never makes a unit dearer.
 - An acceptance waits just when the combined margin is below the floor, with no rounding. One that
   would leave the quote at a loss waits, whatever the floor is. Every route passes it the floor that
   it read in the same transaction (src/main.stet).
@@ -99,41 +101,41 @@ saves nothing. They stop at the database: none of them sees what a statement rea
   lines. Its lines and expiry are then on offer as they were written, and nothing else changes those.
   The check that breaks are in order, and the reason that a refused revision is given, are only tested.
 
-**Proved,** of a cancellation (src/cancellation.stet and src/quote.stet). These trust the list of what's
-left of each order, and of its revision's terms, which is read from the database. That it's newest
-first, and adds up to the ordered count of each line that's asked for, is checked on every call. They
-also trust the route to say whether the caller is the customer, a salesperson or a manager.
+**Proved,** of a cancellation (src/cancellation.stet and src/quote.stet). These hold for the ordered
+units that were found in the database. Finding those units, their prices and their accessories is only
+tested. That they're newest first, and add up to the ordered count of each line that's asked for, is
+checked on every call.
 - It's refused just when something waits on the quote, it asks for more than stands ordered, a unit
   would stay without its main item, or it's a salesperson's and needs a manager. The refusal gives the
   first of those, and for the second or third, a line that has that fault. It changes nothing.
 - It takes just the quantities that were asked for, newest first, at the prices paid for them. A
   seller's takes the same units for the same credit as the customer's would.
-- It needs a manager just when what stays is below the floor, or it splits an order's line whose price
-  the remaining units wouldn't earn. So no other cancellation leaves a loss, or keeps a quantity price
-  while taking units that were needed to earn it. Every route passes it the floor that it read in the
-  same transaction.
+- It needs a manager just when the margin of what stays is below the floor, or it takes part of an
+  order's line and too few units stay to earn that price. So without a manager, no cancellation leaves
+  a loss, or keeps a quantity price while taking units that were needed to earn it. Every route passes
+  it the floor that it read in the same transaction.
 - While a customer's waits, nothing changes the quote but a decision on it. A manager can always approve
-  it, and anyone else only if it needs no manager.
+  it, and a salesperson only if it needs no manager.
 - An approval, or a seller's own cancellation, takes just those units and their credit off the quote, and
   leaves nothing waiting. It doesn't reopen a closed quote, or change its terms or expiry.
 
 **Proved,** of what's left of one quote (src/standing.stet and src/outlook.stet, in the terms of
-src/basket.stet). These suppose that the quote isn't closed, expired or waiting, and that managers
-approve.
+src/basket.stet). These suppose that the quote isn't closed, expired or waiting, that managers
+approve, and that nothing more is revised or cancelled.
 - A line stands `open` just when it could be ordered by itself. No acceptance can have one that stands
   `ordered` or `excluded`. One that `needs_main_item` has a main item that's neither of those.
 - No set of lines that can be ordered is worth more than the highest value, and none that finishes the
   quote costs less than the lowest. Each line counts at the dearest or the cheapest way to order it.
 - The highest is the value of some lines that are left, no two of which are alternatives. If the
   values are exact, each is that of lines that can really be ordered together.
-- The proofs would let any quote be marked as not exact, with a lowest of 0. That it's exact if each
-  group has one main item or none is only tested, on random quotes of 500 lines.
+- The proofs would let any quote be marked as not exact, with a lowest of 0. It should be exact if each
+  group has one main item or none. That's only tested, and REVIEWS.md has a large quote where it fails.
 - The search checks on every call that no line needs its own alternative, and panics if one does.
 
-**Proved,** of the dealer's costs (src/privacy.stet): they make no difference to the quote or the
-revision that a customer is shown, and neither they nor the floor make any to whether an acceptance is
-refused, or to the reason and the line that the refusal names. That trusts each route to pass the real
-caller. Whether an acceptance waits does depend on both, as NOTES.md explains.
+**Proved,** of the dealer's costs (src/privacy.stet): two quotes or revisions that differ only in their
+costs look the same to a customer. Neither the costs nor the floor affect whether an acceptance is
+refused, or the reason and the line that the refusal names. They do decide whether it waits, so a
+customer who tries many acceptances can estimate a margin.
 
 **Checked by the database** at each commit, whichever program writes:
 - Each line's ordered count and a quote's totals are those of its orders less its approved
@@ -162,6 +164,7 @@ units, leaves each accessory its main item, or needs a manager for a quantity pr
 Asking to cancel also reads each revision that has units standing. It takes about 1 s at 200,000
 accepted lines, or 14 s to cancel them all at once, and 3 s with orders on 400 of the largest revisions.
 A seller's cancellation includes its approval, so those first two take about 2 s and 17 s.
+Among many other quotes it can take far longer, and reach the 30 s limit (REVIEWS.md).
 
 **Only tested:**
 - Loading and saving a quote, its orders and its pipeline values. The server is compared with a quote
