@@ -83,3 +83,88 @@ I tried each of these. They follow NOTES.md or the ticket, but could hurt someon
 - The lists and the pipeline with 20,000 quotes, each in about 10 ms or less.
 
 I didn't try upgrading an older database.
+
+## 2027-01-07, at b4c9bbf
+A second look at the same code, where the first didn't go. Two more bugs, numbered on from those above.
+
+### 3. A manager whose token is replaced can use the old one to take the account back
+**Input.** Manager M has the token OLD.
+1. With OLD, send the headers of `POST /accounts/M/token`, with `content-length: 2`, and hold back
+   the body.
+2. As the admin, send `POST /accounts/M/token`, which returns NEW. A fresh request with OLD now gets 401.
+3. Within 3 s of step 1, send the held body, `{}`.
+
+**Right answer.** 401, and NEW goes on working. README.md says that a new token ends the last one, and
+rule 10 that an account has at most one that works. It's the only way to shut out someone who has
+left, or who has stolen a token.
+
+**What it did.** 201 with a third token. That one set the margin floor, and NEW got 401. So the old
+token's holder keeps a manager's access, though the admin was told that the replacement had worked.
+
+They needn't know when it will come. A client that opened such a request every half second, and
+finished one when OLD first got 401, kept the account in 10 tries of 10. Other held writes were saved
+too, a second after their tokens had ended: a customer's order, a salesperson's cancellation and a
+manager's approval. So was a new manager's account. A request that was held for over 3 s was refused.
+
+### 4. After an upgrade, the pipeline still gives a lowest of 0 for an ordinary 44-line quote
+**Input.** With the build of 3f5a770, add the quote below. Each line has quantity 1 and cost 0, and
+none is optional. Stop that build, start today's on the same database, and send `GET /pipeline`.
+(I ran the build of fc11bf2 in between.)
+
+| Key | Price | Group | Requires |
+|-|-|-|-|
+| small, large | 30,000 and 50,000 | digger | |
+| basic0 to basic13 | 100 | option0 to option13 | |
+| better0 to better13 | 200 | the same | |
+| best0 to best13 | 300 | the same | large |
+
+List the diggers first, and then each option's three grades together.
+
+**Right answer.** Lowest 31,400, highest 54,200 and `is_exact: true`. NOTES.md says that bounds are
+never given if each group has one main item or none. This is the quote from 69ffee8, which 224071b
+was meant to mend.
+
+**What it did.** Lowest 0 and `is_exact: false`, and the report's sum was 31,400 short. The same lines
+in a new quote were right, in the same report. Revising the old quote, with the same lines, put it
+right. It only matters for a database that was in use before 224071b.
+
+### More on bug 1
+- It reaches customers too. Among 20,000 quotes, a customer's request to cancel one unit of that
+  2,000-order quote took 1.6 s every time, and a seller's took under 0.3 s.
+- It doesn't need many other quotes. With only six others, two of them large, a customer's request
+  took 16 s on a quote with a 500-line order on each of 100 revisions. The next took 1.1 s.
+- With the 2,000-order quote alone in its tables, each role's requests took about 0.2 s or less.
+
+### For the owner to decide
+I tried each of these, and none is in the list above.
+- **Nobody can see who has access.** No route lists the managers or the salespeople, or removes one. A
+  manager can add another manager's account and keep its token, which outlasts their own.
+- **A manager can approve in another manager's name,** by replacing that one's token. `decided_by`
+  then names the wrong person.
+- **A key can be reused for the other alternative.** After the 2 t digger was ordered as `small`, a
+  revision described `small` as the 5 t digger with a quantity of 2, and that was ordered too.
+- **Groups that differ only in case are different groups.** Lines in `Digger` and `digger` were ordered
+  together, with no warning when the quote was written.
+- **A revision that leaves out `expires_at` never expires.** Sending only `replaces` and `lines` for a
+  quote that had expired let the customer order from it again.
+- **A required companion needn't be bought.** SPEC.md speaks of "required companion lines". A customer
+  ordered a digger without its warranty, which wasn't optional, and closed the quote.
+- **A raised floor misses a cancellation that's waiting.** After a manager raised it from 20 to 50, a
+  salesperson approved one that left a margin of 25.
+- **A late approval is listed among the older orders.** `GET /orders` goes by when the customer
+  accepted. A client that carried on from its last `next` never saw an order that was approved since.
+
+### Tried, with no fault found
+- Upgrading 20,000 quotes from 3f5a770 while that build went on taking orders. It took 14 s, no request
+  failed, and the pipeline's sums were unchanged. A retry from before the upgrade got its first reply.
+- The ticket's case 6 on a database from the real fc11bf2, with both builds then serving.
+- 3,000 orders and cancellations with retries, while their database connections were ended 2,200
+  times. Nothing was lost or doubled, and no read meanwhile had totals that disagreed with its lines.
+- A dump and restore, and direct SQL that deletes, truncates or edits the history.
+- 32 replacements of one token at once, on two servers. Just one token worked afterward.
+- 64 callers on a tangled quote, and 200 on a plain one. All got 201, and others waited 2 s at most.
+- 600 withdrawn acceptances of 500 lines each. Cancelling then took under 1 s, and closing was quick.
+- Decisions, revisions and lists on quotes with up to 2,000 orders, repeated for each role that may
+  send them. Only asking to cancel was slow, as above.
+- `NULL` as a key, a group and a description, an idempotency key reused on another quote or route,
+  and free lines under a floor of 100.
