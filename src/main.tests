@@ -949,6 +949,36 @@ test "whatever fails, a seller's retried cancellation credits its units once" {
   })
 }
 
+// ## A token that's replaced during a request
+
+// Sends the request with a body that takes a second, and halfway through has the admin replace the
+// token of account `id`. Returns the request's reply, and a client with the new token.
+fn held_while_replaced(
+  id: Int,
+  sender: TestClient,
+  method: Str,
+  path: Str,
+  body: Str,
+) -> (Reply, TestClient) {
+  replies = tasks.map_index(2, i => {
+    if i == 0 { return sender.with_slow_body(1s).call(method, path, body) }
+    wait(500ms)
+    admin().post("/accounts/{id}/token", "")
+  })
+
+  (copy replies[0], with_token("renewed", replies[1].text_at("token")))
+}
+
+test "a manager whose token is replaced can't take the account back" {
+  with_server(() => {
+    (id, max) = add_account("max", :manager)
+    (held, renewed) = held_while_replaced(id, max, "POST", "/accounts/{id}/token", `{}`)
+    expect held.status() == 401
+    expect renewed.get("/margin-floor").status() == 200 and max.get("/margin-floor").status() == 401
+    expect renewed.post("/accounts/{id}/token", `{}`).status() == 201
+  })
+}
+
 // ## Against a quote in memory
 // The rules are proved, but the routes and the tables around them aren't. So these take each step
 // both on the server and on a Quote that's never saved.
