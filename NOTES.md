@@ -1,10 +1,7 @@
 # Notes
 
 ## Open questions
-- What should happen when a salesperson's own cancellation needs a manager? The ticket says that a
-  seller's takes effect at once, but rule 12 forbids that here. So it's refused with 403
-  `needs_manager`, and a manager has to send it. It could wait for a manager instead, but the customer
-  could then tell that it needs one, against rule 7.
+None.
 
 ## Rules that must always hold
 What *stands ordered* is a quote's orders less its approved cancellations. In every rule here, a unit
@@ -25,7 +22,8 @@ counts as ordered only while it stands.
    acceptance or a cancellation that waits.
 9. A quote's ordered quantities and totals are those of its orders less its approved cancellations.
    An order keeps its lines and total as they were accepted.
-10. An account has at most one token that works.
+10. An account has at most one token that works. Once a token has been replaced, nothing more is saved
+    with it.
 11. No unit is credited twice, or at any price but the one paid for it.
 12. No cancellation leaves a margin below the floor, or takes away the units that earned a quantity
     price that's kept, unless a manager approves.
@@ -56,6 +54,8 @@ counts as ordered only while it stands.
 - A customer may accept and withdraw without limit, though each time adds to the quote's history.
 - Managers hand out each token, so they can sign in as a customer. An order or a cancellation that
   they send that way looks like the customer's.
+- A write that overlaps the replacement of its token is either saved before that answers, or gets 401.
+  So a replacement waits for the account's writes that are being saved. A manager may replace their own.
 - A line that isn't optional needn't be in any one acceptance. It only counts toward the lowest value.
 - A waiting acceptance can still be approved after its quote expires. A new floor only applies to later
   acceptances and cancellations. A manager may approve an acceptance of a quote that they wrote.
@@ -87,9 +87,9 @@ counts as ordered only while it stands.
   salesperson or a manager approves or rejects it, or the customer withdraws it.
 - The quote's salesperson or a manager may cancel too, without the customer's consent. That's approved
   at once, in their own name. If only a manager could approve it, a salesperson gets `needs_manager`,
-  after the other refusals.
+  after the other refusals, and a manager has to send it.
 - `asked_by` is the account that sent the cancellation. For one from before sellers could cancel, it's
-  the quote's customer.
+  the quote's customer. A retry of one from then may get its first reply, without `asked_by`.
 - Only a manager may approve if the combined margin of what would stay is below the floor that applied
   when it was asked for. If nothing stays, it isn't below.
 - Only a manager may approve if it takes just part of what's left of an order's line, and that order's

@@ -175,7 +175,8 @@ Among many other quotes it can take far longer, and reach the 30 s limit (REVIEW
   cancellation saves nothing.
 - Reading and setting the floor, the pipeline's sums, and which quotes have expired out of it.
 - The lock that makes a quote's changes take turns, and retries after a crash.
-- Who may call each route, that a new token ends the last, and that a customer can't tell anything of
-  another's acceptance, or read their cancellation.
+- Who may call each route, and that a customer can't tell anything of another's acceptance, or read
+  their cancellation.
+- That a new token ends the last, even for a write that has already begun, on any copy.
 - That the rest of a customer's replies, such as an acceptance, a cancellation or the wording of a
   refusal, are the same whatever the costs and the floor are.

@@ -9,6 +9,9 @@ limits src/main.stet
   only src/access may use server/tables
   nobody may use db.unchecked
 
+  // A route's caller is one of access.stet's, each of which holds its token until the commit.
+  only src/access may use http.SignedIn.admit, http.Staff.admit, http.MaybeStaff.admit
+
   // A quote's revisions and ledger are only saved by store.stet, which locks the quote first.
   only src/store may use src/access.revisions, src/access.quote_lines, src/quote.Quote.restore
   only src/acceptances may use src/quote.Quote.approve

@@ -17,7 +17,7 @@ import ./quote { Quote }
 import ./refusal { Refusal }
 import ./store
 
-pub fn add_routes(edit router: http.Router<Text>) {
+pub fn add_routes(edit router: http.Router<access.Bearer>) {
   router.change("POST /quotes/:id/acceptances", accept)
   router.change("POST /acceptances/:id/approve", approve)
   router.change("POST /acceptances/:id/reject", reject)

@@ -6,6 +6,7 @@ import json { Json }
 import keys
 import sql { Row }
 import server/auth
+import server/db { Tx }
 import server/http { SignedIn }
 import server/row_ids
 import server/tables
@@ -23,32 +24,66 @@ pub const admin_id = 1
 
 data TokenOwner is Row { id: Int, role: Role }
 
+// An account, and the hash of the token that signed in to it. The admin has none.
+pub type Bearer { id: Int, token_hash: [u8; 32]? }
+
+// Idempotency keys are saved under this.
+fn name_of(bearer: Bearer) -> Text { "{bearer.id}" }
+
 // The admin's token is a setting. Every other is stored, as its hash.
-pub fn sign_in(request: http.SignInRequest, admin_token: keys.Key) -> auth.SignIn<Text> {
+pub fn sign_in(request: http.SignInRequest, admin_token: keys.Key) -> auth.SignIn<Bearer> {
   proof = auth.verify_key("ADMIN_TOKEN", request.bearer(), admin_token) catch e {
     return auth.key_unavailable(e)
   }
 
   if proof is not none {
-    return auth.by_proof_lookup(proof, _ => :found("{admin_id}", Int(Role.manager)))
+    admin = Bearer { id: admin_id, token_hash: none }
+    return auth.by_proof_lookup_with_id(proof, _ => :found(admin, Int(Role.manager)), name_of)
   }
 
-  auth.by_hash(request.bearer(), hash => {
+  auth.by_hash_with_id(request.bearer(), hash => {
     owner = Accounts.whole().find_by_token<TokenOwner>("token_hash", hash) else return :unknown
-    :found("{owner.id}", Int(owner.role))
-  })
+    :found(Bearer { id: owner.id, token_hash: hash }, Int(owner.role))
+  }, name_of)
 }
 
-// Anyone who is signed in.
+// Fails with 401 if the token has been replaced since `sign_in`, which ran before the request's
+// body came. Otherwise it can't be replaced until this transaction ends.
+//
+// This doesn't lock the account's row, since new shared locks on a row go ahead of an update that's
+// waiting. A busy client could then keep its token for ever.
+fn hold_token(edit tx: Tx, bearer: Bearer) {
+  hash = bearer.token_hash else return
+  _ = tx.one<Text>("select pg_advisory_xact_lock_shared({token_lock(bearer.id)})::text")
+  if tx.one<Int>("select id from {Accounts.rows()} where id = {bearer.id} and token_hash = {hash}")
+      is none {
+    fail error.new(401, "that token has been replaced")
+  }
+}
+
+type TokenLock {}
+
+fn token_lock(id: Int) -> sql.Fragment<TokenLock> {
+  "hashtextextended(current_schema() || '.token', {id})"
+}
+
+// Waits for the transactions that hold the account's token. Fails with 404 if there's no account.
+pub fn replace_token(edit tx: Tx, manager: Manager, id: Int, hash: [u8; 32]) {
+  _ = tx.one<Text>("select pg_advisory_xact_lock({token_lock(id)})::text")
+  tx.must_change("update {accounts(manager)} set token_hash = {hash} where id = {id}")
+}
+
+// Anyone who is signed in, with a token that lasts until their change is saved.
 pub check User { pub readonly id: Int, pub readonly role: Role }
 
-fn user_of(by: SignedIn<Text>) -> User {
-  User { id: by.id.to_int() else panic("sign_in gives an account's id"), role: Role.all[by.role] }
+fn user_of(edit tx: Tx, by: SignedIn<Bearer>) -> User {
+  hold_token(edit tx, by.id)
+  User { id: by.id.id, role: Role.all[by.role] }
 }
 
-pub User is verbs.Caller<Text> {
+pub User is verbs.Caller<Bearer> {
   checks = []
-  fn admit(take by: SignedIn<Text>, _given: (), edit _tx: verbs.NoDatabase) -> User { user_of(by) }
+  fn admit(take by: SignedIn<Bearer>, _given: (), edit tx: Tx) -> User { user_of(edit tx, by) }
 }
 
 pub fn User.sees_costs(self) -> Bool { @role is :salesperson | :manager }
@@ -60,10 +95,10 @@ pub fn User.is_manager(self) -> Bool { @role is :manager }
 // Only a customer may accept or withdraw, so the dealer can't do either in their name.
 pub check Customer { pub readonly user: User }
 
-pub Customer is verbs.Caller<Text> {
+pub Customer is verbs.Caller<Bearer> {
   checks = ["customer"]
-  fn admit(take by: SignedIn<Text>, _given: (), edit _tx: verbs.NoDatabase) -> Customer {
-    user = user_of(by)
+  fn admit(take by: SignedIn<Bearer>, _given: (), edit tx: Tx) -> Customer {
+    user = user_of(edit tx, by)
     if user.role != :customer {
       fail error.forbidden("only the quote's customer may do that")
     }
@@ -75,21 +110,21 @@ pub Customer is verbs.Caller<Text> {
 // A salesperson or a manager.
 pub check Seller { pub readonly user: User }
 
-pub Seller is verbs.Caller<Text> {
+pub Seller is verbs.Caller<Bearer> {
   checks = ["seller"]
   role = Int(Role.salesperson)
-  fn admit(take by: SignedIn<Text>, _given: (), edit _tx: verbs.NoDatabase) -> Seller {
-    Seller { user: user_of(by) }
+  fn admit(take by: SignedIn<Bearer>, _given: (), edit tx: Tx) -> Seller {
+    Seller { user: user_of(edit tx, by) }
   }
 }
 
 pub check Manager { pub readonly user: User }
 
-pub Manager is verbs.Caller<Text> {
+pub Manager is verbs.Caller<Bearer> {
   checks = ["manager"]
   role = Int(Role.manager)
-  fn admit(take by: SignedIn<Text>, _given: (), edit _tx: verbs.NoDatabase) -> Manager {
-    Manager { user: user_of(by) }
+  fn admit(take by: SignedIn<Bearer>, _given: (), edit tx: Tx) -> Manager {
+    Manager { user: user_of(edit tx, by) }
   }
 }
 

@@ -10,7 +10,7 @@ import server/row
 import server/verbs { Verbs }
 import ./access { Manager, Role, Seller }
 
-pub fn add_routes(edit router: http.Router<Text>) {
+pub fn add_routes(edit router: http.Router<access.Bearer>) {
   router.change("POST /accounts", add_account)
 
   // A token is never stored, so a retry can't be sent the same one. It gets a new one.
@@ -30,14 +30,14 @@ fn add_account(manager: Manager, edit tx: Tx, new: NewAccount) -> Created<Added>
     """)))
 }
 
-// The account's last token stops working. `must_change` fails with 404 if no row matches.
+// The account's last token stops working.
 fn replace_token(manager: Manager, edit tx: Tx, id: Int) -> http.Response {
   if id == access.admin_id {
     fail error.conflict("the admin's token is ADMIN_TOKEN, so change that setting and restart")
   }
 
   token = auth.new_token()
-  tx.must_change("update {access.accounts(manager)} set token_hash = {token.hash} where id = {id}")
+  access.replace_token(edit tx, manager, id, token.hash)
   http.json_with_token(201, "token", token)
 }
 

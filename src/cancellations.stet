@@ -15,7 +15,7 @@ import ./quote { Quote }
 import ./refusal { Reason, Refusal }
 import ./store
 
-pub fn add_routes(edit router: http.Router<Text>) {
+pub fn add_routes(edit router: http.Router<access.Bearer>) {
   // This has room for every line that a quote's revisions may have listed.
   router.with(http.Options { max_body: 1_000_000 }, group => {
     group.change("POST /quotes/:id/cancellations", ask)

@@ -34,7 +34,7 @@ claim before Quote.ask_to_cancel(_, _, _, floor) inside db.change {
   last margin.current_floor(_) returned saved and floor == saved
 }
 
-fn add_routes(edit router: http.Router<Text>) {
+fn add_routes(edit router: http.Router<access.Bearer>) {
   accounts.add_routes(edit router)
 
   // Each change to a quote works out its outlook, which for a tangled one is a long search.

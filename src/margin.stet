@@ -8,7 +8,7 @@ import server/verbs { Verbs }
 import ./access { Manager, Seller }
 import ./order { Floor }
 
-pub fn add_routes(edit router: http.Router<Text>) {
+pub fn add_routes(edit router: http.Router<access.Bearer>) {
   router.query("GET /margin-floor", show_floor)
   router.change("PUT /margin-floor", set_floor)
 }

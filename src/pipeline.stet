@@ -8,7 +8,7 @@ import server/row
 import server/verbs { Verbs }
 import ./access { Seller }
 
-pub fn add_routes(edit router: http.Router<Text>) { router.query("GET /pipeline", report) }
+pub fn add_routes(edit router: http.Router<access.Bearer>) { router.query("GET /pipeline", report) }
 
 data LiveQuote is Json, Row {
   id: Int,

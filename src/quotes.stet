@@ -11,7 +11,7 @@ import ./quote { Quote }
 import ./store { Heading }
 import ./views { QuoteView, RevisionView }
 
-pub fn add_routes(edit router: http.Router<Text>) {
+pub fn add_routes(edit router: http.Router<access.Bearer>) {
   router.read("GET /quotes", list_quotes)
   router.query("GET /quotes/:id", show_quote)
   router.query("GET /quotes/:id/revisions/:number", show_revision)

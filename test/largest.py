@@ -1,5 +1,6 @@
 #!/usr/bin/env python3
 """Runs two copies of the built server on one database, with the largest inputs and a race."""
+import http.client
 import json
 import os
 import random
@@ -204,6 +205,46 @@ def cancel_odd_keys(ann):
         assert (status, reply.get("code")) == (409, "over_ordered"), (key, reply)
 
 
+def add_manager():
+    account = succeed(ADMIN, "/accounts", {"name": "max", "role": "manager"})["id"]
+    return f"/accounts/{account}/token", succeed(ADMIN, f"/accounts/{account}/token", {})["token"]
+
+
+def hold_a_body_while_the_token_is_replaced(_ann):
+    for copy in range(2):
+        path, old = add_manager()
+        held = http.client.HTTPConnection("127.0.0.1", PORTS[0], timeout=60)
+        headers = {"authorization": f"Bearer {old}", "content-type": "application/json", "content-length": "2"}
+        held.request("POST", path, headers=headers)
+        time.sleep(0.2)
+        new = call(ADMIN, path, {}, copy)[1]["token"]
+        held.send(b"{}")
+        assert held.getresponse().status == 401
+        assert [call(token, "/margin-floor")[0] for token in (new, old)] == [200, 401]
+
+
+def replace_a_busy_token(ann):
+    # These writes queue for one quote, so at every moment several of them hold the token.
+    path, old = add_manager()
+    quote = ann.quote([line(f"k{i}", 1, quantity=MAX_QUANTITY) for i in range(100)])
+    succeed(ann.token, f"/quotes/{quote}/acceptances", {"revision": 1, "lines": {"k0": MAX_QUANTITY}})
+
+    def cancel_until_refused(i):
+        for saved in range(300):
+            status, reply = call(old, f"/quotes/{quote}/cancellations", {"lines": {"k0": 1}}, i % 2)
+            if status == 401:
+                return saved
+            assert status == 201, reply
+        raise SystemExit("the token was never replaced")
+
+    with ThreadPoolExecutor(8) as pool:
+        writers = pool.map(cancel_until_refused, range(8))
+        time.sleep(0.3)
+        succeed(ADMIN, path, {})
+        when_replaced = succeed(ADMIN, f"/quotes/{quote}")["ordered_total"]
+        assert MAX_QUANTITY - sum(writers) == when_replaced == succeed(ADMIN, f"/quotes/{quote}")["ordered_total"]
+
+
 servers = [
     subprocess.Popen([os.environ["PROGRAM"]], env=os.environ | {"PORT": str(port), "ADMIN_TOKEN": ADMIN})
     for port in PORTS
@@ -223,6 +264,8 @@ try:
         race_for_alternatives,
         race_to_cancel,
         cancel_odd_keys,
+        hold_a_body_while_the_token_is_replaced,
+        replace_a_busy_token,
     ]:
         started = time.monotonic()
         check(customer)
