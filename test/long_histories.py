@@ -36,8 +36,8 @@ class Server:
 
 
 @contextlib.contextmanager
-def new_copy():
-    process = subprocess.Popen([os.environ["PROGRAM"]], env=os.environ | {"ADMIN_TOKEN": ADMIN})
+def new_copy(url=URL):
+    process = subprocess.Popen([os.environ["PROGRAM"]], env=os.environ | {"ADMIN_TOKEN": ADMIN, "DATABASE_URL": url})
     try:
         for _ in range(600):
             with contextlib.suppress(OSError):
