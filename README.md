@@ -161,16 +161,22 @@ doesn't check an order's prices, quantities or main items against the quote, tha
 was the real one, or the pipeline's values. Nor does it check that a cancellation takes the newest
 units, leaves each accessory its main item, or needs a manager for a quantity price.
 
-Asking to cancel also reads each revision that has units standing. It takes about 1 s at 200,000
-accepted lines, or 14 s to cancel them all at once, and 3 s with orders on 400 of the largest revisions.
-A seller's cancellation includes its approval, so those first two take about 2 s and 17 s.
-Among many other quotes it can take far longer, and reach the 30 s limit (REVIEWS.md).
+Asking to cancel reads the quote's own history, however many other quotes there are: the lines of its
+orders, and each revision that has units standing. One unit takes about 0.15 s with 2,000 orders of ten
+lines, and 1.5 s at 200,000 ordered lines, where cancelling them all at once takes about 17 s.
+
+**The limit** for cancelling is 500,000 ordered lines on one quote, with units standing on 1,000 of its
+revisions. With the largest lines, one unit then takes about 14 s. Nothing stops a quote from growing past
+that. A request may then run out of memory or reach the 30 s limit, which gives 500 or 503 and saves
+nothing. Both have been seen, at 1,000,000 lines and at 2,200 revisions.
 
 **Only tested:**
 - Loading and saving a quote, its orders and its pipeline values. The server is compared with a quote
   in memory, through random steps.
 - Finding what's left of each order for a cancellation, saving it, and an order's `cancelled` and
   `credited`. Those steps compare them with a model that counts single units.
+- How long those take. test/long_histories.py times cancelling, and slow/every_plan.py times the routes
+  that read a history under each kind of plan that Postgres may make. The gate doesn't run that one.
 - That `asked_by` is the caller, or the customer for an older cancellation, and that a refused
   cancellation saves nothing.
 - Reading and setting the floor, the pipeline's sums, and which quotes have expired out of it.

@@ -12,7 +12,7 @@ import server/row_ids { Id }
 import server/verbs { Verbs }
 import ./access { Acceptances, Customer, Manager, User }
 import ./margin
-import ./order { Floor, Totals, Wanted }
+import ./order { Floor, OrderLine, Totals, Wanted }
 import ./quote { Quote }
 import ./refusal { Refusal }
 import ./store
@@ -75,8 +75,10 @@ AcceptanceView is row_ids.Searchable { skip lines }
 fn with_credits(user: User) -> sql.Rows<AcceptanceRow> {
   """
     select acceptance.*, (
-      select coalesce(sum(quantity * unit_price), 0)::bigint from {access.cancelled_lines(user)}
-      where order_id = acceptance.id) as credited
+      select coalesce(sum(quantity * unit_price), 0)::bigint from {access.cancellation_lines(user)}
+      where quote_id = acceptance.quote_id and order_id = acceptance.id and cancellation_id not in (
+        select id from {access.cancellations(user)}
+        where quote_id = acceptance.quote_id and status <> 'approved')) as credited
     from {access.acceptances(user)}
     """
 }
@@ -85,13 +87,16 @@ data CancelledRow is Row { key: Text, units: Int }
 
 fn show_acceptance(user: User, edit tx: Tx, id: Int) -> AcceptanceView {
   found = error.found(tx.find<AcceptanceRow>(with_credits(user), id))
+  quote_id = found.summary.quote_id
   cancelled_rows = tx.all<CancelledRow>("""
-    select key, sum(quantity)::bigint as units from {access.cancelled_lines(user)}
-    where order_id = {id} group by key
+    select key, sum(quantity)::bigint as units from {access.cancellation_lines(user)}
+    where quote_id = {quote_id} and order_id = {id} and cancellation_id not in (
+      select id from {access.cancellations(user)} where quote_id = {quote_id} and status <> 'approved')
+    group by key
     """)
 
   cancelled = Map.of(cancelled_rows, each => (each.key, each.units))
-  lines = store.accepted_lines(edit tx, user, id).map(line => LineView {
+  lines = store.accepted_lines(edit tx, user, quote_id, id).map(line => LineView {
     key: line.key,
     description: line.description,
     quantity: line.quantity,
@@ -127,6 +132,7 @@ fn list_orders(user: User, of: OfQuote, paging: Paging) -> Page<Summary> {
 
 pub type SomeLines = Wanted where not it.is_empty(), "must name at least one line"
 data NewAcceptance is Json { revision: Int, lines: SomeLines }
+data LineRow is Row { acceptance_id: Int, line: OrderLine }
 
 fn accept(customer: Customer, edit tx: Tx, id: Int, new: NewAcceptance) -> Created<AcceptanceView> {
   user = customer.user
@@ -143,7 +149,8 @@ fn accept(customer: Customer, edit tx: Tx, id: Int, new: NewAcceptance) -> Creat
     returning id
     """))
 
-  _ = tx.insert_all(access.acceptance_lines(user).under_parent(acceptance_id), accepted.lines)
+  lines = accepted.lines.map(line => LineRow { acceptance_id, line })
+  _ = tx.insert_all(access.acceptance_lines(user).under_parent(id), lines)
   Created(show_acceptance(user, edit tx, acceptance_id))
 }
 

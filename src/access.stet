@@ -207,16 +207,20 @@ pub fn acceptances(user: User) -> sql.Writable<Acceptances, sql.Children> {
   Acceptances.under(quotes(user).as_parents()).writable()
 }
 
+// Both kinds of line are reached by their quote's id, so a statement that names one quote joins
+// them to just that row. Postgres may take any quote to have a few rows, and so join two tables of
+// a long history by comparing every pair.
 pub type AcceptanceLines {}
 
 AcceptanceLines is tables.OfParent {
-  Parent = Acceptances
+  Parent = Quotes
   name = "acceptance_line"
-  parent_column = "acceptance_id"
+  mentions = ["acceptance_id"]
+  parent_column = "quote_id"
 }
 
 pub fn acceptance_lines(user: User) -> sql.Writable<AcceptanceLines, sql.Children> {
-  AcceptanceLines.under(acceptances(user).as_parents()).writable()
+  AcceptanceLines.under(quotes(user).as_parents()).writable()
 }
 
 pub type Cancellations {}
@@ -239,18 +243,14 @@ pub fn cancellations(user: User) -> sql.Writable<Cancellations, sql.Children> {
 pub type CancellationLines {}
 
 CancellationLines is tables.OfParent {
-  Parent = Cancellations
+  Parent = Quotes
   name = "cancellation_line"
-  parent_column = "cancellation_id"
+  mentions = ["cancellation_id"]
+  parent_column = "quote_id"
 }
 
 pub fn cancellation_lines(user: User) -> sql.Writable<CancellationLines, sql.Children> {
-  CancellationLines.under(cancellations(user).as_parents()).writable()
-}
-
-// The lines of the cancellations that were approved.
-pub fn cancelled_lines(user: User) -> sql.Rows<CancellationLines> {
-  CancellationLines.under(cancellations(user).where("status = 'approved'").as_parents()).readable()
+  CancellationLines.under(quotes(user).as_parents()).writable()
 }
 
 pub type MarginFloor {}

@@ -10,6 +10,7 @@ import server/row_ids { Id }
 import server/verbs { Verbs }
 import ./acceptances { Margin, OfQuote, Paging, SomeLines }
 import ./access { Cancellations, Customer, Seller, User }
+import ./cancellation { CancelledLine }
 import ./margin
 import ./quote { Quote }
 import ./refusal { Reason, Refusal }
@@ -65,7 +66,8 @@ fn show_cancellation(user: User, edit tx: Tx, id: Int) -> CancellationView {
     margin: if user.sees_costs() { found.margin } else { none },
     lines: tx.all<LineView>("""
       select order_id, key, quantity, unit_price from {access.cancellation_lines(user)}
-      where cancellation_id = {id} order by key collate "C", order_id desc
+      where quote_id = {found.summary.quote_id} and cancellation_id = {id}
+      order by key collate "C", order_id desc
       """),
   }
 }
@@ -82,6 +84,7 @@ fn list_cancellations(user: User, of: OfQuote, only: WithStatus, paging: Paging)
 // ## Asking
 
 data NewCancellation is Json { lines: SomeLines }
+data LineRow is Row { cancellation_id: Int, line: CancelledLine }
 
 fn ask(user: User, edit tx: Tx, id: Int, new: NewCancellation) -> Created<CancellationView> {
   floor = margin.current_floor(edit tx)
@@ -102,7 +105,8 @@ fn ask(user: User, edit tx: Tx, id: Int, new: NewCancellation) -> Created<Cancel
     returning id
     """))
 
-  _ = tx.insert_all(access.cancellation_lines(user).under_parent(cancellation_id), plan.lines)
+  lines = plan.lines.map(line => LineRow { cancellation_id, line })
+  _ = tx.insert_all(access.cancellation_lines(user).under_parent(id), lines)
 
   // The database checks an approval as a change to a waiting row, so this is a second statement.
   if user.is_seller() { save_decision(edit tx, user, cancellation_id, :approved) }

@@ -500,5 +500,43 @@ pub Migrations is db.Schema {
               else (c.status, c.decided_by) = ('approved', new.asked_by) end)
         """,
     ),
+
+    // A line is now reached by its quote's id, so that has to be its acceptance's or
+    // cancellation's.
+    db.step(
+      "index_acceptance_of_quote",
+      "create unique index concurrently if not exists acceptance_of_quote on acceptance (quote_id, id)",
+    ),
+    db.step("drop_acceptance_by_quote", "drop index concurrently if exists acceptance_by_quote"),
+    db.step(
+      "tie_acceptance_line_to_quote",
+      """
+        alter table acceptance_line add constraint line_is_of_its_quote
+          foreign key (quote_id, acceptance_id) references acceptance (quote_id, id) not valid
+        """,
+    ).ignorable(),
+    db.step(
+      "check_acceptance_line_quotes",
+      "alter table acceptance_line validate constraint line_is_of_its_quote",
+    ).ignorable(),
+    db.step(
+      "index_cancellation_of_quote",
+      "create unique index concurrently if not exists cancellation_of_quote on cancellation (quote_id, id)",
+    ),
+    db.step(
+      "drop_cancellation_by_quote",
+      "drop index concurrently if exists cancellation_by_quote",
+    ),
+    db.step(
+      "tie_cancellation_line_to_quote",
+      """
+        alter table cancellation_line add constraint line_is_of_its_quote
+          foreign key (quote_id, cancellation_id) references cancellation (quote_id, id) not valid
+        """,
+    ).ignorable(),
+    db.step(
+      "check_cancellation_line_quotes",
+      "alter table cancellation_line validate constraint line_is_of_its_quote",
+    ).ignorable(),
   ]
 }

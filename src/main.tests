@@ -1666,6 +1666,7 @@ test "the database keeps a quote's history, whoever tries to remove it or add to
     expect_refused_by("line_is_kept", "delete from quote_line where key = 'large'")
     expect_refused_by("line_keeps_its_key", "update quote_line set key = 'x' where key = 'large'")
     expect_refused_by("acceptance_line_acceptance_id_fkey", "delete from acceptance")
+    expect_refused_by("line_is_of_its_quote", "update acceptance_line set quote_id = 2")
 
     changes: List<Sql> = [
       "update acceptance set revision = 2 where id = 2",
@@ -1891,6 +1892,7 @@ test "the database keeps a cancellation as it was asked, and lets one thing wait
       () => forge_order("service", 0, (500, 6500, 4600)),
     )
 
+    expect_refused_by("line_is_of_its_quote", "update cancellation_line set quote_id = 2")
     expect_refused_by("cancelled_line_is_final", "update cancellation_line set order_id = 1")
     expect_refused_by("cancelled_line_is_kept", "delete from cancellation_line where order_id = 1")
     expect_refused_by(

@@ -71,12 +71,13 @@ fn waiting_lines(edit tx: Tx, user: User, id: Int) -> List<OrderLine>? {
     "select id from {access.acceptances(user)} where quote_id = {id} and status = 'waiting'"
   )
 
-  accepted_lines(edit tx, user, acceptance_id)
+  accepted_lines(edit tx, user, id, acceptance_id)
 }
 
-pub fn accepted_lines(edit tx: Tx, user: User, acceptance_id: Int) -> List<OrderLine> {
+pub fn accepted_lines(edit tx: Tx, user: User, id: Int, acceptance_id: Int) -> List<OrderLine> {
   tx.all<OrderLine>("""
-    select * from {access.acceptance_lines(user)} where acceptance_id = {acceptance_id} order by key
+    select * from {access.acceptance_lines(user)}
+    where quote_id = {id} and acceptance_id = {acceptance_id} order by key
     """)
 }
 
@@ -90,7 +91,7 @@ fn waiting_cancellation(edit tx: Tx, user: User, id: Int) -> Cancelling? {
 
   rows = tx.all<UnitsRow>("""
     select key, sum(quantity)::bigint as units from {access.cancellation_lines(user)}
-    where cancellation_id = {found.id} group by key
+    where quote_id = {id} and cancellation_id = {found.id} group by key
     """)
 
   Cancelling {
@@ -100,9 +101,10 @@ fn waiting_cancellation(edit tx: Tx, user: User, id: Int) -> Cancelling? {
   }
 }
 
+data OrderRow is Row { id: Int, revision: Int }
+
 data LotRow is Row {
   order_id: Int,
-  revision: Int,
   key: Text,
   quantity: Quantity,
   unit_price: Cents,
@@ -113,24 +115,30 @@ data LotRow is Row {
 // so they stay as they are until the commit.
 pub fn lots_for(edit tx: Tx, user: User, id: Int, wanted: Wanted) -> List<Lot> {
   lock(edit tx, user, id)
+  orders = tx.all<OrderRow>(
+    "select id, revision from {access.acceptances(user)} where quote_id = {id} and status = 'ordered'"
+  )
+
+  // Postgres hashes a `not in`, whereas the time of a join would hang on its guesses.
   rows = tx.all<LotRow>("""
-    select order_id, revision, key, sum(quantity)::bigint as quantity, unit_price, unit_cost
+    select order_id, key, sum(quantity)::bigint as quantity, unit_price, unit_cost
     from (
       select acceptance_id as order_id, key, quantity, unit_price, unit_cost
-      from {access.acceptance_lines(user)} where quote_id = {id}
+      from {access.acceptance_lines(user)} where quote_id = {id} and acceptance_id not in (
+        select id from {access.acceptances(user)} where quote_id = {id} and status <> 'ordered')
       union all
       select order_id, key, -quantity, unit_price, unit_cost
-      from {access.cancelled_lines(user)} where quote_id = {id}
+      from {access.cancellation_lines(user)} where quote_id = {id} and cancellation_id not in (
+        select id from {access.cancellations(user)} where quote_id = {id} and status <> 'approved')
     ) both_sides
-    join {access.acceptances(user)} on acceptance.id = order_id
-    where acceptance.quote_id = {id} and status = 'ordered'
-    group by order_id, revision, key, unit_price, unit_cost having sum(quantity) > 0
+    group by order_id, key, unit_price, unit_cost having sum(quantity) > 0
     order by order_id desc
     """)
 
+  revisions = Map.of(orders, each => (each.id, each.revision))
   var lots = List<Lot>()
-  for same_revision in rows.chunks_by(each => each.revision) {
-    revision = row.required(find_revision(edit tx, user, id, same_revision[0].revision))
+  for same_revision in rows.chunks_by(each => revisions[each.order_id]) {
+    revision = row.required(find_revision(edit tx, user, id, revisions[same_revision[0].order_id]))
     terms = Map.of(revision.offer.value.lines, line => (Text(line.key), Frozen.of(line)))
     for each in same_revision {
       line = terms[each.key]
