@@ -5,6 +5,7 @@ import keys { FakeKeys }
 import random { Rng }
 import sql
 import tasks
+import time
 import server/access_test
 import server/db { Db, Schema }
 import server/request_search
@@ -152,9 +153,11 @@ test "a quote needs a seller, a customer and lines that make sense" {
 
 // ## Revisions
 
-fn Deal.revise(self, replaces: Int, lines: [Line], expires_at: Moment? = none) -> Reply {
-  body = json.object().put("replaces", replaces).put("expires_at", expires_at)
-  @salesperson.post("{@path}/revisions", body.put("lines", copy lines).finish())
+// An `expires_at` that's none is left out, and `some(none)` is sent as null.
+fn Deal.revise(self, replaces: Int, lines: [Line], expires_at: Moment?? = none) -> Reply {
+  var body = json.object().put("replaces", replaces).put("lines", copy lines)
+  if expires_at is some(given) { body = body.raw("expires_at", json.encode(given)) }
+  @salesperson.post("{@path}/revisions", body.finish())
 }
 
 test "a revision replaces the lines, and the earlier one can still be read" {
@@ -406,6 +409,62 @@ test "what was accepted before a quote expired can be approved after it" {
     expect refusal(deal.salesperson.post("{deal.path}/close", "")) == (409, "acceptance_waiting")
     expect admin().post("{path}/approve", "").status() == 200
     expect refusal(deal.accept(2, [("thin", 1)])) == (409, "expired")
+  })
+}
+
+fn start_of(year: Int) -> Moment {
+  time.parse("{year}-01-01T00:00:00Z") else panic("it's a year")
+}
+
+fn start_deal_until(expires_at: Moment) -> Deal {
+  (_, salesperson) = add_account("sam", :salesperson)
+  (customer_id, customer) = add_account("ann", :customer)
+  body = json.object()
+    .put("title", "Site works")
+    .put("customer_id", customer_id)
+    .put("lines", [item("a", 100)])
+    .put("expires_at", expires_at)
+  Deal {
+    path: "/quotes/{salesperson.post("/quotes", body.finish()).int_at("id")}",
+    salesperson,
+    customer,
+  }
+}
+
+fn expiry_in(reply: Reply) -> Moment? {
+  if reply.contains("expires_at") { time.parse(reply.text_at("expires_at")) } else { none }
+}
+
+test "a revision keeps the expiry unless it sends another, or null" {
+  with_server(() => {
+    deal = start_deal_until(start_of(2099))
+    expect expiry_in(deal.revise(1, [item("a", 100)])) == start_of(2099)
+    expect expiry_in(deal.customer.get(deal.path)) == start_of(2099)
+    expect time.parse(admin().get("/pipeline").text_at("items.0.expires_at")) == start_of(2099)
+
+    for revised in [
+      deal.revise(2, [item("a", 100)], some(none)),
+      deal.revise(3, [item("a", 100)]),
+    ] {
+      expect revised.status() == 201 and expiry_in(revised) is none
+    }
+
+    expect expiry_in(deal.customer.get("{deal.path}/revisions/2")) == start_of(2099)
+  })
+}
+
+test "correcting a line doesn't renew a quote that has expired" {
+  with_server(() => {
+    deal = start_deal_until(start_of(2020))
+    revised = deal.revise(1, [item("a", 100)])
+    expect revised.status() == 201 and expiry_in(revised) == start_of(2020)
+    expect refusal(deal.accept(2, [("a", 1)])) == (409, "expired")
+    expect pipeline_of(admin()) == (0, 0, 0)
+
+    expect deal.revise(2, [item("a", 100)], start_of(2099)).status() == 201
+    expect pipeline_of(admin()) == (1, 100, 100)
+    accepted = deal.accept(3, [("a", 1)])
+    expect accepted.text_at("status") == "ordered" and accepted.int_at("total") == 100
   })
 }
 
@@ -1182,7 +1241,7 @@ fn Model.accept(edit self, deal: Deal, edit rng: Rng) {
 fn Model.revise(edit self, deal: Deal, edit rng: Rng) {
   lines = random_lines(edit rng)
   expires_at = if rng.below(3) == 0 { some(Clock.now() + 5m) } else { none }
-  reply = deal.revise(@quote.revision, lines, expires_at)
+  reply = deal.revise(@quote.revision, lines, some(expires_at))
   @quote.revise(@quote.revision, Offer(lines, expires_at)) catch e { return expect_told(reply, e) }
   expect reply.status() == 201
 }
