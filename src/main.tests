@@ -1240,8 +1240,13 @@ fn Model.accept(edit self, deal: Deal, edit rng: Rng) {
 
 fn Model.revise(edit self, deal: Deal, edit rng: Rng) {
   lines = random_lines(edit rng)
-  expires_at = if rng.below(3) == 0 { some(Clock.now() + 5m) } else { none }
-  reply = deal.revise(@quote.revision, lines, some(expires_at))
+  var sent: Moment?? = none, expires_at = @quote.offer.expires_at
+  if rng.below(3) > 0 {
+    expires_at = if rng.below(2) == 0 { some(Clock.now() + 5m) } else { none }
+    sent = some(expires_at)
+  }
+
+  reply = deal.revise(@quote.revision, lines, sent)
   @quote.revise(@quote.revision, Offer(lines, expires_at)) catch e { return expect_told(reply, e) }
   expect reply.status() == 201
 }
@@ -1393,6 +1398,7 @@ fn Model.expect_same_quote(self, deal: Deal) {
   expect shown.json_at("has_waiting_acceptance") == "{@quote.waiting is not none}"
   expect shown.json_at("has_waiting_cancellation") == "{@asked is not none}"
   expect shown.int_at("lines.size") == @quote.offer.lines.size
+  expect expiry_in(shown) == @quote.offer.expires_at
 
   standings = standing.of_lines(@quote)
   for at, line in @quote.offer.lines.values() {
