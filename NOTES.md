@@ -30,6 +30,7 @@ counts as ordered only while it stands.
 13. Every cancellation shows who really asked for it, and that never changes.
 14. A seller's cancellation credits the customer exactly what their own would have.
 15. A request that's refused leaves nothing behind.
+16. A quote's expiry changes only when a revision says so.
 
 ## Other rules
 - A line is the same line in another revision if it has the same `key`. The same goods under a new key
@@ -38,6 +39,8 @@ counts as ordered only while it stands.
   another group or none. A line may join a group, unless it and one of the group are both ordered.
 - An order for part of an alternative decides its group. The rest of that line stays open.
 - A revision can't set a line's quantity below what stands ordered. It may drop an ordered line.
+- A revision that leaves out `expires_at` keeps that of the one it replaces, even if it has passed, and
+  shows it as its own. A new quote without one never expires.
 - A main item is listed above its accessories, and one unit of it allows any quantity of them. If a
   revision makes an ordered line an accessory, only its later units need the main item.
 - A line can't depend on one of its own alternatives, and a group is optional or not as a whole.

@@ -47,7 +47,7 @@ only their own quotes, and managers reach all of them. Customers aren't shown co
 | `GET /margin-floor` | Seller | Shows the floor's `percent`, which starts at 20 |
 | `PUT /margin-floor` | Manager | Sets it |
 | `POST /quotes` | Seller | Adds a quote: `title`, `customer_id`, `lines`, and optionally `expires_at` |
-| `POST /quotes/:id/revisions` | Seller | Replaces `lines` and `expires_at`. `replaces` is the current revision's number |
+| `POST /quotes/:id/revisions` | Seller | Replaces `lines`. `replaces` is the current revision's number. The expiry stays unless you send `expires_at`, as a time or `null` |
 | `POST /quotes/:id/close` | Any | Ends the quote for good. Its orders stand |
 | `GET /quotes`, `GET /quotes/:id` | Any | A line's `standing` is `open`, `needs_main_item`, `ordered` or `excluded` |
 | `GET /quotes/:id/revisions/:number` | Any | Shows a revision as it was written |
@@ -99,7 +99,8 @@ They also trust each route to say whether the caller is the customer, a salesper
 - A revision is accepted just when it replaces the current one of an open quote with nothing waiting,
   and keeps NOTES.md's rules about keys, main items, groups, breaks, ordered quantities and the 5,000
   lines. Its lines and expiry are then on offer as they were written, and nothing else changes those.
-  The check that breaks are in order, and the reason that a refused revision is given, are only tested.
+  The check that breaks are in order, the reason that a refused revision is given, and carrying the
+  expiry over to a revision that leaves it out, are only tested.
 
 **Proved,** of a cancellation (src/cancellation.stet and src/quote.stet). These hold for the ordered
 units that were found in the database. Finding those units, their prices and their accessories is only

@@ -46,11 +46,13 @@ fn add_quote(seller: Seller, edit tx: Tx, new: NewQuote) -> Created<QuoteView> {
   Created(views.of_quote(store.add(edit tx, seller, new.title, customer_id, quote), seller.user))
 }
 
-data NewRevision is Json { replaces: Int, lines: Lines, expires_at: Moment? }
+// If `expires_at` is left out, the quote keeps the one that it has. Null removes it.
+data NewRevision is Json { replaces: Int, lines: Lines, expires_at: Moment?? }
 
 fn revise(seller: Seller, edit tx: Tx, id: Int, new: NewRevision) -> Created<QuoteView> {
   (_, stored) = store.update(edit tx, seller.user, id, quote => {
-    quote.revise(new.replaces, Offer(new.lines, new.expires_at))
+    expires_at = if new.expires_at is some(sent) { sent } else { quote.offer.expires_at }
+    quote.revise(new.replaces, Offer(new.lines, expires_at))
   })
 
   Created(views.of_quote(stored, seller.user))
