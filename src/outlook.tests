@@ -255,3 +255,28 @@ test "the longest ring of groups is exact" {
 
   expect range_of(plain + fitted) == (125, 250)
 }
+
+// Four groups that hang on each other in a ring, with `width` alternatives in one of them.
+fn lopsided_ring(width: Int) -> List<Line> {
+  first: List<Line> = [
+    item("t2", 100, group: "T"),
+    item("x1", 100, group: "X"),
+    item("t1", 100, group: "T", requires: "x1"),
+    item("m1", 100, group: "M", requires: "t2"),
+    item("m2", 100, group: "M"),
+    item("m3", 100, group: "M"),
+    item("b0", 100, group: "B", requires: "m2"),
+  ]
+
+  first
+    + List.filled_by(width - 1, i => item("b{i + 1}", 100, group: "B"))
+    + [item("x2", 100, group: "X", requires: "b1")]
+}
+
+test "a ring with one very wide group is exact, up to the most lines" {
+  expect range_of(lopsided_ring(433)) == (400, 400)
+
+  prices = Map<Text, Cents>.of_pairs([("t1", 10), ("b0", 20), ("m1", 30), ("x2", 40)])
+  lines = lopsided_ring(493).map(line => Line { ..line, unit_price: prices.get(line.key) else 100 })
+  expect lines.size == 500 and range_of(lines) == (230, 400)
+}
