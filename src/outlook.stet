@@ -43,6 +43,9 @@ pub fn of(quote: Quote, max_steps: Int = default_steps) -> Outlook? {
     is_highest_reached(quote, outlook.highest) and is_lowest_reached(quote, outlook.lowest)
   }
 
+  // They are exact if each group has one main item or none.
+  claim if result is some(outlook) and is_untangled(quote) { outlook.is_exact }
+
   left = lines_left(quote)
   if quote.is_closed or left.is_empty() { return none }
 
@@ -60,6 +63,16 @@ pub fn of(quote: Quote, max_steps: Int = default_steps) -> Outlook? {
   highest = search.best(:highest, loose, Int.max_value()) else panic("lone groups take few steps")
   proof bound_carries_over(quote, left, prospects, loose, highest)
   Outlook { lowest: 0, highest, is_exact: false }
+}
+
+spec fn is_untangled(quote: Quote) -> Bool {
+  every _, line in quote.offer.lines {
+    every _, other in quote.offer.lines {
+      if line.group is not none and line.group == other.group {
+        line.requires is none or other.requires is none or line.requires == other.requires
+      }
+    }
+  }
 }
 
 spec fn is_highest_unbeaten(quote: Quote, highest: Int) -> Bool {

@@ -243,6 +243,46 @@ test "the values are exact whenever each group has one main item or none" {
   }
 }
 
+// Returns 500 lines in a short ring of groups, with nearly all of them in one group or two. Rings
+// take the most steps, and wide groups the most for each line.
+fn random_lopsided_ring(edit rng: Rng) -> List<Line> {
+  count = rng.between(3, 8)
+  is_optional = List.filled_by(count, _ => rng.below(4) == 0)
+  var lines = List.filled_by(2 * count, i => {
+    item("k{i}", Cents(rng.below(100)), optional: is_optional[i / 2], group: Key("g{i / 2}"))
+  })
+
+  rng.shuffle(edit lines)
+  for n in 0..count {
+    is_chained = 0 < n < count - 1 and rng.below(3) == 0
+    main = if is_chained { "fitted{n - 1}" } else { "k{2 * ((n + count - 1) % count)}" }
+    lines.push(
+      item("fitted{n}", 50, optional: is_optional[n], group: Key("g{n}"), requires: Key(main))
+    )
+  }
+
+  widened = List.filled_by(rng.between(1, 2), _ => copy lines[rng.below(lines.size)])
+  for at in lines.size..500 {
+    lines.push(Line { ..copy widened[at % widened.size], key: Key("more{at}") })
+  }
+
+  lines
+}
+
+test "a lopsided ring is exact, within 8 steps for each pair of lines" {
+  set_time_limit(120s)
+  for seed in 0..100 {
+    var rng = random.new(u64(seed))
+    quote = Quote(Offer(random_lopsided_ring(edit rng)))
+    prospects = prospects_of(quote, lines_left(quote))
+    for goal in search.Goal.all {
+      expect search.best(goal, prospects, 8 * 500 * 500) is not none
+    }
+
+    expect of(quote)?.is_exact == true
+  }
+}
+
 test "the longest ring of groups is exact" {
   is_optional = List.filled_by(250, i => i % 2 == 0)
   plain =
