@@ -31,6 +31,7 @@ counts as ordered only while it stands.
 14. A seller's cancellation credits the customer exactly what their own would have.
 15. A request that's refused leaves nothing behind.
 16. A quote's expiry changes only when a revision says so.
+17. If each group of a quote has one main item or none, its pipeline values are exact.
 
 ## Other rules
 - A line is the same line in another revision if it has the same `key`. The same goods under a new key

@@ -129,8 +129,9 @@ approve, and that nothing more is revised or cancelled.
   quote costs less than the lowest. Each line counts at the dearest or the cheapest way to order it.
 - The highest is the value of some lines that are left, no two of which are alternatives. If the
   values are exact, each is that of lines that can really be ordered together.
-- The proofs would let any quote be marked as not exact, with a lowest of 0. It should be exact if each
-  group has one main item or none. That's only tested, and REVIEWS.md has a large quote where it fails.
+- If each group has one main item or none, the values are never given as bounds. That search has no
+  limit, and that it's quick is only tested. The proofs would let any other quote be marked as not exact,
+  with a lowest of 0.
 - The search checks on every call that no line needs its own alternative, and panics if one does.
 
 **Proved,** of the dealer's costs (src/privacy.stet): two quotes or revisions that differ only in their

@@ -15,12 +15,11 @@ import ./standing
 // `highest` is the dearest. If `is_exact` is false, they're only bounds on those.
 pub data Outlook { lowest: Int, highest: Int, is_exact: Bool = true }
 
-// Some quotes are as hard as any puzzle, so a search has to end somewhere. If each group has one
-// main item or none, the longest that's known takes about twice the square of the number of lines.
+// Some tangled quotes are as hard as any puzzle, so their search has to end somewhere.
 const default_steps = 750_000
 
 // Returns none if nothing more can be ordered. A waiting acceptance isn't an order yet, so its
-// lines count like any others.
+// lines count like any others. `max_steps` only applies if a group has several main items.
 pub fn of(quote: Quote, max_steps: Int = default_steps) -> Outlook? {
   claim (result is none)
     == (quote.is_closed
@@ -51,18 +50,45 @@ pub fn of(quote: Quote, max_steps: Int = default_steps) -> Outlook? {
 
   prove can_order(quote, Basket.of([left[0].key]))
   prospects = prospects_of(quote, left)
-  if search.best(:lowest, prospects, max_steps) is some(lowest)
-      and search.best(:highest, prospects, max_steps) is some(highest) {
+  is_limited = has_tangled_group(quote)
+  steps = if is_limited { max_steps } else { Int.max_value() }
+  if search.best(:lowest, prospects, steps) is some(lowest)
+      and search.best(:highest, prospects, steps) is some(highest) {
     proof lowest_carries_over(quote, left, prospects, lowest)
     proof highest_carries_over(quote, left, prospects, highest)
     return Outlook { lowest, highest }
   }
+
+  // Untangled groups form trees, with at most one ring in each. A group is then solved with its
+  // main item or without, and with the ring's end cut off or not. That's at most 8 steps for a pair
+  // of lines.
+  if not is_limited { panic("untangled groups take few steps") }
 
   // This ignores the main items, but still counts only one alternative from each group.
   loose = prospects.map(each => Prospect { ..each, main: none })
   highest = search.best(:highest, loose, Int.max_value()) else panic("lone groups take few steps")
   proof bound_carries_over(quote, left, prospects, loose, highest)
   Outlook { lowest: 0, highest, is_exact: false }
+}
+
+// Whether some group's alternatives need different main items.
+fn has_tangled_group(quote: Quote) -> Bool {
+  claim if result { not is_untangled(quote) }
+
+  var mains = Map<Text, Text>()
+  for _, line in quote.offer.lines {
+    invariant every group, main in mains {
+      any _, seen in quote.offer.lines { seen.group == some(group) and seen.requires == some(main) }
+    }
+
+    if line.group is some(group)
+        and line.requires is some(main)
+        and mains.get_or_insert(group, main) != main {
+      return true
+    }
+  }
+
+  false
 }
 
 spec fn is_untangled(quote: Quote) -> Bool {

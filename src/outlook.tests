@@ -170,7 +170,7 @@ test "the outlook agrees with trying every order, through orders and revisions" 
       is_anything_left = quote.offer.lines.any((key, _) => after_order(quote, key, 1) is not none)
       expect (of(quote) is not none) == is_anything_left
 
-      // A search that's cut short still gives bounds.
+      // A tangled quote's search that's cut short still gives bounds.
       if of(quote, max_steps: 3) is some(rough) {
         expect rough.lowest <= lowest and highest <= rough.highest
       }
@@ -185,12 +185,28 @@ test "the outlook agrees with trying every order, through orders and revisions" 
 }
 
 test "bounds that aren't exact say so, and still count a group once" {
-  quote = Quote(Offer([item("a", 1, group: "g"), item("b", 2, group: "g"), item("c", 4)]))
-  expect of(quote, max_steps: 1) == Outlook { lowest: 0, highest: 6, is_exact: false }
+  quote = Quote(Offer([
+    item("c", 4),
+    item("d", 8),
+    item("a", 1, group: "g", requires: "c"),
+    item("b", 2, group: "g", requires: "d"),
+  ]))
+
+  expect of(quote, max_steps: 1) == Outlook { lowest: 0, highest: 14, is_exact: false }
 }
 
 // ## When the values have to be exact
-// The claims let the search give up on any quote, so this holds it to what NOTES.md promises.
+// Nothing cuts these searches short, and no claim says how long they take.
+
+fn expect_exact_in_few_steps(lines: [Line]) {
+  quote = Quote(Offer(lines))
+  prospects = prospects_of(quote, lines_left(quote))
+  for goal in search.Goal.all {
+    expect search.best(goal, prospects, 8 * lines.size * lines.size) is not none
+  }
+
+  expect of(quote)?.is_exact == true
+}
 
 // Whether the line at `at` is in the group, or its main item is, and so on.
 fn hangs_on(lines: [Line], main_items: Map<Text, Int>, at: Int, group: Text) -> Bool {
@@ -239,7 +255,7 @@ test "the values are exact whenever each group has one main item or none" {
   set_time_limit(120s)
   for seed in 0..300 {
     var rng = random.new(u64(seed))
-    expect of(Quote(Offer(random_untangled_lines(edit rng))))?.is_exact == true
+    expect_exact_in_few_steps(random_untangled_lines(edit rng))
   }
 }
 
@@ -273,13 +289,7 @@ test "a lopsided ring is exact, within 8 steps for each pair of lines" {
   set_time_limit(120s)
   for seed in 0..100 {
     var rng = random.new(u64(seed))
-    quote = Quote(Offer(random_lopsided_ring(edit rng)))
-    prospects = prospects_of(quote, lines_left(quote))
-    for goal in search.Goal.all {
-      expect search.best(goal, prospects, 8 * 500 * 500) is not none
-    }
-
-    expect of(quote)?.is_exact == true
+    expect_exact_in_few_steps(random_lopsided_ring(edit rng))
   }
 }
 

@@ -155,6 +155,22 @@ def report_a_large_catalog(ann):
     assert (entry["lowest"], entry["highest"], entry["is_exact"]) == (1000, 1009 + 49 * 9, True), entry
 
 
+def report_a_lopsided_ring(ann):
+    lines = [
+        line("t2", 100, group="T"),
+        line("x1", 100, group="X"),
+        line("t1", 10, group="T", requires="x1"),
+        line("m1", 30, group="M", requires="t2"),
+        line("m2", 100, group="M"),
+        line("m3", 100, group="M"),
+        line("b0", 20, group="B", requires="m2"),
+        *(line(f"b{i}", 100, group="B") for i in range(1, 493)),
+        line("x2", 40, group="X", requires="b1"),
+    ]
+    entry = pipeline_entry(ann.quote(lines))
+    assert (entry["lowest"], entry["highest"], entry["is_exact"]) == (230, 400, True), entry
+
+
 def expire_at_the_ends_of_time(ann):
     for moment, status in [("9999-12-31T23:59:59Z", 201), ("0000-01-01T00:00:00Z", 409)]:
         quote = ann.quote([line("a", 1)], expires_at=moment)
@@ -260,6 +276,7 @@ try:
         sum_past_64_bits,
         report_a_tangled_quote,
         report_a_large_catalog,
+        report_a_lopsided_ring,
         expire_at_the_ends_of_time,
         race_for_alternatives,
         race_to_cancel,
