@@ -2118,3 +2118,66 @@ test "a token that was stored for the admin is ended, and the others are kept" {
     expect test_db.rows("select name from account where token_hash is not null") == [[some("max")]]
   })
 }
+
+// ## Pipeline values that an older build saved
+
+// Returns each live quote's lowest and highest value, and whether they're exact.
+fn values_in(report: Reply) -> List<(Int, Int, Bool)> {
+  List.filled_by(
+    report.int_at("items.size"),
+    at => (
+      report.int_at("items.{at}.lowest"),
+      report.int_at("items.{at}.highest"),
+      report.json_at("items.{at}.is_exact") == "true",
+    ),
+  )
+}
+
+test "an upgrade gives exact values to the quotes that an older search gave up on" {
+  earlier = database.Migrations.steps[..17]
+
+  // Quotes 1 and 2 have 44 lines, and basic0 is ordered on the second. Quote 3 has 440.
+  saved: Sql = """
+    create table listed (quote_id, place, key, unit_price, "group", requires) as
+      select quote_id, place, key, unit_price, group_name, requires from generate_series(1, 2) quote_id, (
+        values (-2, 'small', 30000, 'digger', null), (-1, 'large', 50000, 'digger', null)
+        union all
+        select 3 * i + rank, grade || i, 100 * rank, 'option' || i, main from generate_series(0, 13) i,
+          (values (1, 'basic', null), (2, 'better', null), (3, 'best', 'large')) grades (rank, grade, main)
+      ) diggers (place, key, unit_price, group_name, requires)
+      union all
+      select 3, place, key, 100, upper(left(key, 1)), requires from (
+        values (-6, 't2', null), (-5, 'x1', null), (-4, 't1', 'x1'), (-3, 'm1', 't2'), (-2, 'm2', null),
+          (-1, 'm3', null), (0, 'b0', 'm2'), (433, 'x2', 'b1')
+        union all
+        select i, 'b' || i, null from generate_series(1, 432) i) ring (place, key, requires);
+
+    insert into quote
+      (title, customer_id, salesperson_id, revision, ordered_price, is_obtainable, highest, is_exact)
+    values ('New', 1, 1, 1, 0, true, 54200, false), ('Begun', 1, 1, 1, 100, true, 53900, false),
+      ('Ring', 1, 1, 1, 0, true, 400, false);
+    insert into revision (quote_id, number, author_id, offer)
+    select quote_id, 1, 1, jsonb_build_object('lines', jsonb_agg(
+      jsonb_strip_nulls(to_jsonb(listed)) - 'quote_id' - 'place'
+        || jsonb_build_object('description', 'A line', 'quantity', 1, 'unit_cost', 0) order by place))
+    from listed group by quote_id;
+    insert into quote_line (quote_id, key, group_name, ordered)
+    select quote_id, key, "group", (quote_id = 2 and key = 'basic0')::int from listed;
+    insert into acceptance
+      (quote_id, revision, floor_percent, status, total, combined_price, combined_cost)
+    values (2, 1, 20, 'ordered', 100, 100, 0);
+    insert into acceptance_line values (1, 'basic0', 'A line', 1, 100, 0);
+    drop table listed
+    """
+
+  test_db.run(main, earlier, inserts: [saved], () => {
+    // They're saved by the time that the server is ready.
+    expect test_db.rows("select sum(lowest) from quote") == [[some("63100")]]
+
+    report = admin().get("/pipeline")
+    expect values_in(report) == [(31_400, 54_200, true), (31_300, 53_900, true), (400, 400, true)]
+    expect report.json_at("is_exact") == "true"
+    expect pipeline_of(admin()) == (3, 62_700 + 400, 108_100 + 400)
+    for id in 1..=3 { expect admin().get("/quotes/{id}").int_at("revision") == 1 }
+  })
+}
