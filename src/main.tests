@@ -9,7 +9,7 @@ import time
 import server/access_test
 import server/db { Db, Schema }
 import server/request_search
-import server/scenarios { Reply, TestClient, anonymous, as_user, set_peer, wait }
+import server/scenarios { Reply, TestClient, anonymous, as_user, kill, set_peer, start, wait }
 import server/test_db
 import server/two_worlds
 import ./cancellation { Lot }
@@ -2179,5 +2179,36 @@ test "an upgrade gives exact values to the quotes that an older search gave up o
     expect report.json_at("is_exact") == "true"
     expect pipeline_of(admin()) == (3, 62_700 + 400, 108_100 + 400)
     for id in 1..=3 { expect admin().get("/quotes/{id}").int_at("revision") == 1 }
+  })
+}
+
+test "whatever values an older build saves, before an upgrade or during it, the pipeline has this one's" {
+  is_restarted = each(true, false)
+  with_server(() => {
+    // These are untouched, partly ordered, revised, waiting in each way, closed and expired.
+    deals = List.filled_by(7, _ => start_deal(site_lines()))
+    for deal in deals[1..] { expect deal.accept(1, [("service", 1)]).status() == 201 }
+    _ = deals[2].revise(1, diggers(), Clock.now() + 24h)
+    set_floor("30")
+    expect deals[3].accept(1, [("large", 1)]).text_at("status") == "waiting"
+    expect deals[4].cancel([("service", 1)]).text_at("status") == "waiting"
+    _ = deals[5].customer.post("{deals[5].path}/close", "")
+    _ = deals[6].revise(1, site_lines(), Clock.now() - 1h)
+
+    reads = ["/pipeline", "/acceptances", "/cancellations"] + deals.map(deal => deal.path)
+    before = reads.map(path => admin().get(path).body)
+    expect admin().get("/pipeline").int_at("quotes") == 5
+
+    // An older build sets just these, whatever this one has saved beside them.
+    send_sql("update quote set lowest = 0, highest = highest + 1, is_exact = id % 2 = 0")
+    if is_restarted {
+      kill()
+      start([])
+      expect test_db.rows("select id from quote where lowest = 0 order by id")
+        == [[some("6")], [some("7")]]
+    }
+
+    expect pipeline_of(deals[2].salesperson) == (1, 1000, 2000)
+    expect reads.map(path => admin().get(path).body) == before
   })
 }
