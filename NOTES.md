@@ -31,7 +31,8 @@ counts as ordered only while it stands.
 14. A seller's cancellation credits the customer exactly what their own would have.
 15. A request that's refused leaves nothing behind.
 16. A quote's expiry changes only when a revision says so.
-17. If each group of a quote has one main item or none, its pipeline values are exact.
+17. If each group of a quote has one main item or none, its pipeline values are exact, whichever build
+    saved it.
 
 ## Other rules
 - A line is the same line in another revision if it has the same `key`. The same goods under a new key
@@ -77,6 +78,8 @@ counts as ordered only while it stands.
   main items but still counts each group once. That never happens if each group has one main item or
   none, whether all of its alternatives need that item or only some. Such a revision is still accepted,
   and its bounds go into the report's sums.
+- After an upgrade, each live quote has the values that the new build would have saved. So does one that
+  an older copy saves later, in the new build's next report.
 - A revision has at most 500 lines, and a quote 5,000 different ones. A line has at most 20 breaks and
   100,000 units, at up to 10,000,000,000 cents each.
 

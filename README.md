@@ -8,6 +8,8 @@ NOTES.md has the choices that were made where SPEC.md is silent.
 
 ## Running it
 It needs Postgres 14 or later, and creates its own tables. Any number of copies can share them.
+Before it serves, it works out the pipeline's values again for each live quote that an older build saved
+last. That takes about 15 s for 20,000 quotes, once, and older copies can go on serving meanwhile.
 
     stet build
     export ADMIN_TOKEN=$(openssl rand -hex 16)    # signs in as the first manager
@@ -181,6 +183,7 @@ nothing. Both have been seen, at 1,000,000 lines and at 2,200 revisions.
   that read a history under each kind of plan that Postgres may make. The gate doesn't run that one.
 - That `asked_by` is the caller, or the customer for an older cancellation, and that a refused
   cancellation saves nothing.
+- Replacing the pipeline values that an older build saved, at the start and before each report.
 - Reading and setting the floor, the pipeline's sums, and which quotes have expired out of it.
 - The lock that makes a quote's changes take turns, and retries after a crash.
 - Who may call each route, and that a customer can't tell anything of another's acceptance, or read

@@ -12,6 +12,8 @@ limits src/main.stet
   // A route's caller is one of access.stet's, each of which holds its token until the commit.
   only src/access may use http.SignedIn.admit, http.Staff.admit, http.MaybeStaff.admit
 
+  only src/main may use src/access.as_admin
+
   // A quote's revisions and ledger are only saved by store.stet, which locks the quote first.
   only src/store may use src/access.revisions, src/access.quote_lines, src/quote.Quote.restore
   only src/acceptances may use src/quote.Quote.approve

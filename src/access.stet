@@ -86,6 +86,9 @@ pub User is verbs.Caller<Bearer> {
   fn admit(take by: SignedIn<Bearer>, _given: (), edit tx: Tx) -> User { user_of(edit tx, by) }
 }
 
+// For what the server does as it starts, when there's no caller.
+pub fn as_admin() -> User { User { id: admin_id, role: :manager } }
+
 pub fn User.sees_costs(self) -> Bool { @role is :salesperson | :manager }
 
 pub fn User.is_seller(self) -> Bool { @role is :salesperson | :manager }

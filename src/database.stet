@@ -538,5 +538,25 @@ pub Migrations is db.Schema {
       "check_cancellation_line_quotes",
       "alter table cancellation_line validate constraint line_is_of_its_quote",
     ).ignorable(),
+
+    // A build from before this step doesn't count its saves. A trigger gives its values version 0,
+    // so such a build can go on serving.
+    db.step(
+      "add_outlook_version",
+      """
+        alter table quote
+          add column outlook_version bigint not null default 0,
+          add column outlook_saves bigint not null default 0;
+        create index quote_by_outlook_version on quote (outlook_version) where is_obtainable;
+
+        create function clear_outlook_version() returns trigger language plpgsql as $$
+          begin
+            new.outlook_version := 0;
+            return new;
+          end $$;
+        create trigger clear_outlook_version before update of lowest on quote
+          for each row when (new.outlook_saves = old.outlook_saves) execute function clear_outlook_version()
+        """,
+    ),
   ]
 }

@@ -42,10 +42,10 @@ fn add_routes(edit router: http.Router<access.Bearer>) {
     quotes.add_routes(edit group)
     acceptances.add_routes(edit group)
     cancellations.add_routes(edit group)
+    pipeline.add_routes(edit group)
   })
 
   margin.add_routes(edit router)
-  pipeline.add_routes(edit router)
   router.health("/healthz", () => true)
 }
 
@@ -67,6 +67,7 @@ fn main() {
   // Each rule is about one quote, and store.update locks that. So no stricter level is needed.
   var opened = db.open_from_settings(db.all_read_committed())
   opened.migrate<database.Migrations>()
+  with Db = opened { pipeline.refresh(access.as_admin()) }
 
   // Up to four cores serve requests. They share what's created above, and the database's
   // connections. Each has its own copy of anything that's created inside this call

@@ -15,6 +15,9 @@ import ./standing
 // `highest` is the dearest. If `is_exact` is false, they're only bounds on those.
 pub data Outlook { lowest: Int, highest: Int, is_exact: Bool = true }
 
+// Raise this if `of` may now give any quote other values. The saved ones are then worked out again.
+pub const version = 1
+
 // Some tangled quotes are as hard as any puzzle, so their search has to end somewhere.
 const default_steps = 750_000
 

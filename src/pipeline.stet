@@ -1,14 +1,19 @@
 // The pipeline report. It reads the outlook that's saved with each change to a quote.
 import json { Json, RawJson }
 import sql { Row }
+import tasks
 import server/db { Tx }
 import server/http
 import server/owned
 import server/row
 import server/verbs { Verbs }
-import ./access { Seller }
+import ./access { Quotes, Seller, User }
+import ./outlook
+import ./store
 
-pub fn add_routes(edit router: http.Router<access.Bearer>) { router.query("GET /pipeline", report) }
+pub fn add_routes(edit router: http.Router<access.Bearer>) {
+  router.read_with_access("GET /pipeline", report)
+}
 
 data LiveQuote is Json, Row {
   id: Int,
@@ -34,10 +39,28 @@ data Report is Json {
   next: Text?,
 }
 
-fn report(seller: Seller, edit tx: Tx, paging: owned.Wanted<100>) -> Report {
-  live = access.quotes(seller.user)
-    .where("is_obtainable and (expires_at is null or expires_at > {Clock.now()})")
+fn live_quotes(user: User) -> sql.Writable<Quotes, sql.Everyone> {
+  access.quotes(user).where("is_obtainable and (expires_at is null or expires_at > {Clock.now()})")
+}
 
+// Works out the outlook again for each of the user's live quotes that an older build saved last.
+pub fn refresh(user: User) {
+  ids = db.all<Int>("select id from {live_quotes(user)} where outlook_version < {outlook.version}")
+  _ = tasks.map(ids, max_tasks: 4, id => {
+    db.transaction(tx => {
+      _ = store.update(edit tx, user, id, _ => {})
+    })
+  })
+}
+
+fn report(seller: Seller, paging: owned.Wanted<100>) -> Report {
+  // This finds nothing to do, unless an older copy has been serving since this one started.
+  db.beside_the_request(() => refresh(seller.user))
+  db.snapshot(tx => read_report(seller, edit tx, paging))
+}
+
+fn read_report(seller: Seller, edit tx: Tx, paging: owned.Wanted<100>) -> Report {
+  live = live_quotes(seller.user)
   page = tx.page<LiveQuote>(live, "id", paging.page())
   sums = row.required(tx.one<Sums>("""
     select count(*) as quotes, coalesce(sum(lowest), 0) as lowest,

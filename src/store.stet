@@ -209,7 +209,8 @@ fn save_state(edit tx: Tx, user: User, id: Int, quote: Quote) {
     set revision = {quote.revision}, is_closed = {quote.is_closed},
       ordered_price = {quote.ordered.price}, ordered_cost = {quote.ordered.cost},
       expires_at = {quote.offer.expires_at}, is_obtainable = {obtainable is not none},
-      lowest = {range.lowest}, highest = {range.highest}, is_exact = {range.is_exact}
+      lowest = {range.lowest}, highest = {range.highest}, is_exact = {range.is_exact},
+      outlook_version = {outlook.version}, outlook_saves = outlook_saves + 1
     where id = {id}
     """)
 }
