@@ -167,12 +167,13 @@ units, leaves each accessory its main item, or needs a manager for a quantity pr
 
 Asking to cancel reads the quote's own history, however many other quotes there are: the lines of its
 orders, and each revision that has units standing. One unit takes about 0.15 s with 2,000 orders of ten
-lines, and 1.5 s at 200,000 ordered lines, where cancelling them all at once takes about 17 s.
+lines, and 1.5 s at 200,000 ordered lines.
 
 **The limit** for cancelling is 500,000 ordered lines on one quote, with units standing on 1,000 of its
 revisions. With the largest lines, one unit then takes about 14 s. Nothing stops a quote from growing past
-that. A request may then run out of memory or reach the 30 s limit, which gives 500 or 503 and saves
-nothing. Both have been seen, at 1,000,000 lines and at 2,200 revisions.
+that. A request may then run out of memory or reach the 30 s limit, and get 500 or 503. That has been
+seen at 1,000,000 lines, and at 2,200 revisions. One request should also take from no more than 100,000
+ordered lines, since taking from 200,000 needs nearly all of the 30 s.
 
 **Only tested:**
 - Loading and saving a quote, its orders and its pipeline values. The server is compared with a quote

@@ -75,10 +75,13 @@ AcceptanceView is row_ids.Searchable { skip lines }
 fn with_credits(user: User) -> sql.Rows<AcceptanceRow> {
   """
     select acceptance.*, (
-      select coalesce(sum(quantity * unit_price), 0)::bigint from {access.cancellation_lines(user)}
-      where quote_id = acceptance.quote_id and order_id = acceptance.id and cancellation_id not in (
-        select id from {access.cancellations(user)}
-        where quote_id = acceptance.quote_id and status <> 'approved')) as credited
+      select coalesce(sum(part), 0)::bigint from (
+        select sum(quantity * unit_price) as part from {access.cancellation_lines(user)}
+        where quote_id = acceptance.quote_id and order_id = acceptance.id
+        group by cancellation_id having 'approved' = (
+          select status from {access.cancellations(user)}
+          where quote_id = acceptance.quote_id and id = cancellation_line.cancellation_id)
+      ) parts) as credited
     from {access.acceptances(user)}
     """
 }

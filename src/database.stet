@@ -558,5 +558,15 @@ pub Migrations is db.Schema {
           for each row when (new.outlook_saves = old.outlook_saves) execute function clear_outlook_version()
         """,
     ),
+
+    // Finding an order's credits names its quote too, and shouldn't read all of that quote's lines.
+    db.step(
+      "index_cancellation_line_of_order",
+      "create index concurrently if not exists cancellation_line_of_order on cancellation_line (order_id, quote_id)",
+    ),
+    db.step(
+      "drop_cancellation_line_by_order",
+      "drop index concurrently if exists cancellation_line_by_order",
+    ),
   ]
 }
