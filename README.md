@@ -9,7 +9,8 @@ NOTES.md has the choices that were made where SPEC.md is silent.
 ## Running it
 It needs Postgres 14 or later, and creates its own tables. Any number of copies can share them.
 Before it serves, it works out the pipeline's values again for each live quote that an older build saved
-last. That takes about 15 s for 20,000 quotes, once, and older copies can go on serving meanwhile.
+last. That takes about 15 s for 20,000 quotes, once, and older copies can go on serving meanwhile. A
+copy from before tokens were held until the commit can still save a write with one that has just ended.
 
     stet build
     export ADMIN_TOKEN=$(openssl rand -hex 16)    # signs in as the first manager
@@ -131,9 +132,9 @@ approve, and that nothing more is revised or cancelled.
   quote costs less than the lowest. Each line counts at the dearest or the cheapest way to order it.
 - The highest is the value of some lines that are left, no two of which are alternatives. If the
   values are exact, each is that of lines that can really be ordered together.
-- If each group has one main item or none, the values are never given as bounds. That search has no
-  limit, and that it's quick is only tested. The proofs would let any other quote be marked as not exact,
-  with a lowest of 0.
+- If each group has one main item or none, the values are never given as bounds. That's checked on every
+  call: such a search has no limit, and would panic if it gave up. That it's quick is only tested. The
+  proofs would let any other quote be marked as not exact, with a lowest of 0.
 - The search checks on every call that no line needs its own alternative, and panics if one does.
 
 **Proved,** of the dealer's costs (src/privacy.stet): two quotes or revisions that differ only in their
