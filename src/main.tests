@@ -106,15 +106,21 @@ test "only sellers list the customers" {
 // A quote's address, and the two people who share it.
 data Deal { path: Text, salesperson: TestClient, customer: TestClient }
 
-fn post_quote(seller: TestClient, customer_id: Int, lines: [Line]) -> Reply {
-  body = json.object().put("title", "Site works").put("customer_id", customer_id)
+fn post_quote(
+  seller: TestClient,
+  customer_id: Int,
+  lines: [Line],
+  expires_at: Moment? = none,
+) -> Reply {
+  var body = json.object().put("title", "Site works").put("customer_id", customer_id)
+  if expires_at is some(end) { body = body.put("expires_at", end) }
   seller.post("/quotes", body.put("lines", copy lines).finish())
 }
 
-fn start_deal(lines: [Line]) -> Deal {
+fn start_deal(lines: [Line], expires_at: Moment? = none) -> Deal {
   (_, salesperson) = add_account("sam", :salesperson)
   (customer_id, customer) = add_account("ann", :customer)
-  id = post_quote(salesperson, customer_id, lines).int_at("id")
+  id = post_quote(salesperson, customer_id, lines, expires_at).int_at("id")
   Deal { path: "/quotes/{id}", salesperson, customer }
 }
 
@@ -302,19 +308,19 @@ test "an acceptance is held to the floor that a manager has set" {
     set_floor(percent)
     accepted = deal.accept(1, [("digger", 1)])
     expect accepted.text_at("status") == status
-    expect admin().get(address_of(accepted)).json_at("margin.floor_percent") == percent
+    expect admin().get(path_of(accepted)).json_at("margin.floor_percent") == percent
   })
 }
 
 test "a lower floor doesn't release an acceptance that's already waiting" {
   with_server(() => {
     deal = start_thin_deal()
-    path = address_of(deal.accept(1, [("thin", 1)]))
+    accepted = deal.accept(1, [("thin", 1)])
     set_floor("0")
-    expect deal.customer.get(path).text_at("status") == "waiting"
-    expect admin().get(path).json_at("margin.floor_percent") == "20.00"
+    expect deal.customer.get(path_of(accepted)).text_at("status") == "waiting"
+    expect admin().get(path_of(accepted)).json_at("margin.floor_percent") == "20.00"
 
-    _ = deal.customer.post("{path}/withdraw", "")
+    _ = decide(deal.customer, accepted, "withdraw")
     expect deal.accept(1, [("thin", 1)]).text_at("status") == "ordered"
   })
 }
@@ -326,7 +332,16 @@ fn start_thin_deal() -> Deal {
   ])
 }
 
-fn address_of(acceptance: Reply) -> Text { "/acceptances/{acceptance.int_at("id")}" }
+// The path of the acceptance or the cancellation that a reply shows.
+fn path_of(request: Reply) -> Text {
+  rows = if request.body.contains(`"accepted_at":`) { "acceptances" } else { "cancellations" }
+  "/{rows}/{request.int_at("id")}"
+}
+
+// Sends "approve", "reject" or "withdraw" for an acceptance or a cancellation.
+fn decide(decider: TestClient, request: Reply, ending: Str) -> Reply {
+  decider.post("{path_of(request)}/{ending}", "")
+}
 
 test "a thin acceptance waits until a manager approves it" {
   with_server(() => {
@@ -337,18 +352,17 @@ test "a thin acceptance waits until a manager approves it" {
     expect refusal(deal.accept(1, [("rich", 1)])) == (409, "acceptance_waiting")
     expect refusal(deal.revise(1, diggers())) == (409, "acceptance_waiting")
 
-    path = address_of(accepted)
     expect admin().get("/acceptances?status=waiting").int_at("items.size") == 1
-    expect admin().get(path).int_at("margin.combined_cost") == 900
+    expect admin().get(path_of(accepted)).int_at("margin.combined_cost") == 900
     for client in [deal.customer, deal.salesperson] {
       for decision in ["approve", "reject"] {
-        expect client.post("{path}/{decision}", "").status() == 403
+        expect decide(client, accepted, decision).status() == 403
       }
     }
 
-    expect admin().post("{path}/approve", "").text_at("status") == "ordered"
+    expect decide(admin(), accepted, "approve").text_at("status") == "ordered"
     expect deal.customer.get("/orders").int_at("items.0.total") == 1000
-    expect refusal(deal.customer.post("{path}/withdraw", "")) == (409, "not_waiting")
+    expect refusal(decide(deal.customer, accepted, "withdraw")) == (409, "not_waiting")
     expect refusal(deal.accept(1, [("rich", 1)])) == (409, "excluded")
   })
 }
@@ -356,12 +370,12 @@ test "a thin acceptance waits until a manager approves it" {
 test "approving a withdrawn acceptance doesn't approve the one after it" {
   with_server(() => {
     deal = start_thin_deal()
-    first = address_of(deal.accept(1, [("thin", 1)]))
-    expect deal.customer.post("{first}/withdraw", "").text_at("status") == "withdrawn"
-    second = address_of(deal.accept(1, [("thin", 1)]))
-    expect refusal(admin().post("{first}/approve", "")) == (409, "not_waiting")
+    first = deal.accept(1, [("thin", 1)])
+    expect decide(deal.customer, first, "withdraw").text_at("status") == "withdrawn"
+    second = deal.accept(1, [("thin", 1)])
+    expect refusal(decide(admin(), first, "approve")) == (409, "not_waiting")
 
-    expect admin().post("{second}/reject", "").text_at("status") == "rejected"
+    expect decide(admin(), second, "reject").text_at("status") == "rejected"
     expect deal.accept(1, [("rich", 1)]).text_at("status") == "ordered"
   })
 }
@@ -369,9 +383,9 @@ test "approving a withdrawn acceptance doesn't approve the one after it" {
 test "when an approval and a withdrawal cross, only one takes effect" {
   with_server(() => {
     deal = start_thin_deal()
-    path = address_of(deal.accept(1, [("thin", 1)]))
+    accepted = deal.accept(1, [("thin", 1)])
     calls = [(admin(), "approve"), (copy deal.customer, "withdraw")]
-    statuses = tasks.map_index(2, i => calls[i].0.post("{path}/{calls[i].1}", "").status())
+    statuses = tasks.map_index(2, i => decide(calls[i].0, accepted, calls[i].1).status())
     expect statuses.sorted() == [200, 409]
     expect deal.accept(1, [("rich", 1)]).status() == if statuses[0] == 200 { 409 } else { 201 }
   })
@@ -404,10 +418,10 @@ test "what was accepted before a quote expired can be approved after it" {
   with_server(() => {
     deal = start_deal(diggers())
     _ = deal.revise(1, [item("thin", 1000, 2, unit_cost: 900)], Clock.now() + 10m)
-    path = address_of(deal.accept(2, [("thin", 1)]))
+    accepted = deal.accept(2, [("thin", 1)])
     wait(10m)
     expect refusal(deal.salesperson.post("{deal.path}/close", "")) == (409, "acceptance_waiting")
-    expect admin().post("{path}/approve", "").status() == 200
+    expect decide(admin(), accepted, "approve").status() == 200
     expect refusal(deal.accept(2, [("thin", 1)])) == (409, "expired")
   })
 }
@@ -416,28 +430,13 @@ fn start_of(year: Int) -> Moment {
   time.parse("{year}-01-01T00:00:00Z") else panic("it's a year")
 }
 
-fn start_deal_until(expires_at: Moment) -> Deal {
-  (_, salesperson) = add_account("sam", :salesperson)
-  (customer_id, customer) = add_account("ann", :customer)
-  body = json.object()
-    .put("title", "Site works")
-    .put("customer_id", customer_id)
-    .put("lines", [item("a", 100)])
-    .put("expires_at", expires_at)
-  Deal {
-    path: "/quotes/{salesperson.post("/quotes", body.finish()).int_at("id")}",
-    salesperson,
-    customer,
-  }
-}
-
 fn expiry_in(reply: Reply) -> Moment? {
   if reply.contains("expires_at") { time.parse(reply.text_at("expires_at")) } else { none }
 }
 
 test "a revision keeps the expiry unless it sends another, or null" {
   with_server(() => {
-    deal = start_deal_until(start_of(2099))
+    deal = start_deal([item("a", 100)], expires_at: start_of(2099))
     expect expiry_in(deal.revise(1, [item("a", 100)])) == start_of(2099)
     expect expiry_in(deal.customer.get(deal.path)) == start_of(2099)
     expect time.parse(admin().get("/pipeline").text_at("items.0.expires_at")) == start_of(2099)
@@ -455,7 +454,7 @@ test "a revision keeps the expiry unless it sends another, or null" {
 
 test "correcting a line doesn't renew a quote that has expired" {
   with_server(() => {
-    deal = start_deal_until(start_of(2020))
+    deal = start_deal([item("a", 100)], expires_at: start_of(2020))
     revised = deal.revise(1, [item("a", 100)])
     expect revised.status() == 201 and expiry_in(revised) == start_of(2020)
     expect refusal(deal.accept(2, [("a", 1)])) == (409, "expired")
@@ -494,9 +493,9 @@ test "the pipeline follows a quote's orders, revisions and expiry" {
 
 test "a waiting acceptance stays in the pipeline until it's ordered" {
   with_server(() => {
-    path = address_of(start_thin_deal().accept(1, [("thin", 1)]))
+    accepted = start_thin_deal().accept(1, [("thin", 1)])
     expect pipeline_of(admin()) == (1, 1000, 1000)
-    _ = admin().post("{path}/approve", "")
+    _ = decide(admin(), accepted, "approve")
     expect pipeline_of(admin()) == (0, 0, 0)
   })
 }
@@ -558,8 +557,6 @@ fn Deal.cancel_as(self, asker: TestClient, wanted: [(Text, Int)]) -> Reply {
   asker.post("{@path}/cancellations", body.finish())
 }
 
-fn cancellation_at(asked: Reply) -> Text { "/cancellations/{asked.int_at("id")}" }
-
 test "a cancellation waits, and holds the quote while its units still count" {
   with_server(() => {
     deal = start_site_deal([("small", 1)])
@@ -567,7 +564,7 @@ test "a cancellation waits, and holds the quote while its units still count" {
     asked = deal.cancel([("small", 1)])
     expect asked.status() == 201 and asked.int_at("quote_id") == 1
     expect asked.text_at("status") == "waiting" and asked.int_at("credit") == 3000
-    expect deal.salesperson.get(cancellation_at(asked)).json_at("needs_manager") == "false"
+    expect deal.salesperson.get(path_of(asked)).json_at("needs_manager") == "false"
 
     shown = deal.customer.get(deal.path)
     expect shown.json_at("has_waiting_cancellation") == "true"
@@ -623,9 +620,9 @@ test "a customer asks to cancel once for each key, and no stranger sees it" {
   with_server(() => {
     set_floor("30")
     var deal = start_site_deal([("service", 1)])
-    waiting = address_of(deal.accept(1, [("large", 1)]))
+    waiting = deal.accept(1, [("large", 1)])
     expect refusal(deal.cancel([("service", 1)])) == (409, "acceptance_waiting")
-    _ = deal.customer.post("{waiting}/withdraw", "")
+    _ = decide(deal.customer, waiting, "withdraw")
     expect refusal(deal.cancel([("large", 1)])) == (409, "over_ordered")
 
     deal.customer = deal.customer.with_header("idempotency-key", "k")
@@ -634,24 +631,20 @@ test "a customer asks to cancel once for each key, and no stranger sees it" {
     for client in [deal.customer, deal.salesperson, admin()] {
       expect client.get("/cancellations?quote_id=1&status=waiting").int_at("items.size") == 1
       expect client.get("/cancellations").int_at("items.0.asked_by") == 3
-      expect client.get(cancellation_at(first)).int_at("asked_by") == 3
+      expect client.get(path_of(first)).int_at("asked_by") == 3
       expect client.get("/cancellations?quote_id=2").int_at("items.size") == 0
       expect client.get("/cancellations?status=approved").int_at("items.size") == 0
     }
 
     for role in [Role.customer, :salesperson] {
       (_, stranger) = add_account("bo", role)
-      expect stranger.get(cancellation_at(first)).status() == 404
+      expect stranger.get(path_of(first)).status() == 404
       expect stranger.get("/cancellations").int_at("items.size") == 0
     }
   })
 }
 
 // ## Deciding on a cancellation
-
-fn decide(decider: TestClient, asked: Reply, ending: Str) -> Reply {
-  decider.post("{cancellation_at(asked)}/{ending}", "")
-}
 
 fn Deal.ordered_total(self) -> Int { @customer.get(@path).int_at("ordered_total") }
 
@@ -726,7 +719,7 @@ test "keeping a quantity price without its units needs a manager, whatever is re
     deal = start_site_deal([("small", 1), ("bucket", 10)])
     all = deal.cancel([("bucket", 10)])
     expect deal.ordered_total() == 3800 and all.int_at("credit") == 800
-    expect admin().get(cancellation_at(all)).json_at("needs_manager") == "false"
+    expect admin().get(path_of(all)).json_at("needs_manager") == "false"
     expect decide(deal.customer, all, "withdraw").text_at("status") == "withdrawn"
     if is_revised {
       expect deal.revise(1, [item("bucket", 80, 10)]).status() == 201
@@ -745,16 +738,12 @@ test "leaving a thin margin needs a manager, by the floor that applied when the 
     deal = start_site_deal([("large", 1), ("service", 1)])
     asked = deal.cancel([("service", 1)])
     set_floor("5")
-    shown = deal.salesperson.get(cancellation_at(asked))
+    shown = deal.salesperson.get(path_of(asked))
     expect shown.int_at("credit") == 1000 and shown.json_at("needs_manager") == "true"
     expect shown.json_at("margin")
       == `{"floor_percent":20.00,"combined_price":5000,"combined_cost":4500}`
     expect refusal(decide(deal.salesperson, asked, "approve")) == (403, "needs_manager")
-    for reply in [
-      asked,
-      deal.customer.get(cancellation_at(asked)),
-      deal.customer.get("/cancellations"),
-    ] {
+    for reply in [asked, deal.customer.get(path_of(asked)), deal.customer.get("/cancellations")] {
       for word in ["manager", "margin", "cost", "floor"] { expect not reply.contains(word) }
     }
 
@@ -812,7 +801,7 @@ test "a second decision doesn't reach the cancellation after it" {
       }
     }
 
-    expect deal.customer.get(cancellation_at(second)).text_at("status") == "waiting"
+    expect deal.customer.get(path_of(second)).text_at("status") == "waiting"
   })
 }
 
@@ -897,7 +886,7 @@ test "a manager's cancellation takes the newest units, and the customer sees who
     expect made.text_at("status") == "approved" and made.int_at("credit") == 280
     expect deal.ordered_total() == 3700
 
-    expect deal.customer.get(cancellation_at(made)).int_at("asked_by") == 1
+    expect deal.customer.get(path_of(made)).int_at("asked_by") == 1
     expect deal.customer.get("/cancellations?status=approved").int_at("items.0.asked_by") == 1
     expect refusal(decide(deal.customer, made, "withdraw")) == (409, "not_waiting")
   })
@@ -922,10 +911,10 @@ test "whatever waits holds up a seller's cancellation, and a customer's still wa
   with_server(() => {
     set_floor("30")
     deal = start_site_deal([("service", 1)])
-    waiting = address_of(deal.accept(1, [("large", 1)]))
+    waiting = deal.accept(1, [("large", 1)])
     expect refusal(deal.cancel_as(deal.salesperson, [("service", 1)]))
       == (409, "acceptance_waiting")
-    _ = deal.customer.post("{waiting}/withdraw", "")
+    _ = decide(deal.customer, waiting, "withdraw")
 
     asked = deal.cancel([("service", 1)])
     expect asked.text_at("status") == "waiting" and asked.int_at("asked_by") == 3
@@ -1162,7 +1151,7 @@ test "when managers replace each other's tokens or their own at once, only the f
 
 data Accepted { id: Int, lines: List<OrderLine>, status: Text, offer: Offer }
 
-// Cancellations are worked out again here from the ticket's words, a unit at a time.
+// Cancellations are worked out again here from NOTES.md's rules, a unit at a time.
 data Unit { order_id: Int, price: Cents, terms: Line }
 data Asked { reply: Reply, taken: List<Unit>, staying: List<Unit>, needs_manager: Bool }
 
@@ -1333,7 +1322,7 @@ fn Model.cancel(edit self, deal: Deal, role: Role, edit rng: Rng) {
     at += 1
   }
 
-  shown = deal.salesperson.get(cancellation_at(reply))
+  shown = deal.salesperson.get(path_of(reply))
   expect shown.json_at("needs_manager") == "{needs_manager}" and shown.int_at("lines.size") == at
   expect shown.int_at("margin.combined_price") == left.price
   expect shown.int_at("margin.combined_cost") == left.cost
@@ -1504,11 +1493,11 @@ test "no reply or refusal tells a customer the costs or the floor" {
       (admin(), "reject"),
       (admin(), "approve"),
     ] {
-      path = address_of(deal.accept(2, [("thin", 1)]))
+      accepted = deal.accept(2, [("thin", 1)])
       expect refusal(deal.accept(2, [("teeth", 1)])) == (409, "acceptance_waiting")
-      expect deal.customer.get(path).text_at("status") == "waiting"
-      expect decider.post("{path}/{ending}", "").status() == 200
-      expect refusal(deal.customer.post("{path}/withdraw", "")) == (409, "not_waiting")
+      expect deal.customer.get(path_of(accepted)).text_at("status") == "waiting"
+      expect decide(decider, accepted, ending).status() == 200
+      expect refusal(decide(deal.customer, accepted, "withdraw")) == (409, "not_waiting")
     }
 
     wait(20m)
@@ -1548,13 +1537,13 @@ test "no reply or refusal tells a customer whether a cancellation needs a manage
       expect refusal(deal.cancel([("large", 1)])) == (409, "cancellation_waiting")
       expect decide(deal.customer, asked, "approve").status() == 403
       expect decide(decider, asked, ending).status() == 200
-      expect deal.customer.get(cancellation_at(asked)).status() == 200
+      expect deal.customer.get(path_of(asked)).status() == 200
       expect refusal(decide(deal.customer, asked, "withdraw")) == (409, "not_waiting")
     }
 
     expect deal.accept(2, [("service", 1)]).text_at("status") == "ordered"
     made = deal.cancel_as(admin(), [("service", 1)])
-    expect deal.customer.get(cancellation_at(made)).text_at("status") == "approved"
+    expect deal.customer.get(path_of(made)).text_at("status") == "approved"
   })
 }
 
@@ -1563,15 +1552,13 @@ test "no reply or refusal tells a customer what another has accepted" {
   two_worlds.run(with_server, worlds => {
     deal = start_thin_deal()
     (_, stranger) = add_account("bo", :customer)
-    path = address_of(
-      worlds.secretly(
-        owner: deal.customer,
-        outsiders: [stranger, anonymous()],
-        () => deal.accept(1, [("thin", 1)]),
-      )
+    accepted = worlds.secretly(
+      owner: deal.customer,
+      outsiders: [stranger, anonymous()],
+      () => deal.accept(1, [("thin", 1)]),
     )
 
-    expect stranger.post("{path}/withdraw", "").status() == 404
+    expect decide(stranger, accepted, "withdraw").status() == 404
     expect stranger.post("{deal.path}/close", "").status() == 404
     expect Deal { ..deal, customer: stranger }.accept(1, [("rich", 1)]).status() == 404
     expect Deal { ..deal, customer: stranger }.cancel([("thin", 1)]).status() == 404
@@ -1600,11 +1587,11 @@ fn set_up_deals(name: Str) -> access_test.Customer {
     deal = Deal { path: "/quotes/{id}", salesperson, customer }
     expect deal.revise(1, lines).status() == 201
       and deal.accept(2, [("small", 1), ("teeth", 1)]).status() == 201
-    path = address_of(deal.accept(2, [("thin", 1)]))
+    accepted = deal.accept(2, [("thin", 1)])
     expect customer.get("{deal.path}/revisions/1").status() == 200
     if ending != "none" {
       decider = if ending == "withdraw" { copy customer } else { admin() }
-      expect decider.post("{path}/{ending}", "").status() == 200
+      expect decide(decider, accepted, ending).status() == 200
     }
   }
 
@@ -1826,32 +1813,43 @@ fn start_deal_with_a_cancellation() -> Deal {
   _ = deal.accept(1, [("large", 1), ("service", 1)])
   _ = deal.accept(1, [("service", 1)])
   set_floor("100")
-  _ = deal.customer.post("{address_of(deal.accept(1, [("service", 1)]))}/withdraw", "")
+  _ = decide(deal.customer, deal.accept(1, [("service", 1)]), "withdraw")
   set_floor("20")
   expect decide(deal.salesperson, deal.cancel([("service", 1)]), "approve").status() == 200
   deal
 }
 
-// Saves a request to cancel one service. `recorded` is its credit, and the price and cost that
-// stay.
-fn forge_cancellation(
+// A request to cancel one service, which is sound unless a field is given.
+data Forged {
   order_id: Int = 1,
   unit_price: Int = 1000,
-  recorded: (Int, Int, Int) = (1000, 5000, 4500),
+  recorded: (Int, Int, Int) = (1000, 5000, 4500),  // Its credit, and the price and cost that stay.
   needs_manager: Bool = true,
-  status: Str = "waiting",
+  status: Text = "waiting",
   asker_id: Int? = none,
-) {
+}
+
+fn Forged.insert(self) -> Sql {
+  """
+    with added as (
+      insert into cancellation
+        (quote_id, asked_by, floor_percent, status, needs_manager, credit, combined_price, combined_cost)
+      values (1, {@asker_id}, 20, {@status}, {@needs_manager}, {@recorded.0}, {@recorded.1}, {@recorded.2})
+      returning id)
+    insert into cancellation_line (cancellation_id, order_id, key, quantity, unit_price, unit_cost)
+    select id, {@order_id}, 'service', 1, {@unit_price}, 100 from added
+    """
+}
+
+fn Forged.save(self) { send_sql(@insert()) }
+
+// Saves it and approves it in one transaction, as a seller's request does.
+fn Forged.save_approved_by(self, decider_id: Int) {
   with db.Pool = db.new_pool(), Db = test_db.of_scene() {
-    _ = db.execute(db.unchecked("""
-      with added as (
-        insert into cancellation
-          (quote_id, asked_by, floor_percent, status, needs_manager, credit, combined_price, combined_cost)
-        values (1, {asker_id}, 20, {status}, {needs_manager}, {recorded.0}, {recorded.1}, {recorded.2})
-        returning id)
-      insert into cancellation_line (cancellation_id, order_id, key, quantity, unit_price, unit_cost)
-      select id, {order_id}, 'service', 1, {unit_price}, 100 from added
-      """))
+    db.transaction(tx => {
+      tx.execute(db.unchecked(@insert()))
+      tx.execute(db.unchecked(approval_by(decider_id)))
+    })
   }
 }
 
@@ -1870,17 +1868,17 @@ test "a cancellation that skips the server can't take a false credit, or hide a 
     _ = start_deal_with_a_cancellation()
     expect_refused(
       "credit_is_the_price_paid",
-      () => forge_cancellation(1, 1001, (1001, 4999, 4500)),
+      () => Forged { unit_price: 1001, recorded: (1001, 4999, 4500) }.save(),
     )
-    expect_refused("credit_is_the_price_paid", () => forge_cancellation(order_id: 3))
-    expect_refused("cancellation_adds_up", () => forge_cancellation(recorded: (1001, 5000, 4500)))
-    expect_refused("cancellation_adds_up", () => forge_cancellation(recorded: (1000, 9000, 4500)))
-    expect_refused("cancellation_adds_up", () => forge_cancellation(recorded: (1000, 5000, 0)))
-    expect_refused("thin_cancellation_needs", () => forge_cancellation(needs_manager: false))
-    expect_refused("cancellation_waits_alone", () => forge_cancellation(status: "rejected"))
+    expect_refused("credit_is_the_price_paid", () => Forged { order_id: 3 }.save())
+    expect_refused("cancellation_adds_up", () => Forged { recorded: (1001, 5000, 4500) }.save())
+    expect_refused("cancellation_adds_up", () => Forged { recorded: (1000, 9000, 4500) }.save())
+    expect_refused("cancellation_adds_up", () => Forged { recorded: (1000, 5000, 0) }.save())
+    expect_refused("thin_cancellation_needs", () => Forged { needs_manager: false }.save())
+    expect_refused("cancellation_waits_alone", () => Forged { status: "rejected" }.save())
 
-    forge_cancellation()
-    expect_refused("one_cancellation_waits", () => forge_cancellation())
+    Forged {}.save()
+    expect_refused("one_cancellation_waits", () => Forged {}.save())
     expect_refused("the_right_seller_approves", () => forge_approval(2))
     expect_refused_by(
       "totals_match_the_orders",
@@ -1894,53 +1892,39 @@ test "a cancellation that skips the server can't take a false credit, or hide a 
   })
 }
 
-// Cancels one service and approves that in one transaction, as a seller's request does. `recorded`
-// is as in `forge_cancellation`.
-fn forge_at_once(
-  asker_id: Int = 1,
-  decider_id: Int = 1,
-  order_id: Int = 1,
-  recorded: (Int, Int, Int) = (1000, 5000, 4500),
-) {
-  with db.Pool = db.new_pool(), Db = test_db.of_scene() {
-    db.transaction(tx => {
-      tx.execute(db.unchecked("""
-        with added as (
-          insert into cancellation
-            (quote_id, asked_by, floor_percent, needs_manager, credit, combined_price, combined_cost)
-          values (1, {asker_id}, 20, true, {recorded.0}, {recorded.1}, {recorded.2}) returning id)
-        insert into cancellation_line (cancellation_id, order_id, key, quantity, unit_price, unit_cost)
-        select id, {order_id}, 'service', 1, 1000, 100 from added
-        """))
-      tx.execute(db.unchecked(approval_by(decider_id)))
-    })
-  }
-}
-
 test "a seller's cancellation that skips the server is held to the same rules, and to who asked" {
   with_server(() => {
     _ = start_deal_with_a_cancellation()
     for recorded in [(1001, 5000, 4500), (1000, 4000, 4500), (1000, 5000, 4400)] {
-      expect_refused("cancellation_adds_up", () => forge_at_once(recorded: recorded))
+      expect_refused(
+        "cancellation_adds_up",
+        () => Forged { asker_id: 1, recorded }.save_approved_by(1),
+      )
     }
 
-    expect_refused("no_unit_is_credited_twice", () => forge_at_once(order_id: 2))
-    expect_refused("the_right_seller_approves", () => forge_at_once(asker_id: 2, decider_id: 2))
+    expect_refused(
+      "no_unit_is_credited_twice",
+      () => Forged { asker_id: 1, order_id: 2 }.save_approved_by(1),
+    )
+    expect_refused("the_right_seller_approves", () => Forged { asker_id: 2 }.save_approved_by(2))
 
     // A manager can't put it in the name of the salesperson or the customer, or leave it waiting.
     for asker_id in [2, 3] {
-      expect_refused("only_the_customers_request_waits", () => forge_at_once(asker_id))
+      expect_refused(
+        "only_the_customers_request_waits",
+        () => Forged { asker_id }.save_approved_by(1),
+      )
     }
 
-    expect_refused("only_the_customers_request_waits", () => forge_cancellation(asker_id: 1))
-    forge_at_once()
+    expect_refused("only_the_customers_request_waits", () => Forged { asker_id: 1 }.save())
+    Forged { asker_id: 1 }.save_approved_by(1)
   })
 }
 
 test "the database doesn't let a unit be credited twice, even if the counts add up" {
   with_server(() => {
     _ = start_deal_with_a_cancellation()
-    forge_cancellation(order_id: 2)
+    Forged { order_id: 2 }.save()
     expect_refused("no_unit_is_credited_twice", () => forge_approval(1))
   })
 }
@@ -1948,9 +1932,9 @@ test "the database doesn't let a unit be credited twice, even if the counts add 
 test "the database keeps a cancellation as it was asked, and lets one thing wait at a time" {
   with_server(() => {
     deal = start_deal_with_a_cancellation()
-    waiting = address_of(deal.accept(1, [("large", 1)]))
-    expect_refused("cancellation_waits_alone", () => forge_cancellation())
-    _ = deal.customer.post("{waiting}/withdraw", "")
+    waiting = deal.accept(1, [("large", 1)])
+    expect_refused("cancellation_waits_alone", () => Forged {}.save())
+    _ = decide(deal.customer, waiting, "withdraw")
     expect deal.cancel([("service", 1)]).status() == 201
     expect_refused(
       "cancellation_holds_the_quote",
@@ -2102,7 +2086,7 @@ test "cancellations from before sellers could cancel were asked for by their quo
 test "a cancellation that an older build saves, with no asker, is the customer's" {
   with_server(() => {
     deal = start_deal_with_a_cancellation()
-    forge_cancellation()
+    Forged {}.save()
     expect deal.customer.get("/cancellations?status=waiting").int_at("items.0.asked_by") == 3
   })
 }
