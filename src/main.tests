@@ -40,14 +40,21 @@ fn with_token(name: Str, token: Str) -> TestClient {
   as_user(name).with_header("authorization", "Bearer {token}")
 }
 
-// The first manager.
+// The first manager, whose account a new database has.
+const admin_id = 1
+
 fn admin() -> TestClient { with_token("admin", admin_token) }
+
+// Returns a client with a new token for the account.
+fn sign_in(name: Str, id: Int) -> TestClient {
+  with_token(name, admin().post("/accounts/{id}/token", "").text_at("token"))
+}
 
 // Returns the new account's id, and a client that's signed in to it.
 fn add_account(name: Str, role: Role) -> (Int, TestClient) {
   body = json.object().text("name", name).text("role", role.name).finish()
   id = admin().post("/accounts", body).int_at("id")
-  (id, with_token(name, admin().post("/accounts/{id}/token", "").text_at("token")))
+  (id, sign_in(name, id))
 }
 
 // ## Accounts
@@ -67,7 +74,10 @@ test "only a manager hands out tokens, and a new token ends the last one" {
 test "the admin's token is a setting, so no manager is told that it was replaced" {
   with_server(() => {
     (_, max) = add_account("max", :manager)
-    for manager in [max, admin()] { expect manager.post("/accounts/1/token", "").status() == 409 }
+    for manager in [max, admin()] {
+      expect manager.post("/accounts/{admin_id}/token", "").status() == 409
+    }
+
     expect admin().get("/margin-floor").status() == 200
   })
 }
@@ -75,19 +85,19 @@ test "the admin's token is a setting, so no manager is told that it was replaced
 test "each account has just one token that works, whether or not a new one was handed out" {
   with_server(() => {
     (_, max) = add_account("max", :manager)
-    for (id, before) in [(1, admin())] + Role.all.map(role => add_account(role.name, role)) {
+    for (id, before) in [(admin_id, admin())] + Role.all.map(role => add_account(role.name, role)) {
       reply = max.post("/accounts/{id}/token", "")
       if reply.status() == 201 {
         expect with_token("after", reply.text_at("token")).get("/quotes").status() == 200
         expect before.get("/quotes").status() == 401
       } else {
-        expect id == 1 and before.get("/quotes").status() == 200
+        expect id == admin_id and before.get("/quotes").status() == 200
       }
     }
 
     expect_refused_by(
       "admin_has_no_stored_token",
-      "update account set token_hash = 'x' where id = 1",
+      "update account set token_hash = 'x' where id = {admin_id}",
     )
   })
 }
@@ -103,8 +113,14 @@ test "only sellers list the customers" {
 
 // ## Quotes
 
-// A quote's address, and the two people who share it.
-data Deal { path: Text, salesperson: TestClient, customer: TestClient }
+// A quote's path, and the two people who share it.
+data Deal {
+  path: Text,
+  salesperson_id: Int,
+  salesperson: TestClient,
+  customer_id: Int,
+  customer: TestClient,
+}
 
 fn post_quote(
   seller: TestClient,
@@ -117,11 +133,20 @@ fn post_quote(
   seller.post("/quotes", body.put("lines", copy lines).finish())
 }
 
-fn start_deal(lines: [Line], expires_at: Moment? = none) -> Deal {
-  (_, salesperson) = add_account("sam", :salesperson)
-  (customer_id, customer) = add_account("ann", :customer)
+// Has the salesperson write a quote. Each person is as `add_account` returns them.
+fn deal_between(
+  seller: (Int, TestClient),
+  buyer: (Int, TestClient),
+  lines: [Line],
+  expires_at: Moment? = none,
+) -> Deal {
+  ((salesperson_id, salesperson), (customer_id, customer)) = (seller, buyer)
   id = post_quote(salesperson, customer_id, lines, expires_at).int_at("id")
-  Deal { path: "/quotes/{id}", salesperson, customer }
+  Deal { path: "/quotes/{id}", salesperson_id, salesperson, customer_id, customer }
+}
+
+fn start_deal(lines: [Line], expires_at: Moment? = none) -> Deal {
+  deal_between(add_account("sam", :salesperson), add_account("ann", :customer), lines, expires_at)
 }
 
 fn refusal(reply: Reply) -> (Int, Text) { (reply.status(), reply.text_at("code")) }
@@ -149,7 +174,7 @@ test "a quote needs a seller, a customer and lines that make sense" {
   with_server(() => {
     (id, ann) = add_account("ann", :customer)
     expect post_quote(ann, id, [item("a", 1)]).status() == 403
-    expect post_quote(admin(), 1, [item("a", 1)]).text_at("field") == "customer_id"
+    expect post_quote(admin(), admin_id, [item("a", 1)]).text_at("field") == "customer_id"
     expect post_quote(admin(), id, []).status() == 400
 
     refused = post_quote(admin(), id, [item("a", 1, requires: "b")])
@@ -630,8 +655,8 @@ test "a customer asks to cancel once for each key, and no stranger sees it" {
     expect again.status() == 201 and again.body == first.body
     for client in [deal.customer, deal.salesperson, admin()] {
       expect client.get("/cancellations?quote_id=1&status=waiting").int_at("items.size") == 1
-      expect client.get("/cancellations").int_at("items.0.asked_by") == 3
-      expect client.get(path_of(first)).int_at("asked_by") == 3
+      expect client.get("/cancellations").int_at("items.0.asked_by") == deal.customer_id
+      expect client.get(path_of(first)).int_at("asked_by") == deal.customer_id
       expect client.get("/cancellations?quote_id=2").int_at("items.size") == 0
       expect client.get("/cancellations?status=approved").int_at("items.size") == 0
     }
@@ -652,7 +677,8 @@ test "an approved cancellation opens the group again" {
   with_server(() => {
     deal = start_site_deal([("small", 1)])
     approved = decide(deal.salesperson, deal.cancel([("small", 1)]), "approve")
-    expect approved.text_at("status") == "approved" and approved.int_at("decided_by") == 2
+    expect approved.text_at("status") == "approved"
+      and approved.int_at("decided_by") == deal.salesperson_id
     expect approved.text_at("decided_at") >= approved.text_at("asked_at")
 
     shown = deal.customer.get(deal.path)
@@ -785,7 +811,7 @@ test "each side ends the wait in its own way, and a stranger can't" {
 
     expect decide(add_account("bo", :customer).1, asked, "withdraw").status() == 404
     expect refusal(admin().post("/acceptances/1/reject", "")) == (409, "not_waiting")
-    expect decide(admin(), asked, "reject").int_at("decided_by") == 1
+    expect decide(admin(), asked, "reject").int_at("decided_by") == admin_id
   })
 }
 
@@ -850,7 +876,6 @@ test "whatever fails, a retried approval credits its units once" {
 }
 
 // ## A seller's cancellation
-// In each of these, the admin is account 1, the salesperson 2 and the customer 3.
 
 test "a salesperson's cancellation takes effect at once, and opens the group again" {
   with_server(() => {
@@ -858,7 +883,8 @@ test "a salesperson's cancellation takes effect at once, and opens the group aga
     made = deal.cancel_as(deal.salesperson, [("small", 1)])
     expect made.status() == 201 and made.text_at("status") == "approved"
     expect made.int_at("credit") == 3000 and made.json_at("needs_manager") == "false"
-    expect made.int_at("asked_by") == 2 and made.int_at("decided_by") == 2
+    expect made.int_at("asked_by") == deal.salesperson_id
+      and made.int_at("decided_by") == deal.salesperson_id
     expect made.text_at("decided_at") == made.text_at("asked_at")
 
     shown = deal.customer.get(deal.path)
@@ -886,8 +912,9 @@ test "a manager's cancellation takes the newest units, and the customer sees who
     expect made.text_at("status") == "approved" and made.int_at("credit") == 280
     expect deal.ordered_total() == 3700
 
-    expect deal.customer.get(path_of(made)).int_at("asked_by") == 1
-    expect deal.customer.get("/cancellations?status=approved").int_at("items.0.asked_by") == 1
+    expect deal.customer.get(path_of(made)).int_at("asked_by") == admin_id
+    expect deal.customer.get("/cancellations?status=approved").int_at("items.0.asked_by")
+      == admin_id
     expect refusal(decide(deal.customer, made, "withdraw")) == (409, "not_waiting")
   })
 }
@@ -917,10 +944,11 @@ test "whatever waits holds up a seller's cancellation, and a customer's still wa
     _ = decide(deal.customer, waiting, "withdraw")
 
     asked = deal.cancel([("service", 1)])
-    expect asked.text_at("status") == "waiting" and asked.int_at("asked_by") == 3
+    expect asked.text_at("status") == "waiting" and asked.int_at("asked_by") == deal.customer_id
     expect refusal(deal.cancel_as(admin(), [("service", 1)])) == (409, "cancellation_waiting")
     approved = decide(deal.salesperson, asked, "approve")
-    expect approved.int_at("asked_by") == 3 and approved.int_at("decided_by") == 2
+    expect approved.int_at("asked_by") == deal.customer_id
+      and approved.int_at("decided_by") == deal.salesperson_id
   })
 }
 
@@ -965,12 +993,13 @@ test "when everyone cancels the same unit at once, only one of them does" {
   with_server(() => {
     deal = start_site_deal([("small", 1)])
     askers = [admin(), copy deal.salesperson, copy deal.customer]
+    asker_ids = [admin_id, deal.salesperson_id, deal.customer_id]
     statuses = tasks.map_index(3, i => deal.cancel_as(askers[i], [("small", 1)]).status())
     expect statuses.sorted() == [201, 409, 409]
 
     listed = deal.customer.get("/cancellations")
     expect listed.int_at("items.size") == 1
-      and statuses[listed.int_at("items.0.asked_by") - 1] == 201
+    expect asker_ids.find(listed.int_at("items.0.asked_by")) == statuses.find(201)
     expect deal.ordered_total() == if statuses[2] == 201 { 3000 } else { 0 }
   })
 }
@@ -1027,46 +1056,42 @@ test "a manager whose token is replaced can't take the account back" {
   })
 }
 
-// A request that would be saved, and the id of the account that sends it.
-data Write { id: Int, sender: TestClient, method: Text = "POST", path: Text, body: Text = `{}` }
+// A request that would be saved, and the account that sends it.
+data Write { by: (Int, TestClient), method: Text = "POST", path: Text, body: Text = `{}` }
 
 // Sets up a write for each route that saves. They can be sent in this order.
 fn each_write() -> List<Write> {
   deal = start_site_deal([("service", 1)])
-  (sam, ann) = (copy deal.salesperson, copy deal.customer)
-  (_, max) = add_account("max", :manager)
-  _ = add_account("bo", :customer)
+  sam = (deal.salesperson_id, copy deal.salesperson)
+  ann = (deal.customer_id, copy deal.customer)
+  max = add_account("max", :manager)
+  (other_id, _) = add_account("bo", :customer)
 
   // Acceptances 2 to 4 wait on quotes 2 to 4, and cancellations 1 to 3 on quotes 5 to 7.
   for n in 2..=7 {
-    other = Deal { ..copy deal, path: "/quotes/{post_quote(sam, 3, site_lines()).int_at("id")}" }
+    other = deal_between(sam, ann, site_lines())
     expect other.accept(1, [(if n <= 4 { "large" } else { "small" }, 1)]).status() == 201
     if n > 4 { expect other.cancel([("small", 1)]).status() == 201 }
   }
 
   offer = json.object().put("lines", site_lines())
-  quote = (copy offer).put("title", "More").put("customer_id", 3).finish()
+  quote = (copy offer).put("title", "More").put("customer_id", deal.customer_id).finish()
   revision = offer.put("replaces", 1).finish()
   [
-    Write { id: 4, sender: max, path: "/accounts", body: `{"name":"mo","role":"manager"}` },
-    Write { id: 4, sender: max, method: "PUT", path: "/margin-floor", body: `{"percent":0}` },
-    Write { id: 4, sender: max, path: "/accounts/5/token" },
-    Write { id: 2, sender: sam, path: "/quotes", body: quote },
-    Write {
-      id: 3,
-      sender: ann,
-      path: "/quotes/1/acceptances",
-      body: `{"revision":1,"lines":{"small":1}}`,
-    },
-    Write { id: 2, sender: sam, path: "/quotes/1/cancellations", body: `{"lines":{"service":1}}` },
-    Write { id: 2, sender: sam, path: "/quotes/1/revisions", body: revision },
-    Write { id: 3, sender: ann, path: "/quotes/1/close" },
-    Write { id: 4, sender: max, path: "/acceptances/2/approve" },
-    Write { id: 4, sender: max, path: "/acceptances/3/reject" },
-    Write { id: 3, sender: ann, path: "/acceptances/4/withdraw" },
-    Write { id: 2, sender: sam, path: "/cancellations/1/approve" },
-    Write { id: 2, sender: sam, path: "/cancellations/2/reject" },
-    Write { id: 3, sender: ann, path: "/cancellations/3/withdraw" },
+    Write { by: max, path: "/accounts", body: `{"name":"mo","role":"manager"}` },
+    Write { by: max, method: "PUT", path: "/margin-floor", body: `{"percent":0}` },
+    Write { by: max, path: "/accounts/{other_id}/token" },
+    Write { by: sam, path: "/quotes", body: quote },
+    Write { by: ann, path: "/quotes/1/acceptances", body: `{"revision":1,"lines":{"small":1}}` },
+    Write { by: sam, path: "/quotes/1/cancellations", body: `{"lines":{"service":1}}` },
+    Write { by: sam, path: "/quotes/1/revisions", body: revision },
+    Write { by: ann, path: "/quotes/1/close" },
+    Write { by: max, path: "/acceptances/2/approve" },
+    Write { by: max, path: "/acceptances/3/reject" },
+    Write { by: ann, path: "/acceptances/4/withdraw" },
+    Write { by: sam, path: "/cancellations/1/approve" },
+    Write { by: sam, path: "/cancellations/2/reject" },
+    Write { by: ann, path: "/cancellations/3/withdraw" },
   ]
 }
 
@@ -1086,9 +1111,9 @@ test "no write is saved if its token is replaced before its body arrives" {
   with_server(() => {
     var renewed = Map<Int, TestClient>()
     for write in each_write() {
-      Write { id, method, path, body, .. } = write
+      Write { by: (id, first_client), method, path, body } = write
       before = saved_rows(id)
-      sender = copy (renewed.get(id) else write.sender)
+      sender = copy (renewed.get(id) else first_client)
       (held, client) = held_while_replaced(id, sender, method, path, body)
       expect held.status() == 401 and saved_rows(id) == before
 
@@ -1108,9 +1133,9 @@ test "a write that overlaps its token's replacement is saved before that answers
     set_peer("sql", :slow(10ms))
     var renewed = Map<Int, TestClient>()
     for write in writes {
-      Write { id, method, path, body, .. } = write
+      Write { by: (id, first_client), method, path, body } = write
       before = saved_rows(id)
-      sender = copy (renewed.get(id) else write.sender)
+      sender = copy (renewed.get(id) else first_client)
       ends = tasks.map_index(2, i => {
         wait(if i == 0 { 30ms } else { 30ms + head_start })
         if i == 0 {
@@ -1289,9 +1314,9 @@ fn Model.cancel(edit self, deal: Deal, role: Role, edit rng: Rng) {
   }
 
   (asker_id, asker) = match role {
-    :manager => (1, admin())
-    :salesperson => (2, copy deal.salesperson)
-    :customer => (3, copy deal.customer)
+    :manager => (admin_id, admin())
+    :salesperson => (deal.salesperson_id, copy deal.salesperson)
+    :customer => (deal.customer_id, copy deal.customer)
   }
 
   reply = deal.cancel_as(asker, wanted.map((key, quantity) => (key, Int(quantity))))
@@ -1569,8 +1594,9 @@ test "no reply or refusal tells a customer what another has accepted" {
 
 // A customer and their salesperson, with orders, and each way to end each kind of wait.
 fn set_up_deals(name: Str) -> access_test.Customer {
-  (salesperson_id, salesperson) = add_account("{name}'s salesperson", :salesperson)
-  (customer_id, customer) = add_account(name, :customer)
+  (seller, buyer) =
+    (add_account("{name}'s salesperson", :salesperson), add_account(name, :customer))
+  ((salesperson_id, salesperson), (_, customer)) = (seller, buyer)
   lines = diggers() + [
     Line {
       ..item("teeth", 100, 50, [(10, 90), (20, 80)], requires: "small"),
@@ -1583,8 +1609,7 @@ fn set_up_deals(name: Str) -> access_test.Customer {
   _ = salesperson.get("/customers?after={salesperson.get("/customers?limit=1").text_at("next")}")
 
   for ending in ["approve", "reject", "withdraw", "none"] {
-    id = post_quote(salesperson, customer_id, lines).int_at("id")
-    deal = Deal { path: "/quotes/{id}", salesperson, customer }
+    deal = deal_between(seller, buyer, lines)
     expect deal.revise(1, lines).status() == 201
       and deal.accept(2, [("small", 1), ("teeth", 1)]).status() == 201
     accepted = deal.accept(2, [("thin", 1)])
@@ -1596,8 +1621,7 @@ fn set_up_deals(name: Str) -> access_test.Customer {
   }
 
   crane = item("crane", 900_000_000, 2, unit_cost: 87_654_321)
-  id = post_quote(salesperson, customer_id, lines + [crane]).int_at("id")
-  deal = Deal { path: "/quotes/{id}", salesperson, customer }
+  deal = deal_between(seller, buyer, lines + [crane])
   expect deal.accept(1, [("small", 1), ("teeth", 9), ("crane", 2)]).status() == 201
   for ending in ["withdraw", "reject", "approve"] {
     asked = deal.cancel([("small", 1), ("teeth", 9)])
@@ -1686,10 +1710,9 @@ test "the database refuses a write that breaks a rule, whoever sends it" {
     expect_refused_by("accepted_line_is_kept", "delete from acceptance_line")
     expect_refused_by("decision_is_final", "update acceptance set status = 'withdrawn'")
 
-    // Account 2 is the salesperson's.
     expect_refused_by(
       "only_managers_approve",
-      "update acceptance set status = 'ordered', decided_by = 2 where id = 2",
+      "update acceptance set status = 'ordered', decided_by = {deal.salesperson_id} where id = 2",
     )
     expect_refused_by(
       "thin_margin_waits",
@@ -1752,12 +1775,12 @@ test "the database holds the ledger and the totals to the orders" {
       "update quote_line set ordered = 1 where key = 'thin'",
     )
 
-    // Account 1 is a manager's, but this approval leaves the line out of the ledger.
+    // The admin is a manager, but this approval leaves the line out of the ledger.
     expect_refused_by(
       "ledger_matches_the_orders",
       """
         with counted as (update quote set ordered_price = 2000, ordered_cost = 5000)
-        update acceptance set status = 'ordered', decided_by = 1 where id = 2
+        update acceptance set status = 'ordered', decided_by = {admin_id} where id = 2
         """,
     )
     expect_refused_by(
@@ -1805,7 +1828,7 @@ test "an order that skips the server can't take a second alternative, or hide a 
 }
 
 // Orders 1 and 2 each have a service, and 1 has the large digger too. Acceptance 3, of a third, was
-// withdrawn. Cancellation 1 has taken the service of order 2. Account 2 is the salesperson's.
+// withdrawn. Cancellation 1 has taken the service of order 2.
 fn start_deal_with_a_cancellation() -> Deal {
   deal =
     start_deal([item("large", 5000, 2, unit_cost: 4500), item("service", 1000, 3, unit_cost: 100)])
@@ -1865,7 +1888,7 @@ fn forge_approval(decider_id: Int) { send_sql(approval_by(decider_id)) }
 
 test "a cancellation that skips the server can't take a false credit, or hide a thin margin" {
   with_server(() => {
-    _ = start_deal_with_a_cancellation()
+    deal = start_deal_with_a_cancellation()
     expect_refused(
       "credit_is_the_price_paid",
       () => Forged { unit_price: 1001, recorded: (1001, 4999, 4500) }.save(),
@@ -1879,45 +1902,48 @@ test "a cancellation that skips the server can't take a false credit, or hide a 
 
     Forged {}.save()
     expect_refused("one_cancellation_waits", () => Forged {}.save())
-    expect_refused("the_right_seller_approves", () => forge_approval(2))
+    expect_refused("the_right_seller_approves", () => forge_approval(deal.salesperson_id))
     expect_refused_by(
       "totals_match_the_orders",
       """
         with listed as (update quote_line set ordered = 0 where key = 'service')
-        update cancellation set status = 'approved', decided_by = 1 where status = 'waiting'
+        update cancellation set status = 'approved', decided_by = {admin_id} where status = 'waiting'
         """,
     )
 
-    forge_approval(1)
+    forge_approval(admin_id)
   })
 }
 
 test "a seller's cancellation that skips the server is held to the same rules, and to who asked" {
   with_server(() => {
-    _ = start_deal_with_a_cancellation()
+    deal = start_deal_with_a_cancellation()
     for recorded in [(1001, 5000, 4500), (1000, 4000, 4500), (1000, 5000, 4400)] {
       expect_refused(
         "cancellation_adds_up",
-        () => Forged { asker_id: 1, recorded }.save_approved_by(1),
+        () => Forged { asker_id: admin_id, recorded }.save_approved_by(admin_id),
       )
     }
 
     expect_refused(
       "no_unit_is_credited_twice",
-      () => Forged { asker_id: 1, order_id: 2 }.save_approved_by(1),
+      () => Forged { asker_id: admin_id, order_id: 2 }.save_approved_by(admin_id),
     )
-    expect_refused("the_right_seller_approves", () => Forged { asker_id: 2 }.save_approved_by(2))
+    expect_refused(
+      "the_right_seller_approves",
+      () => Forged { asker_id: deal.salesperson_id }.save_approved_by(deal.salesperson_id),
+    )
 
     // A manager can't put it in the name of the salesperson or the customer, or leave it waiting.
-    for asker_id in [2, 3] {
+    for asker_id in [deal.salesperson_id, deal.customer_id] {
       expect_refused(
         "only_the_customers_request_waits",
-        () => Forged { asker_id }.save_approved_by(1),
+        () => Forged { asker_id }.save_approved_by(admin_id),
       )
     }
 
-    expect_refused("only_the_customers_request_waits", () => Forged { asker_id: 1 }.save())
-    Forged { asker_id: 1 }.save_approved_by(1)
+    expect_refused("only_the_customers_request_waits", () => Forged { asker_id: admin_id }.save())
+    Forged { asker_id: admin_id }.save_approved_by(admin_id)
   })
 }
 
@@ -1925,7 +1951,7 @@ test "the database doesn't let a unit be credited twice, even if the counts add 
   with_server(() => {
     _ = start_deal_with_a_cancellation()
     Forged { order_id: 2 }.save()
-    expect_refused("no_unit_is_credited_twice", () => forge_approval(1))
+    expect_refused("no_unit_is_credited_twice", () => forge_approval(admin_id))
   })
 }
 
@@ -1953,7 +1979,7 @@ test "the database keeps a cancellation as it was asked, and lets one thing wait
     )
 
     changes: List<Sql> = [
-      "update cancellation set decided_by = 1 where status = 'approved'",
+      "update cancellation set decided_by = {admin_id} where status = 'approved'",
       "update cancellation set credit = 1 where status = 'waiting'",
       "update cancellation set needs_manager = false where status = 'waiting'",
       "update cancellation set floor_percent = 0 where status = 'waiting'",
@@ -1963,13 +1989,31 @@ test "the database keeps a cancellation as it was asked, and lets one thing wait
     for change in changes { expect_refused_by("cancellation_keeps_its_terms", change) }
     expect_refused_by(
       "cancellation_keeps_its_asker",
-      "update cancellation set asked_by = 2 where status = 'waiting'",
+      "update cancellation set asked_by = {deal.salesperson_id} where status = 'waiting'",
     )
   })
 }
 
+// How many migrations each of two older builds had. The first one's last was add_outlook, and it
+// had no cancellations. The second one's last was the_right_seller_approves.
+const steps_before_totals_were_checked = 17
+const steps_before_sellers_cancelled = 46
+
+// Starts today's server on an older build's database, which has had `step_count` migrations and
+// then the statements in `saved`. In those, accounts are numbered as they're added, after the
+// admin.
+fn upgrade_from(step_count: Int, saved: [Sql], scene: fn()) {
+  test_db.run(main, database.Migrations.steps[..step_count], inserts: saved, scene)
+}
+
+// Like `add_account`, for one that the older build saved.
+fn saved_account(name: Str) -> (Int, TestClient) {
+  found = test_db.rows("select id from account where name = {name}")
+  id = found[0][0]?.to_int() else panic("an id is a number")
+  (id, sign_in(name, id))
+}
+
 test "orders from before the database checked its totals are carried over" {
-  earlier = database.Migrations.steps[..17]  // The last of these is add_outlook.
   saved: Sql = """
     insert into quote (title, customer_id, salesperson_id, revision, ordered_price)
     values ('Empty', 1, 1, 1, 0), ('Ordered', 1, 1, 1, 200);
@@ -1981,14 +2025,13 @@ test "orders from before the database checked its totals are carried over" {
     insert into acceptance_line values (1, 'teeth', 'A line', 2, 100, 0)
     """
 
-  test_db.run(main, earlier, inserts: [saved], () => {
+  upgrade_from(steps_before_totals_were_checked, [saved], () => {
     expect test_db.rows("select quote_id from acceptance_line") == [[some("2")]]
     expect_refused_by("accepted_line_is_final", "update acceptance_line set description = 'x'")
   })
 }
 
 test "an order from before there were cancellations can be cancelled, on its own revision's terms" {
-  earlier = database.Migrations.steps[..17]
   saved: Sql = """
     insert into account (name, role) values ('ann', 'customer');
     insert into quote (title, customer_id, salesperson_id, revision, ordered_price)
@@ -2008,9 +2051,16 @@ test "an order from before there were cancellations can be cancelled, on its own
     values (1, 'small', 'A line', 1, 3000, 0), (1, 'bucket', 'A line', 10, 80, 0)
     """
 
-  test_db.run(main, earlier, inserts: [saved], () => {
-    customer = with_token("ann", admin().post("/accounts/2/token", "").text_at("token"))
-    deal = Deal { path: "/quotes/1", salesperson: admin(), customer }
+  upgrade_from(steps_before_totals_were_checked, [saved], () => {
+    (customer_id, customer) = saved_account("ann")
+    deal = Deal {
+      path: "/quotes/1",
+      salesperson_id: admin_id,
+      salesperson: admin(),
+      customer_id,
+      customer,
+    }
+
     expect refusal(deal.cancel([("small", 1)])) == (409, "has_accessories")
     approved = decide(admin(), deal.cancel([("bucket", 9)]), "approve")
     expect approved.json_at("needs_manager") == "true" and deal.ordered_total() == 3080
@@ -2018,8 +2068,6 @@ test "an order from before there were cancellations can be cancelled, on its own
 }
 
 test "cancellations from before sellers could cancel were asked for by their quote's customer" {
-  earlier = database.Migrations.steps[..46]  // The last of these is the_right_seller_approves.
-
   // The rules only hold after a whole step, so each is one statement.
   ordered: Sql = """
     do $$ begin
@@ -2068,17 +2116,18 @@ test "cancellations from before sellers could cancel were asked for by their quo
     end $$
     """
 
-  test_db.run(main, earlier, inserts: [ordered, asked, approved, asked_again], () => {
-    salesperson = with_token("sam", admin().post("/accounts/2/token", "").text_at("token"))
-    customer = with_token("ann", admin().post("/accounts/3/token", "").text_at("token"))
+  upgrade_from(steps_before_sellers_cancelled, [ordered, asked, approved, asked_again], () => {
+    (salesperson_id, salesperson) = saved_account("sam")
+    (customer_id, customer) = saved_account("ann")
     listed = customer.get("/cancellations")
     for at, status in ["approved", "waiting"] {
       expect listed.text_at("items.{at}.status") == status
-      expect listed.int_at("items.{at}.asked_by") == 3
+      expect listed.int_at("items.{at}.asked_by") == customer_id
     }
 
     second = salesperson.post("/cancellations/2/approve", "")
-    expect second.int_at("asked_by") == 3 and second.int_at("decided_by") == 2
+    expect second.int_at("asked_by") == customer_id
+      and second.int_at("decided_by") == salesperson_id
     expect customer.get("/quotes/2").int_at("ordered_total") == 3200
   })
 }
@@ -2087,18 +2136,18 @@ test "a cancellation that an older build saves, with no asker, is the customer's
   with_server(() => {
     deal = start_deal_with_a_cancellation()
     Forged {}.save()
-    expect deal.customer.get("/cancellations?status=waiting").int_at("items.0.asked_by") == 3
+    expect deal.customer.get("/cancellations?status=waiting").int_at("items.0.asked_by")
+      == deal.customer_id
   })
 }
 
 test "a token that was stored for the admin is ended, and the others are kept" {
-  earlier = database.Migrations.steps[..17]
   saved: Sql = """
     update account set token_hash = 'x';
     insert into account (name, role, token_hash) values ('max', 'manager', 'y')
     """
 
-  test_db.run(main, earlier, inserts: [saved], () => {
+  upgrade_from(steps_before_totals_were_checked, [saved], () => {
     expect test_db.rows("select name from account where token_hash is not null") == [[some("max")]]
   })
 }
@@ -2118,8 +2167,6 @@ fn values_in(report: Reply) -> List<(Int, Int, Bool)> {
 }
 
 test "an upgrade gives exact values to the quotes that an older search gave up on" {
-  earlier = database.Migrations.steps[..17]
-
   // Quotes 1 and 2 have 44 lines, and basic0 is ordered on the second. Quote 3 has 440.
   saved: Sql = """
     create table listed (quote_id, place, key, unit_price, "group", requires) as
@@ -2154,7 +2201,7 @@ test "an upgrade gives exact values to the quotes that an older search gave up o
     drop table listed
     """
 
-  test_db.run(main, earlier, inserts: [saved], () => {
+  upgrade_from(steps_before_totals_were_checked, [saved], () => {
     // They're saved by the time that the server is ready.
     expect test_db.rows("select sum(lowest) from quote") == [[some("63100")]]
 
