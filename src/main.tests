@@ -1,5 +1,4 @@
 // These tests run the real server beside an empty database, on a simulated network and clock.
-import error
 import json
 import keys { FakeKeys }
 import random { Rng }
@@ -19,43 +18,23 @@ import ./order { Floor, OrderLine, Totals, Wanted }
 import ./outlook
 import ./refusal { Refusal }
 import ./samples { item }
+import ./scenes/clients {
+  add_account, admin, admin_id, admin_token, expect_told, refusal_in, sign_in, with_token,
+}
+import ./scenes/deals {
+  Deal, deal_between, decide, diggers, expiry_in, path_of, pipeline_of, post_quote, set_floor,
+  site_lines, start_deal, start_site_deal, start_thin_deal,
+}
+import ./scenes/direct_sql { expect_refused, expect_refused_by, send_sql }
 import ./standing
 
 with scenarios
-
-const admin_token: Str = "the admin's token for tests"
 
 // The test database accepts any client, so its password is empty.
 with Keys, KeyChecks =
   FakeKeys.with_keys([("DATABASE_URL", "".bytes), ("ADMIN_TOKEN", admin_token.bytes)])
 
 fn with_server(scene: fn()) { test_db.run(main, database.Migrations.steps, scene) }
-
-// Sends the statement straight to the database, as another program might.
-fn send_sql(statement: Sql) {
-  with db.Pool = db.new_pool(), Db = test_db.of_scene() { _ = db.execute(db.unchecked(statement)) }
-}
-
-fn with_token(name: Str, token: Str) -> TestClient {
-  as_user(name).with_header("authorization", "Bearer {token}")
-}
-
-// The first manager, whose account a new database has.
-const admin_id = 1
-
-fn admin() -> TestClient { with_token("admin", admin_token) }
-
-// Returns a client with a new token for the account.
-fn sign_in(name: Str, id: Int) -> TestClient {
-  with_token(name, admin().post("/accounts/{id}/token", "").text_at("token"))
-}
-
-// Returns the new account's id, and a client that's signed in to it.
-fn add_account(name: Str, role: Role) -> (Int, TestClient) {
-  body = json.object().text("name", name).text("role", role.name).finish()
-  id = admin().post("/accounts", body).int_at("id")
-  (id, sign_in(name, id))
-}
 
 // ## Accounts
 
@@ -113,44 +92,6 @@ test "only sellers list the customers" {
 
 // ## Quotes
 
-// A quote's path, and the two people who share it.
-data Deal {
-  path: Text,
-  salesperson_id: Int,
-  salesperson: TestClient,
-  customer_id: Int,
-  customer: TestClient,
-}
-
-fn post_quote(
-  seller: TestClient,
-  customer_id: Int,
-  lines: [Line],
-  expires_at: Moment? = none,
-) -> Reply {
-  var body = json.object().put("title", "Site works").put("customer_id", customer_id)
-  if expires_at is some(end) { body = body.put("expires_at", end) }
-  seller.post("/quotes", body.put("lines", copy lines).finish())
-}
-
-// Has the salesperson write a quote. Each person is as `add_account` returns them.
-fn deal_between(
-  seller: (Int, TestClient),
-  buyer: (Int, TestClient),
-  lines: [Line],
-  expires_at: Moment? = none,
-) -> Deal {
-  ((salesperson_id, salesperson), (customer_id, customer)) = (seller, buyer)
-  id = post_quote(salesperson, customer_id, lines, expires_at).int_at("id")
-  Deal { path: "/quotes/{id}", salesperson_id, salesperson, customer_id, customer }
-}
-
-fn start_deal(lines: [Line], expires_at: Moment? = none) -> Deal {
-  deal_between(add_account("sam", :salesperson), add_account("ann", :customer), lines, expires_at)
-}
-
-fn refusal(reply: Reply) -> (Int, Text) { (reply.status(), reply.text_at("code")) }
-
 test "a quote is shown to its customer without its costs, and to no other" {
   with_server(() => {
     deal = start_deal([item("teeth", 100, 50, [(10, 90)], unit_cost: 61)])
@@ -178,18 +119,12 @@ test "a quote needs a seller, a customer and lines that make sense" {
     expect post_quote(admin(), id, []).status() == 400
 
     refused = post_quote(admin(), id, [item("a", 1, requires: "b")])
-    expect refusal(refused) == (400, "unknown_main_item") and refused.text_at("field") == "lines.a"
+    expect refusal_in(refused) == (400, "unknown_main_item")
+      and refused.text_at("field") == "lines.a"
   })
 }
 
 // ## Revisions
-
-// An `expires_at` that's none is left out, and `some(none)` is sent as null.
-fn Deal.revise(self, replaces: Int, lines: [Line], expires_at: Moment?? = none) -> Reply {
-  var body = json.object().put("replaces", replaces).put("lines", copy lines)
-  if expires_at is some(given) { body = body.raw("expires_at", json.encode(given)) }
-  @salesperson.post("{@path}/revisions", body.finish())
-}
 
 test "a revision replaces the lines, and the earlier one can still be read" {
   with_server(() => {
@@ -202,7 +137,7 @@ test "a revision replaces the lines, and the earlier one can still be read" {
     expect deal.customer.get("{deal.path}/revisions/3").status() == 404
 
     // The dropped line's group is remembered.
-    expect refusal(deal.revise(2, [item("small", 100)])) == (409, "left_group")
+    expect refusal_in(deal.revise(2, [item("small", 100)])) == (409, "left_group")
     expect Deal { ..deal, salesperson: deal.customer }.revise(2, [item("a", 1)]).status() == 403
   })
 }
@@ -218,15 +153,6 @@ test "when two sellers revise at once, one is told that theirs is stale" {
 
 // ## Acceptances
 
-fn Deal.accept(self, revision: Int, wanted: [(Text, Int)]) -> Reply {
-  body = json.object().put("revision", revision).put("lines", Map.of(wanted, pair => pair))
-  @customer.post("{@path}/acceptances", body.finish())
-}
-
-fn diggers() -> List<Line> {
-  [item("small", 1000, group: "digger"), item("large", 2000, group: "digger")]
-}
-
 test "an acceptance becomes an order, which keeps its price through a revision" {
   with_server(() => {
     deal = start_deal([item("teeth", 100, 50, [(10, 90)], unit_cost: 61)])
@@ -235,7 +161,7 @@ test "an acceptance becomes an order, which keeps its price through a revision" 
     expect deal.accept(1, [("teeth", 6)]).int_at("total") == 540
 
     expect deal.revise(1, [item("teeth", 300, 50)]).status() == 201
-    expect refusal(deal.accept(1, [("teeth", 1)])) == (409, "stale_revision")
+    expect refusal_in(deal.accept(1, [("teeth", 1)])) == (409, "stale_revision")
     expect deal.accept(2, [("teeth", 1)]).int_at("total") == 300
 
     kept = deal.salesperson.get("/acceptances/{first.int_at("id")}")
@@ -316,10 +242,6 @@ test "a manager sets the floor, and a customer can't see it" {
   })
 }
 
-fn set_floor(percent: Str) {
-  expect admin().put("/margin-floor", `{"percent":` + percent + "}").status() == 200
-}
-
 test "an acceptance is held to the floor that a manager has set" {
   (percent, unit_cost, status) = each(
     ("35.50", 645, "ordered"),
@@ -350,32 +272,14 @@ test "a lower floor doesn't release an acceptance that's already waiting" {
   })
 }
 
-fn start_thin_deal() -> Deal {
-  start_deal([
-    item("thin", 1000, unit_cost: 900, group: "digger"),
-    item("rich", 1000, group: "digger"),
-  ])
-}
-
-// The path of the acceptance or the cancellation that a reply shows.
-fn path_of(request: Reply) -> Text {
-  rows = if request.body.contains(`"accepted_at":`) { "acceptances" } else { "cancellations" }
-  "/{rows}/{request.int_at("id")}"
-}
-
-// Sends "approve", "reject" or "withdraw" for an acceptance or a cancellation.
-fn decide(decider: TestClient, request: Reply, ending: Str) -> Reply {
-  decider.post("{path_of(request)}/{ending}", "")
-}
-
 test "a thin acceptance waits until a manager approves it" {
   with_server(() => {
     deal = start_thin_deal()
     accepted = deal.accept(1, [("thin", 1)])
     expect accepted.text_at("status") == "waiting" and not accepted.contains("margin")
     expect deal.customer.get("/orders").int_at("items.size") == 0
-    expect refusal(deal.accept(1, [("rich", 1)])) == (409, "acceptance_waiting")
-    expect refusal(deal.revise(1, diggers())) == (409, "acceptance_waiting")
+    expect refusal_in(deal.accept(1, [("rich", 1)])) == (409, "acceptance_waiting")
+    expect refusal_in(deal.revise(1, diggers())) == (409, "acceptance_waiting")
 
     expect admin().get("/acceptances?status=waiting").int_at("items.size") == 1
     expect admin().get(path_of(accepted)).int_at("margin.combined_cost") == 900
@@ -387,8 +291,8 @@ test "a thin acceptance waits until a manager approves it" {
 
     expect decide(admin(), accepted, "approve").text_at("status") == "ordered"
     expect deal.customer.get("/orders").int_at("items.0.total") == 1000
-    expect refusal(decide(deal.customer, accepted, "withdraw")) == (409, "not_waiting")
-    expect refusal(deal.accept(1, [("rich", 1)])) == (409, "excluded")
+    expect refusal_in(decide(deal.customer, accepted, "withdraw")) == (409, "not_waiting")
+    expect refusal_in(deal.accept(1, [("rich", 1)])) == (409, "excluded")
   })
 }
 
@@ -398,7 +302,7 @@ test "approving a withdrawn acceptance doesn't approve the one after it" {
     first = deal.accept(1, [("thin", 1)])
     expect decide(deal.customer, first, "withdraw").text_at("status") == "withdrawn"
     second = deal.accept(1, [("thin", 1)])
-    expect refusal(decide(admin(), first, "approve")) == (409, "not_waiting")
+    expect refusal_in(decide(admin(), first, "approve")) == (409, "not_waiting")
 
     expect decide(admin(), second, "reject").text_at("status") == "rejected"
     expect deal.accept(1, [("rich", 1)]).text_at("status") == "ordered"
@@ -433,8 +337,8 @@ test "either side can close a quote, and its orders stand" {
     _ = deal.accept(1, [("teeth", 1)])
     closer = [copy deal.customer, copy deal.salesperson][each(0, 1)]
     expect closer.post("{deal.path}/close", "").json_at("is_closed") == "true"
-    expect refusal(deal.accept(1, [("teeth", 1)])) == (409, "closed")
-    expect refusal(deal.revise(1, diggers())) == (409, "closed")
+    expect refusal_in(deal.accept(1, [("teeth", 1)])) == (409, "closed")
+    expect refusal_in(deal.revise(1, diggers())) == (409, "closed")
     expect deal.customer.get("/orders").int_at("items.size") == 1
   })
 }
@@ -445,18 +349,14 @@ test "what was accepted before a quote expired can be approved after it" {
     _ = deal.revise(1, [item("thin", 1000, 2, unit_cost: 900)], Clock.now() + 10m)
     accepted = deal.accept(2, [("thin", 1)])
     wait(10m)
-    expect refusal(deal.salesperson.post("{deal.path}/close", "")) == (409, "acceptance_waiting")
+    expect refusal_in(deal.salesperson.post("{deal.path}/close", "")) == (409, "acceptance_waiting")
     expect decide(admin(), accepted, "approve").status() == 200
-    expect refusal(deal.accept(2, [("thin", 1)])) == (409, "expired")
+    expect refusal_in(deal.accept(2, [("thin", 1)])) == (409, "expired")
   })
 }
 
 fn start_of(year: Int) -> Moment {
   time.parse("{year}-01-01T00:00:00Z") else panic("it's a year")
-}
-
-fn expiry_in(reply: Reply) -> Moment? {
-  if reply.contains("expires_at") { time.parse(reply.text_at("expires_at")) } else { none }
 }
 
 test "a revision keeps the expiry unless it sends another, or null" {
@@ -482,7 +382,7 @@ test "correcting a line doesn't renew a quote that has expired" {
     deal = start_deal([item("a", 100)], expires_at: start_of(2020))
     revised = deal.revise(1, [item("a", 100)])
     expect revised.status() == 201 and expiry_in(revised) == start_of(2020)
-    expect refusal(deal.accept(2, [("a", 1)])) == (409, "expired")
+    expect refusal_in(deal.accept(2, [("a", 1)])) == (409, "expired")
     expect pipeline_of(admin()) == (0, 0, 0)
 
     expect deal.revise(2, [item("a", 100)], start_of(2099)).status() == 201
@@ -493,12 +393,6 @@ test "correcting a line doesn't renew a quote that has expired" {
 }
 
 // ## The pipeline
-
-// Returns the number of live quotes, and their lowest and highest value.
-fn pipeline_of(seller: TestClient) -> (Int, Int, Int) {
-  report = seller.get("/pipeline")
-  (report.int_at("quotes"), report.int_at("lowest"), report.int_at("highest"))
-}
 
 test "the pipeline follows a quote's orders, revisions and expiry" {
   with_server(() => {
@@ -559,29 +453,6 @@ test "the pipeline's sums are only exact if each of its quotes is" {
 
 // ## Asking to cancel
 
-fn site_lines() -> List<Line> {
-  [
-    item("small", 3000, unit_cost: 2000, group: "digger"),
-    item("large", 5000, unit_cost: 4500, group: "digger"),
-    item("bucket", 100, 10, [(10, 80)], unit_cost: 60, optional: true, requires: "small"),
-    item("service", 1000, unit_cost: 100, optional: true),
-  ]
-}
-
-// Starts a deal for `site_lines`, and orders these.
-fn start_site_deal(wanted: [(Text, Int)]) -> Deal {
-  deal = start_deal(site_lines())
-  expect deal.accept(1, wanted).text_at("status") == "ordered"
-  deal
-}
-
-fn Deal.cancel(self, wanted: [(Text, Int)]) -> Reply { @cancel_as(@customer, wanted) }
-
-fn Deal.cancel_as(self, asker: TestClient, wanted: [(Text, Int)]) -> Reply {
-  body = json.object().put("lines", Map.of(wanted, pair => pair))
-  asker.post("{@path}/cancellations", body.finish())
-}
-
 test "a cancellation waits, and holds the quote while its units still count" {
   with_server(() => {
     deal = start_site_deal([("small", 1)])
@@ -603,7 +474,7 @@ test "a cancellation waits, and holds the quote while its units still count" {
       deal.cancel([("small", 1)]),
       deal.cancel([("crane", 1)]),
     ] {
-      expect refusal(refused) == (409, "cancellation_waiting")
+      expect refusal_in(refused) == (409, "cancellation_waiting")
     }
   })
 }
@@ -646,9 +517,9 @@ test "a customer asks to cancel once for each key, and no stranger sees it" {
     set_floor("30")
     var deal = start_site_deal([("service", 1)])
     waiting = deal.accept(1, [("large", 1)])
-    expect refusal(deal.cancel([("service", 1)])) == (409, "acceptance_waiting")
+    expect refusal_in(deal.cancel([("service", 1)])) == (409, "acceptance_waiting")
     _ = decide(deal.customer, waiting, "withdraw")
-    expect refusal(deal.cancel([("large", 1)])) == (409, "over_ordered")
+    expect refusal_in(deal.cancel([("large", 1)])) == (409, "over_ordered")
 
     deal.customer = deal.customer.with_header("idempotency-key", "k")
     (first, again) = (deal.cancel([("service", 1)]), deal.cancel([("service", 1)]))
@@ -670,8 +541,6 @@ test "a customer asks to cancel once for each key, and no stranger sees it" {
 }
 
 // ## Deciding on a cancellation
-
-fn Deal.ordered_total(self) -> Int { @customer.get(@path).int_at("ordered_total") }
 
 test "an approved cancellation opens the group again" {
   with_server(() => {
@@ -709,7 +578,7 @@ test "cancelled units no longer count toward a quantity price, or against a revi
       and deal.ordered_total() == 3700
     expect deal.accept(1, [("bucket", 2)]).int_at("total") == 200
 
-    expect refusal(deal.revise(1, [item("bucket", 100, 8)])) == (409, "below_ordered")
+    expect refusal_in(deal.revise(1, [item("bucket", 100, 8)])) == (409, "below_ordered")
     expect deal.revise(1, [item("bucket", 100, 9)]).status() == 201
 
     // The second order has none left, so this goes from the third to the first.
@@ -753,7 +622,7 @@ test "keeping a quantity price without its units needs a manager, whatever is re
 
     most = deal.cancel([("bucket", 9)])
     expect most.int_at("credit") == 720
-    expect refusal(decide(deal.salesperson, most, "approve")) == (403, "needs_manager")
+    expect refusal_in(decide(deal.salesperson, most, "approve")) == (403, "needs_manager")
     expect decide(admin(), most, "approve").status() == 200 and deal.ordered_total() == 3080
     expect deal.cancel([("bucket", 1)]).int_at("credit") == 80
   })
@@ -768,14 +637,14 @@ test "leaving a thin margin needs a manager, by the floor that applied when the 
     expect shown.int_at("credit") == 1000 and shown.json_at("needs_manager") == "true"
     expect shown.json_at("margin")
       == `{"floor_percent":20.00,"combined_price":5000,"combined_cost":4500}`
-    expect refusal(decide(deal.salesperson, asked, "approve")) == (403, "needs_manager")
+    expect refusal_in(decide(deal.salesperson, asked, "approve")) == (403, "needs_manager")
     for reply in [asked, deal.customer.get(path_of(asked)), deal.customer.get("/cancellations")] {
       for word in ["manager", "margin", "cost", "floor"] { expect not reply.contains(word) }
     }
 
     expect decide(deal.salesperson, asked, "reject").text_at("status") == "rejected"
     expect deal.ordered_total() == 6000
-    expect refusal(decide(deal.salesperson, asked, "approve")) == (409, "not_waiting")
+    expect refusal_in(decide(deal.salesperson, asked, "approve")) == (409, "not_waiting")
   })
 }
 
@@ -790,9 +659,9 @@ test "a quote that has ended stays so when its units are cancelled" {
     expect asked.int_at("credit") == 1000
       and decide(deal.salesperson, asked, "approve").status() == 200
     expect deal.ordered_total() == 0 and pipeline_of(admin()) == (0, 0, 0)
-    expect refusal(deal.accept(2, [("service", 1)]))
+    expect refusal_in(deal.accept(2, [("service", 1)]))
       == (409, if is_closed { "closed" } else { "expired" })
-    expect refusal(deal.cancel([("service", 1)])) == (409, "over_ordered")
+    expect refusal_in(deal.cancel([("service", 1)])) == (409, "over_ordered")
   })
 }
 
@@ -810,7 +679,7 @@ test "each side ends the wait in its own way, and a stranger can't" {
     }
 
     expect decide(add_account("bo", :customer).1, asked, "withdraw").status() == 404
-    expect refusal(admin().post("/acceptances/1/reject", "")) == (409, "not_waiting")
+    expect refusal_in(admin().post("/acceptances/1/reject", "")) == (409, "not_waiting")
     expect decide(admin(), asked, "reject").int_at("decided_by") == admin_id
   })
 }
@@ -823,7 +692,7 @@ test "a second decision doesn't reach the cancellation after it" {
     second = deal.cancel([("service", 1)])
     for seller in [deal.salesperson, admin()] {
       for ending in ["approve", "reject"] {
-        expect refusal(decide(seller, first, ending)) == (409, "not_waiting")
+        expect refusal_in(decide(seller, first, ending)) == (409, "not_waiting")
       }
     }
 
@@ -915,7 +784,7 @@ test "a manager's cancellation takes the newest units, and the customer sees who
     expect deal.customer.get(path_of(made)).int_at("asked_by") == admin_id
     expect deal.customer.get("/cancellations?status=approved").int_at("items.0.asked_by")
       == admin_id
-    expect refusal(decide(deal.customer, made, "withdraw")) == (409, "not_waiting")
+    expect refusal_in(decide(deal.customer, made, "withdraw")) == (409, "not_waiting")
   })
 }
 
@@ -925,7 +794,7 @@ test "a seller's cancellation is refused as a customer's is, and leaves nothing 
     sam = deal.salesperson
     is_needed = Refusal { reason: :has_accessories, line: "small" }
     expect_told(deal.cancel_as(sam, [("small", 1)]), is_needed)
-    expect refusal(deal.cancel_as(sam, [("bucket", 3)])) == (409, "over_ordered")
+    expect refusal_in(deal.cancel_as(sam, [("bucket", 3)])) == (409, "over_ordered")
     expect deal.cancel_as(sam, []).status() == 400
     expect deal.cancel_as(add_account("bo", :salesperson).1, [("bucket", 1)]).status() == 404
 
@@ -939,13 +808,13 @@ test "whatever waits holds up a seller's cancellation, and a customer's still wa
     set_floor("30")
     deal = start_site_deal([("service", 1)])
     waiting = deal.accept(1, [("large", 1)])
-    expect refusal(deal.cancel_as(deal.salesperson, [("service", 1)]))
+    expect refusal_in(deal.cancel_as(deal.salesperson, [("service", 1)]))
       == (409, "acceptance_waiting")
     _ = decide(deal.customer, waiting, "withdraw")
 
     asked = deal.cancel([("service", 1)])
     expect asked.text_at("status") == "waiting" and asked.int_at("asked_by") == deal.customer_id
-    expect refusal(deal.cancel_as(admin(), [("service", 1)])) == (409, "cancellation_waiting")
+    expect refusal_in(deal.cancel_as(admin(), [("service", 1)])) == (409, "cancellation_waiting")
     approved = decide(deal.salesperson, asked, "approve")
     expect approved.int_at("asked_by") == deal.customer_id
       and approved.int_at("decided_by") == deal.salesperson_id
@@ -965,7 +834,7 @@ test "a seller cancels once for each key, on a quote that has ended and stays so
     expect again.status() == 201 and again.body == first.body and first.int_at("credit") == 100
     expect deal.customer.get("/cancellations").int_at("items.size") == 1
     expect deal.ordered_total() == 3300 and pipeline_of(admin()) == (0, 0, 0)
-    expect refusal(deal.accept(2, [("bucket", 1)]))
+    expect refusal_in(deal.accept(2, [("bucket", 1)]))
       == (409, if is_closed { "closed" } else { "expired" })
   })
 }
@@ -976,8 +845,8 @@ test "only a manager's cancellation may leave a thin margin, or a price that's n
   with_server(() => {
     deal = start_site_deal([(digger, 1), (key, quantity)])
     before = deal.customer.get(deal.path).body
-    expect refusal(deal.cancel_as(deal.salesperson, [(key, 1)])) == (403, "needs_manager")
-    expect refusal(deal.cancel_as(deal.salesperson, [(key, 1), ("crane", 1)]))
+    expect refusal_in(deal.cancel_as(deal.salesperson, [(key, 1)])) == (403, "needs_manager")
+    expect refusal_in(deal.cancel_as(deal.salesperson, [(key, 1), ("crane", 1)]))
       == (409, "over_ordered")
     expect deal.customer.get(deal.path).body == before
     expect admin().get("/cancellations").int_at("items.size") == 0
@@ -1227,11 +1096,6 @@ fn random_lines(edit rng: Rng) -> List<Line> {
   }
 
   lines
-}
-
-fn expect_told(reply: Reply, refused: Refusal) {
-  expect refusal(reply) == (Int(refused.reason.status), "{refused.reason}")
-  if refused.line is some(key) { expect reply.text_at("field") == "lines.{key}" }
 }
 
 fn Model.accept(edit self, deal: Deal, edit rng: Rng) {
@@ -1507,28 +1371,28 @@ test "no reply or refusal tells a customer the costs or the floor" {
     )
 
     // The customer meets each of the refusals that they can be sent, and each end to a wait.
-    expect refusal(deal.accept(1, [("small", 1)])) == (409, "stale_revision")
-    expect refusal(deal.accept(2, [("crane", 1)])) == (409, "unknown_line")
-    expect refusal(deal.accept(2, [("small", 3)])) == (409, "over_quantity")
-    expect refusal(deal.accept(2, [("hammer", 1)])) == (409, "needs_main_item")
+    expect refusal_in(deal.accept(1, [("small", 1)])) == (409, "stale_revision")
+    expect refusal_in(deal.accept(2, [("crane", 1)])) == (409, "unknown_line")
+    expect refusal_in(deal.accept(2, [("small", 3)])) == (409, "over_quantity")
+    expect refusal_in(deal.accept(2, [("hammer", 1)])) == (409, "needs_main_item")
     expect deal.accept(2, [("small", 1), ("teeth", 2)]).text_at("status") == "ordered"
-    expect refusal(deal.accept(2, [("large", 1)])) == (409, "excluded")
+    expect refusal_in(deal.accept(2, [("large", 1)])) == (409, "excluded")
     for (decider, ending) in [
       (copy deal.customer, "withdraw"),
       (admin(), "reject"),
       (admin(), "approve"),
     ] {
       accepted = deal.accept(2, [("thin", 1)])
-      expect refusal(deal.accept(2, [("teeth", 1)])) == (409, "acceptance_waiting")
+      expect refusal_in(deal.accept(2, [("teeth", 1)])) == (409, "acceptance_waiting")
       expect deal.customer.get(path_of(accepted)).text_at("status") == "waiting"
       expect decide(decider, accepted, ending).status() == 200
-      expect refusal(decide(deal.customer, accepted, "withdraw")) == (409, "not_waiting")
+      expect refusal_in(decide(deal.customer, accepted, "withdraw")) == (409, "not_waiting")
     }
 
     wait(20m)
-    expect refusal(deal.accept(2, [("teeth", 1)])) == (409, "expired")
+    expect refusal_in(deal.accept(2, [("teeth", 1)])) == (409, "expired")
     expect deal.customer.post("{deal.path}/close", "").status() == 200
-    expect refusal(deal.accept(2, [("teeth", 1)])) == (409, "closed")
+    expect refusal_in(deal.accept(2, [("teeth", 1)])) == (409, "closed")
   })
 }
 
@@ -1551,19 +1415,19 @@ test "no reply or refusal tells a customer whether a cancellation needs a manage
 
     // Without the service, the margin is below the floor in just the first world.
     expect deal.accept(2, [("large", 1), ("service", 1)]).text_at("status") == "ordered"
-    expect refusal(deal.customer.post("/acceptances/1/withdraw", "")) == (409, "not_waiting")
-    expect refusal(deal.cancel([("service", 2)])) == (409, "over_ordered")
+    expect refusal_in(deal.customer.post("/acceptances/1/withdraw", "")) == (409, "not_waiting")
+    expect refusal_in(deal.cancel([("service", 2)])) == (409, "over_ordered")
     for (decider, ending) in [
       (copy deal.customer, "withdraw"),
       (admin(), "reject"),
       (admin(), "approve"),
     ] {
       asked = deal.cancel([("service", 1)])
-      expect refusal(deal.cancel([("large", 1)])) == (409, "cancellation_waiting")
+      expect refusal_in(deal.cancel([("large", 1)])) == (409, "cancellation_waiting")
       expect decide(deal.customer, asked, "approve").status() == 403
       expect decide(decider, asked, ending).status() == 200
       expect deal.customer.get(path_of(asked)).status() == 200
-      expect refusal(decide(deal.customer, asked, "withdraw")) == (409, "not_waiting")
+      expect refusal_in(decide(deal.customer, asked, "withdraw")) == (409, "not_waiting")
     }
 
     expect deal.accept(2, [("service", 1)]).text_at("status") == "ordered"
@@ -1681,20 +1545,6 @@ test "no request breaks a rule of the database's, or gets a 500" (seed: request_
   set_time_limit(5m)
   request_search.run(with_server, seed, set_up_deals)
 }
-
-// The database has to refuse the write under that rule's name.
-fn expect_refused(rule: Str, write: fn() fails error.Error) {
-  failure = {
-    write()
-    "it was saved"
-  } catch e {
-    e.operator_message()
-  }
-
-  expect failure.contains(rule)
-}
-
-fn expect_refused_by(rule: Str, statement: Sql) { expect_refused(rule, () => send_sql(statement)) }
 
 test "the database refuses a write that breaks a rule, whoever sends it" {
   with_server(() => {
@@ -2061,7 +1911,7 @@ test "an order from before there were cancellations can be cancelled, on its own
       customer,
     }
 
-    expect refusal(deal.cancel([("small", 1)])) == (409, "has_accessories")
+    expect refusal_in(deal.cancel([("small", 1)])) == (409, "has_accessories")
     approved = decide(admin(), deal.cancel([("bucket", 9)]), "approve")
     expect approved.json_at("needs_manager") == "true" and deal.ordered_total() == 3080
   })
