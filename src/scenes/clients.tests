@@ -1,12 +1,18 @@
 // The accounts that scenes sign in to, and ways to read what they're told.
 import json
+import keys { FakeKeys }
 import server/scenarios { Reply, TestClient, as_user }
 import ../access { Role }
 import ../refusal { Refusal }
 
 // ## Accounts
 
-pub const admin_token: Str = "the admin's token for tests"
+const admin_token: Str = "the admin's token for tests"
+
+// The server's secret settings. The test database accepts any client, so its password is empty.
+pub fn server_keys() -> FakeKeys {
+  FakeKeys.with_keys([("DATABASE_URL", "".bytes), ("ADMIN_TOKEN", admin_token.bytes)])
+}
 
 // The first manager, whose account a new database has.
 pub const admin_id = 1
