@@ -7,7 +7,7 @@ import ../main { with_server }
 import ../samples { item }
 import ./clients { add_account, admin, refusal_in, server_keys }
 import ./deals {
-  Deal, decide, diggers, path_of, pipeline_of, set_floor, start_deal, start_thin_deal,
+  Deal, deal_between, decide, diggers, path_of, pipeline_of, set_floor, start_deal, start_thin_deal,
 }
 
 with scenarios, Keys, keys.KeyChecks = server_keys()
@@ -154,6 +154,21 @@ test "a thin acceptance waits until a manager approves it" {
     expect deal.customer.get("/orders").int_at("items.0.total") == 1000
     expect refusal_in(decide(deal.customer, accepted, "withdraw")) == (409, "not_waiting")
     expect refusal_in(deal.accept(1, [("rich", 1)])) == (409, "excluded")
+  })
+}
+
+test "a manager approves an acceptance of their own quote, which is then closed just once" {
+  with_server(() => {
+    (manager_id, manager) = add_account("max", :manager)
+    lines = [item("a", 100, unit_cost: 90)]
+    deal = deal_between((manager_id, manager), add_account("ann", :customer), lines)
+    accepted = deal.accept(1, [("a", 1)])
+    expect accepted.text_at("status") == "waiting"
+    approved = decide(manager, accepted, "approve")
+    expect approved.text_at("status") == "ordered" and approved.int_at("decided_by") == manager_id
+
+    expect deal.customer.post("{deal.path}/close", "").status() == 200
+    expect refusal_in(deal.customer.post("{deal.path}/close", "")) == (409, "closed")
   })
 }
 

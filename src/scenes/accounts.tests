@@ -51,6 +51,16 @@ test "each account has just one token that works, whether or not a new one was h
   })
 }
 
+test "an account that doesn't exist gets no token" {
+  with_server(() => {
+    expect admin().post("/accounts/999999/token", "").status() == 404
+  })
+}
+
+test "the health check needs no token" {
+  with_server(() => { expect anonymous().get("/healthz").status() == 200 })
+}
+
 test "only sellers list the customers" {
   with_server(() => {
     (_, sam) = add_account("sam", :salesperson)

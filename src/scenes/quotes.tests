@@ -1,4 +1,5 @@
 // Writing a quote, revising it and ending it.
+import json
 import keys
 import tasks
 import time
@@ -45,6 +46,47 @@ test "a quote needs a seller, a customer and lines that make sense" {
   })
 }
 
+// Writes a line as JSON, since a Line can't be past the limits.
+fn raw_line(key: Str = "a", quantity: Int = 1, unit_price: Int = 100, breaks: Int = 0) -> Text {
+  listed =
+    List.filled_by(breaks, i => json.object().put("from", 2 + i).put("unit_price", 100).finish())
+  json.object()
+    .put("key", key)
+    .put("description", "A line")
+    .put("quantity", quantity)
+    .put("unit_price", unit_price)
+    .put("unit_cost", 0)
+    .raw("breaks", "[{listed.join(",")}]")
+    .finish()
+}
+
+fn raw_lines(count: Int) -> Text { List.filled_by(count, i => raw_line("k{i}")).join(",") }
+
+test "a quote that's past a limit is refused, with the field that's at fault" {
+  with_server(() => {
+    (_, sam) = add_account("sam", :salesperson)
+    (customer_id, _) = add_account("ann", :customer)
+    heading = json.object().put("title", "Site works").put("customer_id", customer_id)
+    for (at_limit, past_it, field) in [
+      (raw_lines(500), raw_lines(501), "lines"),
+      (raw_line(breaks: 20), raw_line(breaks: 21), "lines[0].breaks"),
+      (raw_line(quantity: 100_000), raw_line(quantity: 100_001), "lines[0].quantity"),
+      (
+        raw_line(unit_price: 10_000_000_000),
+        raw_line(unit_price: 10_000_000_001),
+        "lines[0].unit_price",
+      ),
+      (raw_line("k".repeat(64)), raw_line("k".repeat(65)), "lines[0].key"),
+      (raw_line("a-b"), raw_line("a b"), "lines[0].key"),
+    ] {
+      expect sam.post("/quotes", (copy heading).raw("lines", "[{at_limit}]").finish()).status()
+        == 201
+      refused = sam.post("/quotes", (copy heading).raw("lines", "[{past_it}]").finish())
+      expect refused.status() == 400 and refused.text_at("field") == field
+    }
+  })
+}
+
 // ## Revising
 
 test "a revision replaces the lines, and the earlier one can still be read" {
@@ -60,6 +102,17 @@ test "a revision replaces the lines, and the earlier one can still be read" {
     // The dropped line's group is remembered.
     expect refusal_in(deal.revise(2, [item("small", 100)])) == (409, "left_group")
     expect Deal { ..deal, salesperson: deal.customer }.revise(2, [item("a", 1)]).status() == 403
+  })
+}
+
+test "a manager's revision is in their own name, and the quote stays the salesperson's" {
+  with_server(() => {
+    deal = start_deal([item("a", 100)])
+    (manager_id, manager) = add_account("max", :manager)
+    expect Deal { ..deal, salesperson: manager }.revise(1, [item("a", 90)]).status() == 201
+    expect deal.customer.get("{deal.path}/revisions/1").int_at("author_id") == deal.salesperson_id
+    expect deal.customer.get("{deal.path}/revisions/2").int_at("author_id") == manager_id
+    expect deal.salesperson.get(deal.path).int_at("salesperson_id") == deal.salesperson_id
   })
 }
 
