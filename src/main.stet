@@ -9,20 +9,20 @@ import system
 import server/config
 import server/db { Db, Tx }
 import server/http
-import ./acceptances
 import ./access { Role }
-import ./accounts
-import ./cancellations
 import ./database
-import ./margin
-import ./pipeline
 import ./privacy
 import ./quote { Quote }
-import ./quotes
+import ./routes/acceptances
+import ./routes/accounts
+import ./routes/cancellations
+import ./routes/margin_floor
+import ./routes/pipeline
+import ./routes/quotes
 
 // Whichever route takes an acceptance holds it to the floor and the time that it has just read.
 claim before Quote.accept(_, _, _, floor, _) inside db.change {
-  last margin.current_floor(_) returned saved and floor == saved
+  last margin_floor.current(_) returned saved and floor == saved
 }
 
 claim before Quote.accept(_, _, _, _, now) inside db.change {
@@ -31,7 +31,7 @@ claim before Quote.accept(_, _, _, _, now) inside db.change {
 
 // A cancellation is held to the floor in the same way.
 claim before Quote.ask_to_cancel(_, _, _, floor) inside db.change {
-  last margin.current_floor(_) returned saved and floor == saved
+  last margin_floor.current(_) returned saved and floor == saved
 }
 
 fn add_routes(edit router: http.Router<access.Bearer>) {
@@ -45,7 +45,7 @@ fn add_routes(edit router: http.Router<access.Bearer>) {
     pipeline.add_routes(edit group)
   })
 
-  margin.add_routes(edit router)
+  margin_floor.add_routes(edit router)
   router.health("/healthz", () => true)
 }
 

@@ -8,13 +8,13 @@ import server/http { Created }
 import server/row
 import server/row_ids { Id }
 import server/verbs { Verbs }
+import ../access { Cancellations, Customer, Seller, User }
+import ../cancellation { CancelledLine }
+import ../quote { Quote }
+import ../refusal { Reason, Refusal }
+import ../store
 import ./acceptances { Margin, OfQuote, Paging, SomeLines }
-import ./access { Cancellations, Customer, Seller, User }
-import ./cancellation { CancelledLine }
-import ./margin
-import ./quote { Quote }
-import ./refusal { Reason, Refusal }
-import ./store
+import ./margin_floor
 
 pub fn add_routes(edit router: http.Router<access.Bearer>) {
   // This has room for every line that a quote's revisions may have listed.
@@ -87,7 +87,7 @@ data NewCancellation is Json { lines: SomeLines }
 data LineRow is Row { cancellation_id: Int, line: CancelledLine }
 
 fn ask(user: User, edit tx: Tx, id: Int, new: NewCancellation) -> Created<CancellationView> {
-  floor = margin.current_floor(edit tx)
+  floor = margin_floor.current(edit tx)
   lots = store.lots_for(edit tx, user, id, new.lines)
   (plan, _) = store.update(edit tx, user, id, quote => {
     if user.is_seller() {

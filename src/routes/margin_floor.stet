@@ -5,8 +5,8 @@ import server/db { Tx }
 import server/http
 import server/row
 import server/verbs { Verbs }
-import ./access { Manager, Seller }
-import ./order { Floor }
+import ../access { Manager, Seller }
+import ../order { Floor }
 
 pub fn add_routes(edit router: http.Router<access.Bearer>) {
   router.query("GET /margin-floor", show_floor)
@@ -15,11 +15,11 @@ pub fn add_routes(edit router: http.Router<access.Bearer>) {
 
 data Setting is Json, Row { percent: Floor }
 
-pub fn current_floor(edit tx: Tx) -> Floor {
+pub fn current(edit tx: Tx) -> Floor {
   row.required(tx.one<Setting>("select percent from {access.margin_floor()}")).percent
 }
 
-fn show_floor(_: Seller, edit tx: Tx) -> Setting { Setting { percent: current_floor(edit tx) } }
+fn show_floor(_: Seller, edit tx: Tx) -> Setting { Setting { percent: current(edit tx) } }
 
 fn set_floor(manager: Manager, edit tx: Tx, new: Setting) -> Setting {
   tx.must_change("update {access.margin_floor_to_set(manager)} set percent = {new.percent}")

@@ -10,12 +10,12 @@ import server/owned
 import server/row
 import server/row_ids { Id }
 import server/verbs { Verbs }
-import ./access { Acceptances, Customer, Manager, User }
-import ./margin
-import ./order { Floor, OrderLine, Totals, Wanted }
-import ./quote { Quote }
-import ./refusal { Refusal }
-import ./store
+import ../access { Acceptances, Customer, Manager, User }
+import ../order { Floor, OrderLine, Totals, Wanted }
+import ../quote { Quote }
+import ../refusal { Refusal }
+import ../store
+import ./margin_floor
 
 pub fn add_routes(edit router: http.Router<access.Bearer>) {
   router.change("POST /quotes/:id/acceptances", accept)
@@ -139,7 +139,7 @@ data LineRow is Row { acceptance_id: Int, line: OrderLine }
 
 fn accept(customer: Customer, edit tx: Tx, id: Int, new: NewAcceptance) -> Created<AcceptanceView> {
   user = customer.user
-  (floor, now) = (margin.current_floor(edit tx), Clock.now())
+  (floor, now) = (margin_floor.current(edit tx), Clock.now())
   (accepted, _) =
     store.update(edit tx, user, id, quote => { quote.accept(new.revision, new.lines, floor, now) })
 

@@ -7,9 +7,9 @@ import server/http
 import server/owned
 import server/row
 import server/verbs { Verbs }
-import ./access { Quotes, Seller, User }
-import ./outlook
-import ./store
+import ../access { Quotes, Seller, User }
+import ../outlook
+import ../store
 
 pub fn add_routes(edit router: http.Router<access.Bearer>) {
   router.read_with_access("GET /pipeline", report)

@@ -5,11 +5,11 @@ import server/db { Page, Tx }
 import server/http { Created }
 import server/owned
 import server/verbs { Verbs }
-import ./access { Seller, User }
-import ./offer { Lines, Offer }
-import ./quote { Quote }
-import ./store { Heading }
-import ./views { QuoteView, RevisionView }
+import ../access { Seller, User }
+import ../offer { Lines, Offer }
+import ../quote { Quote }
+import ../store { Heading }
+import ../views { QuoteView, RevisionView }
 
 pub fn add_routes(edit router: http.Router<access.Bearer>) {
   router.read("GET /quotes", list_quotes)
