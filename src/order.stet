@@ -1,4 +1,5 @@
 // The lines that a customer has accepted, at their prices, and the margin on them.
+import json { Json }
 import sql { Row }
 import ./line { Cents, Quantity }
 
@@ -43,3 +44,9 @@ pub fn Totals.is_below(self, floor: Floor) -> Bool {
 
   (i128(@price) - @cost) * 10_000 < i128(@price) * floor.units
 }
+
+// An acceptance's or a cancellation's record of the floor that applied when it was sent, and of all
+// that would stand ordered if it went through.
+pub data Margin { floor_percent: Floor, combined_price: Int, combined_cost: Int }
+pub Margin is Json
+pub Margin is Row

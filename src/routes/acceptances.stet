@@ -6,15 +6,15 @@ import json { Json }
 import sql { Row }
 import server/db { Page, Tx }
 import server/http { Created }
-import server/owned
 import server/row
 import server/row_ids { Id }
 import server/verbs { Verbs }
 import ../access { Acceptances, Customer, Manager, User }
-import ../order { Floor, OrderLine, Totals, Wanted }
+import ../order { Margin, OrderLine, Totals }
 import ../quote { Quote }
 import ../refusal { Refusal }
 import ../store
+import ./inputs { OfQuote, Paging, SomeLines }
 import ./margin_floor
 
 pub fn add_routes(edit router: http.Router<access.Bearer>) {
@@ -44,11 +44,6 @@ data Summary is Json, Row {
   decided_by: Int?,
   decided_at: Moment?,
 }
-
-// What the floor was compared with, when the customer asked.
-pub data Margin { floor_percent: Floor, combined_price: Int, combined_cost: Int }
-pub Margin is Json
-pub Margin is Row
 
 data AcceptanceRow is Row { summary: Summary, margin: Margin }
 
@@ -115,9 +110,6 @@ fn show_acceptance(user: User, edit tx: Tx, id: Int) -> AcceptanceView {
   }
 }
 
-pub type Paging = owned.Wanted<100>
-pub data OfQuote { quote_id: Int? = none }
-pub OfQuote is http.Query
 data WithStatus is http.Query { status: Status? = none }
 
 fn list_acceptances(user: User, of: OfQuote, only: WithStatus, paging: Paging) -> Page<Summary> {
@@ -133,7 +125,6 @@ fn list_orders(user: User, of: OfQuote, paging: Paging) -> Page<Summary> {
 
 // ## Accepting
 
-pub type SomeLines = Wanted where not it.is_empty(), "must name at least one line"
 data NewAcceptance is Json { revision: Int, lines: SomeLines }
 data LineRow is Row { acceptance_id: Int, line: OrderLine }
 

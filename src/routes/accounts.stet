@@ -5,10 +5,10 @@ import sql { Row }
 import server/auth
 import server/db { Page, Tx }
 import server/http { Created }
-import server/owned
 import server/row
 import server/verbs { Verbs }
 import ../access { Manager, Role, Seller }
+import ./inputs { Paging }
 
 pub fn add_routes(edit router: http.Router<access.Bearer>) {
   router.change("POST /accounts", add_account)
@@ -43,6 +43,6 @@ fn replace_token(manager: Manager, edit tx: Tx, id: Int) -> http.Response {
 
 data Customer is Json, Row { id: Int, name: Text }
 
-fn list_customers(seller: Seller, paging: owned.Wanted<100>) -> Page<Customer> {
+fn list_customers(seller: Seller, paging: Paging) -> Page<Customer> {
   db.page<Customer>(access.customers(seller), "id", paging.page())
 }

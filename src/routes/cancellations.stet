@@ -10,10 +10,11 @@ import server/row_ids { Id }
 import server/verbs { Verbs }
 import ../access { Cancellations, Customer, Seller, User }
 import ../cancellation { CancelledLine }
+import ../order { Margin }
 import ../quote { Quote }
 import ../refusal { Reason, Refusal }
 import ../store
-import ./acceptances { Margin, OfQuote, Paging, SomeLines }
+import ./inputs { OfQuote, Paging, SomeLines }
 import ./margin_floor
 
 pub fn add_routes(edit router: http.Router<access.Bearer>) {

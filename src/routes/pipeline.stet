@@ -4,12 +4,12 @@ import sql { Row }
 import tasks
 import server/db { Tx }
 import server/http
-import server/owned
 import server/row
 import server/verbs { Verbs }
 import ../access { Quotes, Seller, User }
 import ../outlook
 import ../store
+import ./inputs { Paging }
 
 pub fn add_routes(edit router: http.Router<access.Bearer>) {
   router.read_with_access("GET /pipeline", report)
@@ -53,13 +53,13 @@ pub fn refresh(user: User) {
   })
 }
 
-fn report(seller: Seller, paging: owned.Wanted<100>) -> Report {
+fn report(seller: Seller, paging: Paging) -> Report {
   // This finds nothing to do, unless an older copy has been serving since this one started.
   db.beside_the_request(() => refresh(seller.user))
   db.snapshot(tx => read_report(seller, edit tx, paging))
 }
 
-fn read_report(seller: Seller, edit tx: Tx, paging: owned.Wanted<100>) -> Report {
+fn read_report(seller: Seller, edit tx: Tx, paging: Paging) -> Report {
   live = live_quotes(seller.user)
   page = tx.page<LiveQuote>(live, "id", paging.page())
   sums = row.required(tx.one<Sums>("""

@@ -3,13 +3,13 @@ import error
 import json { Json }
 import server/db { Page, Tx }
 import server/http { Created }
-import server/owned
 import server/verbs { Verbs }
 import ../access { Seller, User }
 import ../offer { Lines, Offer }
 import ../quote { Quote }
 import ../store { Heading }
 import ../views { QuoteView, RevisionView }
+import ./inputs { Paging }
 
 pub fn add_routes(edit router: http.Router<access.Bearer>) {
   router.read("GET /quotes", list_quotes)
@@ -24,7 +24,7 @@ pub fn add_routes(edit router: http.Router<access.Bearer>) {
   })
 }
 
-fn list_quotes(user: User, paging: owned.Wanted<100>) -> Page<Heading> {
+fn list_quotes(user: User, paging: Paging) -> Page<Heading> {
   db.page<Heading>(access.quotes(user), "id", paging.page())
 }
 
