@@ -64,7 +64,7 @@ fn main() {
   // Check the settings first, since a migration can't be undone.
   http_config.validate(host)
 
-  // Each rule is about one quote, and store.update locks that. So no stricter level is needed.
+  // Each rule is about one quote, and store.stet locks that. So no stricter level is needed.
   var opened = db.open_from_settings(db.all_read_committed())
   opened.migrate<database.Migrations>()
   with Db = opened { pipeline.refresh(access.as_admin()) }

@@ -287,7 +287,7 @@ pub fn Quote.approve(edit self) {
 
   claim if fails { identical(self, old self) }
 
-  lines = @waiting else fail Refusal { reason: :not_waiting }
+  lines = @waiting else fail Refusal { reason: :acceptance_not_waiting }
   @ledger = with_orders(@ledger, lines)
   @ordered = @ordered.plus(lines)
   @waiting = none
@@ -298,7 +298,7 @@ pub fn Quote.drop_waiting(edit self) {
   claim succeeds == (old @waiting is not none)
   claim identical(self, Quote { ..old self, waiting: none })
 
-  if @waiting is none { fail Refusal { reason: :not_waiting } }
+  if @waiting is none { fail Refusal { reason: :acceptance_not_waiting } }
   @waiting = none
 }
 
@@ -510,7 +510,7 @@ pub fn Quote.approve_cancellation(edit self, by_manager: Bool) {
     }
   }
 
-  asked = @cancelling else fail Refusal { reason: :not_waiting }
+  asked = @cancelling else fail Refusal { reason: :cancellation_not_waiting }
   if asked.needs_manager and not by_manager { fail Refusal { reason: :needs_manager } }
 
   @ledger = without_units(@ledger, asked.units)
@@ -523,7 +523,7 @@ pub fn Quote.drop_cancellation(edit self) {
   claim succeeds == (old @cancelling is not none)
   claim identical(self, Quote { ..old self, cancelling: none })
 
-  if @cancelling is none { fail Refusal { reason: :not_waiting } }
+  if @cancelling is none { fail Refusal { reason: :cancellation_not_waiting } }
   @cancelling = none
 }
 

@@ -115,7 +115,7 @@ test "the margin is that of all the quote's orders together" {
   expect quote.waiting is not none and quote.ordered.price == 2000
   quote.approve()
   expect quote.ledger.ordered("thin") == 2 and quote.ordered.price == 3000
-  expect quote.approve() fails Refusal { reason: :not_waiting, .. }
+  expect quote.approve() fails Refusal { reason: :acceptance_not_waiting, .. }
 }
 
 test "after an approval, a sound line still waits unless it lifts the margin to the floor" {
@@ -190,7 +190,10 @@ test "a cancellation holds the quote, and its units count until it's approved" {
 
   quote.approve_cancellation(by_manager: false)
   expect quote.ordered == Totals {} and quote.buy([("large", 1)]) == [2000]
-  expect quote.approve_cancellation(by_manager: true) fails Refusal { reason: :not_waiting, .. }
+  expect quote.approve_cancellation(by_manager: true) fails Refusal {
+    reason: :cancellation_not_waiting,
+    ..,
+  }
 }
 
 test "a cancellation that's dropped takes nothing" {
@@ -198,7 +201,7 @@ test "a cancellation that's dropped takes nothing" {
   quote.buy_and_regret([("small", 1)])
   quote.drop_cancellation()
   expect quote.buy([("large", 1)]) fails Refusal { reason: :excluded, .. }
-  expect quote.drop_cancellation() fails Refusal { reason: :not_waiting, .. }
+  expect quote.drop_cancellation() fails Refusal { reason: :cancellation_not_waiting, .. }
 }
 
 test "only a manager approves a cancellation that leaves a thin margin" {

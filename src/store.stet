@@ -13,7 +13,7 @@ import ./offer { Offer }
 import ./order { OrderLine, Totals, Wanted }
 import ./outlook { Outlook }
 import ./quote { Cancelling, Quote }
-import ./refusal { Refusal }
+import ./refusal { Reason, Refusal }
 
 pub data Heading { id: Id<Quotes>, title: Text, customer_id: Int, salesperson_id: Int }
 pub Heading is Json
@@ -39,7 +39,11 @@ pub Revision is Row
 
 // Fails with 404 unless the user may see the quote.
 pub fn load(edit tx: Tx, user: User, id: Int) -> Stored {
-  found = error.found(tx.find<QuoteRow>(access.quotes(user), id))
+  load_rest(edit tx, user, error.found(tx.find<QuoteRow>(access.quotes(user), id)))
+}
+
+fn load_rest(edit tx: Tx, user: User, found: QuoteRow) -> Stored {
+  id = found.heading.id.value
   saved = row.required(find_revision(edit tx, user, id, found.revision)).offer.value
   entries = tx.all<EntryRow>("select * from {access.quote_lines(user)} where quote_id = {id}")
   ordered = Totals { price: found.ordered_price, cost: found.ordered_cost }
@@ -114,7 +118,7 @@ data LotRow is Row {
 // Returns the lots of the wanted lines and of their accessories, newest first. It locks the quote,
 // so they stay as they are until the commit.
 pub fn lots_for(edit tx: Tx, user: User, id: Int, wanted: Wanted) -> List<Lot> {
-  lock(edit tx, user, id)
+  _ = lock(edit tx, user, id)
   orders = tx.all<OrderRow>(
     "select id, revision from {access.acceptances(user)} where quote_id = {id} and status = 'ordered'"
   )
@@ -175,16 +179,70 @@ pub fn add(edit tx: Tx, seller: Seller, title: Str, customer_id: Int, take quote
   Stored { heading, quote }
 }
 
-// Every change to a quote goes through here. It locks the quote until the commit, so changes take
-// turns, and each sees all that the last one saved.
+// Every change to a quote goes through this or `decide`. Each locks the quote until the commit, so
+// changes take turns, and each sees all that the last one saved.
 pub fn update<T: Owned>(
   edit tx: Tx,
   user: User,
   id: Int,
   change: pure fn(edit Quote) -> T fails Refusal,
 ) -> (T, Stored) {
-  lock(edit tx, user, id)
-  Stored { heading, quote: before } = load(edit tx, user, id)
+  update_locked(edit tx, user, lock(edit tx, user, id), change)
+}
+
+// An acceptance or a cancellation, by its row's id.
+pub type Request = acceptance(Int) | cancellation(Int)
+
+// Updates the request's quote with a decision on it. `change` acts on whichever request waits, so
+// this refuses unless that's the one that was named.
+pub fn decide(
+  edit tx: Tx,
+  user: User,
+  request: Request,
+  change: pure fn(edit Quote) fails Refusal,
+) {
+  locked = lock(edit tx, user, find_request(edit tx, user, request).quote_id)
+
+  // It's read again, since someone else may have decided on it before the lock was taken.
+  if not find_request(edit tx, user, request).is_waiting {
+    reason: Reason = match request {
+      :acceptance(_) => :acceptance_not_waiting
+      :cancellation(_) => :cancellation_not_waiting
+    }
+
+    fail Refusal { reason }.to_error()
+  }
+
+  _ = update_locked(edit tx, user, locked, change)
+}
+
+data RequestRow is Row { quote_id: Int, is_waiting: Bool }
+
+// Fails with 404 unless the user may see the request.
+fn find_request(edit tx: Tx, user: User, request: Request) -> RequestRow {
+  error.found(match request {
+    :acceptance(id) => tx.one<RequestRow>(
+      "select quote_id, status = 'waiting' as is_waiting from {access.acceptances(user)} where id = {id}"
+    )
+    :cancellation(id) => tx.one<RequestRow>(
+      "select quote_id, status = 'waiting' as is_waiting from {access.cancellations(user)} where id = {id}"
+    )
+  })
+}
+
+// Returns the quote's row as it is under the lock. Fails with 404 unless the user may see it.
+fn lock(edit tx: Tx, user: User, id: Int) -> QuoteRow {
+  error.found(tx.find_for_update<QuoteRow>(access.quotes(user), id))
+}
+
+fn update_locked<T: Owned>(
+  edit tx: Tx,
+  user: User,
+  locked: QuoteRow,
+  change: pure fn(edit Quote) -> T fails Refusal,
+) -> (T, Stored) {
+  Stored { heading, quote: before } = load_rest(edit tx, user, locked)
+  id = heading.id.value
 
   var quote = copy before
   outcome = change(edit quote) catch e { fail e.to_error() }
@@ -193,11 +251,6 @@ pub fn update<T: Owned>(
   save_ledger(edit tx, user, id, before.ledger, quote.ledger)
   save_state(edit tx, user, id, quote)
   (outcome, Stored { heading, quote })
-}
-
-// Fails with 404 unless the user may see the quote.
-pub fn lock(edit tx: Tx, user: User, id: Int) {
-  _ = error.found(tx.find_for_update<QuoteRow>(access.quotes(user), id))
 }
 
 // The outlook and the expiry follow from the rest, and are only here for the pipeline report.

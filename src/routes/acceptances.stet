@@ -169,17 +169,11 @@ fn decide(
   status: Status,
   change: pure fn(edit Quote) fails Refusal,
 ) -> AcceptanceView {
-  quote_id = error.found(tx.find<Summary>(with_credits(user), id)).quote_id
-  _ = store.update(edit tx, user, quote_id, change)
-
-  // `change` acted on whichever acceptance was waiting. If that wasn't this one, failing undoes it.
-  // The test has to come after `update`, which takes the quote's lock.
-  decided = tx.execute_and_count("""
+  store.decide(edit tx, user, :acceptance(id), change)
+  tx.must_change("""
     update {access.acceptances(user)}
-    set status = {status}, decided_by = {user.id}, decided_at = now()
-    where id = {id} and status = 'waiting'
+    set status = {status}, decided_by = {user.id}, decided_at = now() where id = {id}
     """)
 
-  if decided == 0 { fail Refusal { reason: :not_waiting }.to_error() }
   show_acceptance(user, edit tx, id)
 }

@@ -12,7 +12,7 @@ import ../access { Cancellations, Customer, Seller, User }
 import ../cancellation { CancelledLine }
 import ../order { Margin }
 import ../quote { Quote }
-import ../refusal { Reason, Refusal }
+import ../refusal { Refusal }
 import ../store
 import ./inputs { OfQuote, Paging, SomeLines }
 import ./margin_floor
@@ -136,16 +136,7 @@ fn decide(
   status: Status,
   change: pure fn(edit Quote) fails Refusal,
 ) -> CancellationView {
-  rows = access.cancellations(user)
-  quote_id = error.found(tx.find<Summary>(rows, id)).quote_id
-
-  // `change` acts on whichever cancellation is waiting, so that has to be this one, under the lock.
-  store.lock(edit tx, user, quote_id)
-  if row.required(tx.find<Summary>(rows, id)).status != :waiting {
-    fail error.conflict("the cancellation isn't waiting", code: "{Reason.not_waiting}")
-  }
-
-  _ = store.update(edit tx, user, quote_id, change)
+  store.decide(edit tx, user, :cancellation(id), change)
   save_decision(edit tx, user, id, status)
   show_cancellation(user, edit tx, id)
 }

@@ -40,6 +40,8 @@ pub fn add_account(name: Str, role: Role) -> (Int, TestClient) {
 pub fn refusal_in(reply: Reply) -> (Int, Text) { (reply.status(), reply.text_at("code")) }
 
 pub fn expect_told(reply: Reply, refused: Refusal) {
-  expect refusal_in(reply) == (Int(refused.reason.status), "{refused.reason}")
+  name = refused.reason.name
+  code = if name.ends_with("not_waiting") { "not_waiting" } else { name }
+  expect refusal_in(reply) == (Int(refused.reason.status), code)
   if refused.line is some(key) { expect reply.text_at("field") == "lines.{key}" }
 }
