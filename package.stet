@@ -16,6 +16,6 @@ limits src/main.stet
 
   // A quote's revisions and ledger are only saved by store.stet, which locks the quote first.
   only src/store may use src/access.revisions, src/access.quote_lines, src/quote.Quote.restore
-  only src/routes/acceptances may use src/quote.Quote.approve
+  only src/routes/acceptances may use src/quote.Quote.approve_acceptance
   only src/routes/cancellations may use src/quote.Quote.approve_cancellation
   only src/routes/cancellations may use src/quote.Quote.cancel_at_once

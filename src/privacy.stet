@@ -21,8 +21,8 @@ spec fn differ_only_in_costs(a: Quote, b: Quote) -> Bool {
     and a.revision == b.revision
     and identical(a.ledger, b.ledger)
     and a.ordered.price == b.ordered.price
-    and (a.waiting is none) == (b.waiting is none)
-    and (a.cancelling is none) == (b.cancelling is none)
+    and (a.waiting_acceptance is none) == (b.waiting_acceptance is none)
+    and (a.waiting_cancellation is none) == (b.waiting_cancellation is none)
     and a.is_closed == b.is_closed
 }
 

@@ -10,25 +10,28 @@ import ./refusal { Reason, Refusal }
 const max_lines_ever = 5_000
 
 // A cancellation that waits. `staying` is all that will stand ordered if it's approved.
-pub data Cancelling { units: Wanted, staying: Totals, needs_manager: Bool }
+pub data WaitingCancellation { units: Wanted, staying: Totals, needs_manager: Bool }
 
 pub type Quote {
   pub readonly revision: Int,  // The first is 1.
   pub readonly offer: Offer,
   pub readonly ledger: Ledger,
-  pub readonly ordered: Totals = Totals {},       // Its orders, less its approved cancellations.
-  pub readonly waiting: List<OrderLine>? = none,  // The acceptance that's waiting for a manager.
-  pub readonly cancelling: Cancelling? = none,
+  pub readonly ordered: Totals = Totals {},  // Its orders, less its approved cancellations.
+  // The acceptance that's waiting for a manager.
+  pub readonly waiting_acceptance: List<OrderLine>? = none,
+  pub readonly waiting_cancellation: WaitingCancellation? = none,
   pub readonly is_closed: Bool = false,
 }
   claim agree(@offer, @ledger)
-  claim if @waiting is some(lines) { go_together(@ledger, lines) }
-  claim if @cancelling is some(asked) { @waiting is none and stand_ordered(@ledger, asked.units) }
+  claim if @waiting_acceptance is some(lines) { go_together(@ledger, lines) }
+  claim if @waiting_cancellation is some(asked) {
+    @waiting_acceptance is none and stand_ordered(@ledger, asked.units)
+  }
   claim every method { @ledger.keeps_lines_of(old @ledger) }
   claim every method except [approve_cancellation, cancel_at_once] { @ledger.follows(old @ledger) }
 
   // Only these order or cancel anything, and nothing reprices what has been ordered.
-  claim every pub method except [accept, approve, approve_cancellation, cancel_at_once] {
+  claim every pub method except [accept, approve_acceptance, approve_cancellation, cancel_at_once] {
     @has_ordered([], old self)
   }
 
@@ -39,13 +42,13 @@ pub type Quote {
   claim every pub method except [close] { @is_closed == old @is_closed }
 
   // An acceptance isn't altered while it waits, and nor is the offer that it was made on.
-  claim every pub method except [approve, drop_waiting] {
-    if old @waiting is not none { identical(self, old self) }
+  claim every pub method except [approve_acceptance, drop_acceptance] {
+    if old @waiting_acceptance is not none { identical(self, old self) }
   }
 
   // A cancellation holds the quote in the same way.
   claim every pub method except [approve_cancellation, drop_cancellation] {
-    if old @cancelling is not none { identical(self, old self) }
+    if old @waiting_cancellation is not none { identical(self, old self) }
   }
 
 // Whether the ledger has each of the offer's lines, in the group that the offer shows.
@@ -66,22 +69,31 @@ pub fn Quote.new(take offer: Offer) -> Quote {
   Quote { revision: 1, offer, ledger }
 }
 
-// Puts a quote together from its saved parts. Fails if its waiting lines couldn't be ordered.
-pub fn Quote.restore(
+// A quote's fields as they were saved. None has a default, so none can be left out.
+pub data Parts {
   revision: Int,
-  take offer: Offer,
-  take ledger: Ledger,
+  offer: Offer,
+  ledger: Ledger,
   ordered: Totals,
-  take waiting: List<OrderLine>?,
+  waiting_acceptance: List<OrderLine>?,
+  waiting_cancellation: WaitingCancellation?,
   is_closed: Bool,
-  take cancelling: Cancelling? = none,
-) -> Quote {
-  require agree(offer, ledger)
-  require if cancelling is some(asked) { waiting is none and stand_ordered(ledger, asked.units) }
-  claim succeeds == if old waiting is some(lines) { go_together(old ledger, lines) }
+}
 
-  if waiting is some(lines) { _ = with_orders(ledger, lines) }
-  Quote { revision, offer, ledger, ordered, waiting, cancelling, is_closed }
+// Fails if the lines of the waiting acceptance couldn't be ordered.
+pub fn Quote.restore(take parts: Parts) -> Quote {
+  require agree(parts.offer, parts.ledger)
+  require if parts.waiting_cancellation is some(asked) {
+    parts.waiting_acceptance is none and stand_ordered(parts.ledger, asked.units)
+  }
+
+  claim succeeds
+    == if old parts.waiting_acceptance is some(lines) { go_together(old parts.ledger, lines) }
+
+  Parts { revision, offer, ledger, ordered, waiting_acceptance, waiting_cancellation, is_closed } =
+    take parts
+  if waiting_acceptance is some(lines) { _ = with_orders(ledger, lines) }
+  Quote { revision, offer, ledger, ordered, waiting_acceptance, waiting_cancellation, is_closed }
 }
 
 // `revision` is the one that the caller saw. So a customer is never held to terms that came later,
@@ -93,12 +105,15 @@ fn Quote.check_can_change(self, revision: Int) {
 }
 
 fn Quote.check_nothing_waits(self) {
-  if @waiting is not none { fail Refusal { reason: :acceptance_waiting } }
-  if @cancelling is not none { fail Refusal { reason: :cancellation_waiting } }
+  if @waiting_acceptance is not none { fail Refusal { reason: :acceptance_waiting } }
+  if @waiting_cancellation is not none { fail Refusal { reason: :cancellation_waiting } }
 }
 
 spec fn Quote.can_change(self, revision: Int) -> Bool {
-  revision == @revision and not @is_closed and @waiting is none and @cancelling is none
+  revision == @revision
+    and not @is_closed
+    and @waiting_acceptance is none
+    and @waiting_cancellation is none
 }
 
 // ## Revising
@@ -236,11 +251,11 @@ pub fn Quote.accept(
   }
 
   claim if succeeds and result.waits {
-    @waiting == some(result.lines) and @has_ordered([], old self)
+    @waiting_acceptance == some(result.lines) and @has_ordered([], old self)
   }
 
   claim if succeeds and not result.waits {
-    @waiting is none and @has_ordered(result.lines, old self)
+    @waiting_acceptance is none and @has_ordered(result.lines, old self)
   }
 
   // Whatever the floor is, a quote isn't left at a loss without a manager.
@@ -266,7 +281,7 @@ pub fn Quote.accept(
   combined = @ordered.plus(lines)
   waits = combined.is_below(floor)
   if waits {
-    @waiting = lines
+    @waiting_acceptance = lines
   } else {
     @ledger = ledger
     @ordered = combined
@@ -277,29 +292,31 @@ pub fn Quote.accept(
 
 // Orders the waiting lines, at the prices at which they were accepted. They were accepted in time,
 // so it makes no difference if the offer has expired since.
-pub fn Quote.approve(edit self) {
+pub fn Quote.approve_acceptance(edit self) {
   // An acceptance that waits can always be approved.
-  claim succeeds == (old @waiting is not none)
+  claim succeeds == (old @waiting_acceptance is not none)
 
   claim if succeeds {
-    old @waiting is some(lines) and @has_ordered(lines, old self) and @waiting is none
+    old @waiting_acceptance is some(lines)
+      and @has_ordered(lines, old self)
+      and @waiting_acceptance is none
   }
 
   claim if fails { identical(self, old self) }
 
-  lines = @waiting else fail Refusal { reason: :acceptance_not_waiting }
+  lines = @waiting_acceptance else fail Refusal { reason: :acceptance_not_waiting }
   @ledger = with_orders(@ledger, lines)
   @ordered = @ordered.plus(lines)
-  @waiting = none
+  @waiting_acceptance = none
 }
 
 // For when a manager rejects the waiting acceptance, or the customer withdraws it.
-pub fn Quote.drop_waiting(edit self) {
-  claim succeeds == (old @waiting is not none)
-  claim identical(self, Quote { ..old self, waiting: none })
+pub fn Quote.drop_acceptance(edit self) {
+  claim succeeds == (old @waiting_acceptance is not none)
+  claim identical(self, Quote { ..old self, waiting_acceptance: none })
 
-  if @waiting is none { fail Refusal { reason: :acceptance_not_waiting } }
-  @waiting = none
+  if @waiting_acceptance is none { fail Refusal { reason: :acceptance_not_waiting } }
+  @waiting_acceptance = none
 }
 
 spec fn Quote.is_on_offer(self, revision: Int, now: Moment) -> Bool {
@@ -329,8 +346,11 @@ pub spec fn Quote.is_first_fault(
 ) -> Bool {
   if @is_closed { return refusal == Refusal { reason: :closed } }
   if revision != @revision { return refusal == Refusal { reason: :stale_revision } }
-  if @waiting is not none { return refusal == Refusal { reason: :acceptance_waiting } }
-  if @cancelling is not none { return refusal == Refusal { reason: :cancellation_waiting } }
+  if @waiting_acceptance is not none { return refusal == Refusal { reason: :acceptance_waiting } }
+  if @waiting_cancellation is not none {
+    return refusal == Refusal { reason: :cancellation_waiting }
+  }
+
   if @offer.expires_at is some(end) and now >= end {
     return refusal == Refusal { reason: :expired }
   }
@@ -458,14 +478,14 @@ fn with_orders(earlier: Ledger, lines: [OrderLine]) -> Ledger {
 pub fn Quote.ask_to_cancel(edit self, wanted: Wanted, lots: [Lot], floor: Floor) -> Plan {
   claim if fails { identical(self, old self) }
   claim succeeds
-    == (old @waiting is none
-      and old @cancelling is none
+    == (old @waiting_acceptance is none
+      and old @waiting_cancellation is none
       and cancellation.may_cancel(wanted, lots, old @ledger))
 
   claim if fails refusal {
-    if old @waiting is not none {
+    if old @waiting_acceptance is not none {
       refusal == Refusal { reason: :acceptance_waiting }
-    } else if old @cancelling is not none {
+    } else if old @waiting_cancellation is not none {
       refusal == Refusal { reason: :cancellation_waiting }
     } else {
       cancellation.is_first_fault(refusal, wanted, lots, old @ledger)
@@ -481,7 +501,7 @@ pub fn Quote.ask_to_cancel(edit self, wanted: Wanted, lots: [Lot], floor: Floor)
   }
 
   claim if succeeds {
-    @cancelling is some(asked)
+    @waiting_cancellation is some(asked)
       and identical(asked.units, wanted)
       and asked.staying == result.staying
       and asked.needs_manager == result.needs_manager
@@ -489,7 +509,7 @@ pub fn Quote.ask_to_cancel(edit self, wanted: Wanted, lots: [Lot], floor: Floor)
 
   @check_nothing_waits()
   plan = cancellation.plan(wanted, lots, @ledger, @ordered, floor)
-  @cancelling = Cancelling {
+  @waiting_cancellation = WaitingCancellation {
     units: wanted,
     staying: plan.staying,
     needs_manager: plan.needs_manager,
@@ -500,31 +520,35 @@ pub fn Quote.ask_to_cancel(edit self, wanted: Wanted, lots: [Lot], floor: Floor)
 
 pub fn Quote.approve_cancellation(edit self, by_manager: Bool) {
   // A manager can always approve one that waits.
-  claim succeeds == (old @cancelling is some(asked) and (by_manager or not asked.needs_manager))
+  claim succeeds
+    == (old @waiting_cancellation is some(asked) and (by_manager or not asked.needs_manager))
   claim if fails { identical(self, old self) }
-  claim if succeeds { @cancelling is none and @waiting is none }
-  claim if succeeds and old @cancelling is some(asked) {
+  claim if succeeds {
+    @waiting_cancellation is none and @waiting_acceptance is none
+  }
+
+  claim if succeeds and old @waiting_cancellation is some(asked) {
     @ordered == asked.staying and every key: Text {
       @ledger.ordered(key)
         == (old @ledger).ordered(key) - cancellation.units_wanted(asked.units, key)
     }
   }
 
-  asked = @cancelling else fail Refusal { reason: :cancellation_not_waiting }
+  asked = @waiting_cancellation else fail Refusal { reason: :cancellation_not_waiting }
   if asked.needs_manager and not by_manager { fail Refusal { reason: :needs_manager } }
 
   @ledger = without_units(@ledger, asked.units)
   @ordered = asked.staying
-  @cancelling = none
+  @waiting_cancellation = none
 }
 
 // For when a seller rejects the waiting cancellation, or the customer withdraws it.
 pub fn Quote.drop_cancellation(edit self) {
-  claim succeeds == (old @cancelling is not none)
-  claim identical(self, Quote { ..old self, cancelling: none })
+  claim succeeds == (old @waiting_cancellation is not none)
+  claim identical(self, Quote { ..old self, waiting_cancellation: none })
 
-  if @cancelling is none { fail Refusal { reason: :cancellation_not_waiting } }
-  @cancelling = none
+  if @waiting_cancellation is none { fail Refusal { reason: :cancellation_not_waiting } }
+  @waiting_cancellation = none
 }
 
 // A seller asks and approves in one step, so they can only cancel what they could have approved.
@@ -538,16 +562,16 @@ pub fn Quote.cancel_at_once(
 ) -> Plan {
   claim if fails { identical(self, old self) }
   claim succeeds
-    == (old @waiting is none
-      and old @cancelling is none
+    == (old @waiting_acceptance is none
+      and old @waiting_cancellation is none
       and cancellation.may_cancel(wanted, lots, old @ledger)
       and (by_manager
         or not cancellation.plan(wanted, lots, old @ledger, old @ordered, floor).needs_manager))
 
   claim if fails refusal {
-    if old @waiting is not none {
+    if old @waiting_acceptance is not none {
       refusal == Refusal { reason: :acceptance_waiting }
-    } else if old @cancelling is not none {
+    } else if old @waiting_cancellation is not none {
       refusal == Refusal { reason: :cancellation_waiting }
     } else if not cancellation.may_cancel(wanted, lots, old @ledger) {
       cancellation.is_first_fault(refusal, wanted, lots, old @ledger)
@@ -566,7 +590,7 @@ pub fn Quote.cancel_at_once(
   }
 
   claim if succeeds {
-    @cancelling is none and @waiting is none and @ordered == result.staying
+    @waiting_cancellation is none and @waiting_acceptance is none and @ordered == result.staying
   }
 
   claim if succeeds {

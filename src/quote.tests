@@ -109,22 +109,22 @@ test "the margin is that of all the quote's orders together" {
   var quote = thin_and_rich()
   _ = quote.buy([("rich", 1)])
   _ = quote.buy([("thin", 1)])
-  expect quote.waiting is none and quote.ordered == Totals { price: 2000, cost: 1600 }
+  expect quote.waiting_acceptance is none and quote.ordered == Totals { price: 2000, cost: 1600 }
 
   _ = quote.buy([("thin", 1)])
-  expect quote.waiting is not none and quote.ordered.price == 2000
-  quote.approve()
+  expect quote.waiting_acceptance is not none and quote.ordered.price == 2000
+  quote.approve_acceptance()
   expect quote.ledger.ordered("thin") == 2 and quote.ordered.price == 3000
-  expect quote.approve() fails Refusal { reason: :acceptance_not_waiting, .. }
+  expect quote.approve_acceptance() fails Refusal { reason: :acceptance_not_waiting, .. }
 }
 
 test "after an approval, a sound line still waits unless it lifts the margin to the floor" {
   var quote = thin_and_rich()
   _ = quote.buy([("thin", 2)])
-  quote.approve()
+  quote.approve_acceptance()
   (quantity, waits) = each((1, true), (2, false))
   _ = quote.buy([("rich", Quantity(quantity))])
-  expect (quote.waiting is not none) == waits
+  expect (quote.waiting_acceptance is not none) == waits
 }
 
 test "a waiting acceptance holds the quote, and closes no choice if it's dropped" {
@@ -133,7 +133,7 @@ test "a waiting acceptance holds the quote, and closes no choice if it's dropped
   expect quote.buy([("other", 1)]) fails Refusal { reason: :acceptance_waiting, .. }
   expect quote.revise_to([item("a", 1)]) fails Refusal { reason: :acceptance_waiting, .. }
 
-  quote.drop_waiting()
+  quote.drop_acceptance()
   _ = quote.buy([("other", 1)])
   expect quote.buy([("thin", 1)]) fails Refusal { reason: :excluded, .. }
 }
@@ -142,15 +142,21 @@ test "a saved quote isn't restored if its waiting lines could never be approved"
   var waits = thin_and_rich(), decided = thin_and_rich()
   _ = waits.buy([("thin", 1)])
   _ = decided.buy([("other", 1)])
-  expect Quote.restore(1, waits.offer, waits.ledger, Totals {}, waits.waiting, false) succeeds
-  expect Quote.restore(
-    1,
-    waits.offer,
-    decided.ledger,
-    Totals {},
-    waits.waiting,
-    false,
-  ) fails Refusal { reason: :excluded, .. }
+  parts = Parts {
+    revision: 1,
+    offer: waits.offer,
+    ledger: waits.ledger,
+    ordered: Totals {},
+    waiting_acceptance: waits.waiting_acceptance,
+    waiting_cancellation: none,
+    is_closed: false,
+  }
+
+  expect Quote.restore(parts) succeeds
+  expect Quote.restore(Parts { ..parts, ledger: decided.ledger }) fails Refusal {
+    reason: :excluded,
+    ..,
+  }
 }
 
 // ## Ending
@@ -228,7 +234,7 @@ test "a salesperson's cancellation that leaves a thin margin is refused, and doe
     ..,
   }
 
-  expect quote.cancelling is none and quote.ordered.price == 2000
+  expect quote.waiting_cancellation is none and quote.ordered.price == 2000
 
   _ = quote.cancel_at_once(wanted, lots, 20, by_manager: true)
   expect quote.ordered == Totals { price: 1000, cost: 900 }

@@ -12,7 +12,7 @@ import ./line { Cents, Line, Quantity }
 import ./offer { Offer }
 import ./order { OrderLine, Totals, Wanted }
 import ./outlook { Outlook }
-import ./quote { Cancelling, Quote }
+import ./quote { Parts, Quote, WaitingCancellation }
 import ./refusal { Reason, Refusal }
 
 pub data Heading { id: Id<Quotes>, title: Text, customer_id: Int, salesperson_id: Int }
@@ -46,18 +46,17 @@ fn load_rest(edit tx: Tx, user: User, found: QuoteRow) -> Stored {
   id = found.heading.id.value
   saved = row.required(find_revision(edit tx, user, id, found.revision)).offer.value
   entries = tx.all<EntryRow>("select * from {access.quote_lines(user)} where quote_id = {id}")
-  ordered = Totals { price: found.ordered_price, cost: found.ordered_cost }
-  waiting = waiting_lines(edit tx, user, id)
-  cancelling = waiting_cancellation(edit tx, user, id)
-  quote = Quote.restore(
-    found.revision,
-    Offer(saved.lines, saved.expires_at),
-    ledger_of(entries),
-    ordered,
-    waiting,
-    found.is_closed,
-    cancelling,
-  ) catch e {
+  accepted = waiting_acceptance(edit tx, user, id)
+  asked = waiting_cancellation(edit tx, user, id)
+  quote = Quote.restore(Parts {
+    revision: found.revision,
+    offer: Offer(saved.lines, saved.expires_at),
+    ledger: ledger_of(entries),
+    ordered: Totals { price: found.ordered_price, cost: found.ordered_cost },
+    waiting_acceptance: accepted,
+    waiting_cancellation: asked,
+    is_closed: found.is_closed,
+  }) catch e {
     fail error.other("quote {id} was saved with a broken rule: {e.reason}")
   }
 
@@ -70,7 +69,7 @@ pub fn find_revision(edit tx: Tx, user: User, id: Int, number: Int) -> Revision?
   )
 }
 
-fn waiting_lines(edit tx: Tx, user: User, id: Int) -> List<OrderLine>? {
+fn waiting_acceptance(edit tx: Tx, user: User, id: Int) -> List<OrderLine>? {
   acceptance_id = try tx.one<Int>(
     "select id from {access.acceptances(user)} where quote_id = {id} and status = 'waiting'"
   )
@@ -88,7 +87,7 @@ pub fn accepted_lines(edit tx: Tx, user: User, id: Int, acceptance_id: Int) -> L
 data WaitingRow is Row { id: Int, needs_manager: Bool, combined_price: Int, combined_cost: Int }
 data UnitsRow is Row { key: Text, units: Quantity }
 
-fn waiting_cancellation(edit tx: Tx, user: User, id: Int) -> Cancelling? {
+fn waiting_cancellation(edit tx: Tx, user: User, id: Int) -> WaitingCancellation? {
   found = try tx.one<WaitingRow>(
     "select * from {access.cancellations(user)} where quote_id = {id} and status = 'waiting'"
   )
@@ -98,7 +97,7 @@ fn waiting_cancellation(edit tx: Tx, user: User, id: Int) -> Cancelling? {
     where quote_id = {id} and cancellation_id = {found.id} group by key
     """)
 
-  Cancelling {
+  WaitingCancellation {
     units: Map.of(rows, each => (each.key, each.units)),
     staying: Totals { price: found.combined_price, cost: found.combined_cost },
     needs_manager: found.needs_manager,

@@ -66,8 +66,8 @@ pub fn of_quote(stored: Stored, viewer: User) -> QuoteView {
     revision: quote.revision,
     expires_at: quote.offer.expires_at,
     is_closed: quote.is_closed,
-    has_waiting_acceptance: quote.waiting is not none,
-    has_waiting_cancellation: quote.cancelling is not none,
+    has_waiting_acceptance: quote.waiting_acceptance is not none,
+    has_waiting_cancellation: quote.waiting_cancellation is not none,
     ordered_total: quote.ordered.price,
     lines: quote.offer.lines.map((key, line) => CurrentLine {
       terms: Flat(of_line(line, viewer)),

@@ -151,15 +151,15 @@ fn accept(customer: Customer, edit tx: Tx, id: Int, new: NewAcceptance) -> Creat
 // ## Deciding
 
 fn approve(manager: Manager, edit tx: Tx, id: Int) -> AcceptanceView {
-  decide(edit tx, manager.user, id, :ordered, quote => quote.approve())
+  decide(edit tx, manager.user, id, :ordered, quote => quote.approve_acceptance())
 }
 
 fn reject(manager: Manager, edit tx: Tx, id: Int) -> AcceptanceView {
-  decide(edit tx, manager.user, id, :rejected, quote => quote.drop_waiting())
+  decide(edit tx, manager.user, id, :rejected, quote => quote.drop_acceptance())
 }
 
 fn withdraw(customer: Customer, edit tx: Tx, id: Int) -> AcceptanceView {
-  decide(edit tx, customer.user, id, :withdrawn, quote => quote.drop_waiting())
+  decide(edit tx, customer.user, id, :withdrawn, quote => quote.drop_acceptance())
 }
 
 fn decide(

@@ -112,7 +112,11 @@ fn Model.decide(edit self, deal: Deal, edit rng: Rng) {
     [("approve", "ordered"), ("reject", "rejected"), ("withdraw", "withdrawn")][rng.below(3)]
   decider = if ending == "withdraw" { copy deal.customer } else { admin() }
   reply = decider.post("{last.path()}/{ending}", "")
-  (if ending == "approve" { @quote.approve() } else { @quote.drop_waiting() }) catch e {
+  (if ending == "approve" {
+    @quote.approve_acceptance()
+  } else {
+    @quote.drop_acceptance()
+  }) catch e {
     return expect_told(reply, e)
   }
 
@@ -123,7 +127,7 @@ fn Model.decide(edit self, deal: Deal, edit rng: Rng) {
 
 // Returns the units that are taken, in the order of a reply's lines, and those that stay.
 fn Model.split(self, wanted: Wanted) -> (List<Unit>, List<Unit>) fails Refusal {
-  if @quote.waiting is not none { fail Refusal { reason: :acceptance_waiting } }
+  if @quote.waiting_acceptance is not none { fail Refusal { reason: :acceptance_waiting } }
   if @asked is not none { fail Refusal { reason: :cancellation_waiting } }
 
   var taken = List<Unit>(), staying = @units
@@ -250,7 +254,7 @@ fn Model.expect_same_quote(self, deal: Deal) {
   shown = deal.salesperson.get(deal.path)
   expect shown.int_at("revision") == @quote.revision
     and shown.int_at("ordered_total") == @quote.ordered.price
-  expect shown.json_at("has_waiting_acceptance") == "{@quote.waiting is not none}"
+  expect shown.json_at("has_waiting_acceptance") == "{@quote.waiting_acceptance is not none}"
   expect shown.json_at("has_waiting_cancellation") == "{@asked is not none}"
   expect shown.int_at("lines.size") == @quote.offer.lines.size
   expect expiry_in(shown) == @quote.offer.expires_at
