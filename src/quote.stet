@@ -17,7 +17,6 @@ pub type Quote {
   pub readonly offer: Offer,
   pub readonly ledger: Ledger,
   pub readonly ordered: Totals = Totals {},  // Its orders, less its approved cancellations.
-  // The acceptance that's waiting for a manager.
   pub readonly waiting_acceptance: List<OrderLine>? = none,
   pub readonly waiting_cancellation: WaitingCancellation? = none,
   pub readonly is_closed: Bool = false,
@@ -50,15 +49,6 @@ pub type Quote {
   claim every pub method except [approve_cancellation, drop_cancellation] {
     if old @waiting_cancellation is not none { identical(self, old self) }
   }
-
-// Whether the ledger has each of the offer's lines, in the group that the offer shows.
-fn agree(offer: Offer, ledger: Ledger) -> Bool {
-  every key, line in offer.lines { ledger.entries.has(key) and ledger.group(key) == line.group }
-}
-
-fn stand_ordered(ledger: Ledger, units: Wanted) -> Bool {
-  every key, quantity in units { quantity <= ledger.ordered(key) }
-}
 
 pub fn Quote.new(take offer: Offer) -> Quote {
   claim succeeds and identical(result.offer, old offer) and result.can_change(1)
@@ -96,6 +86,15 @@ pub fn Quote.restore(take parts: Parts) -> Quote {
   Quote { revision, offer, ledger, ordered, waiting_acceptance, waiting_cancellation, is_closed }
 }
 
+// Whether the ledger has each of the offer's lines, in the group that the offer shows.
+fn agree(offer: Offer, ledger: Ledger) -> Bool {
+  every key, line in offer.lines { ledger.entries.has(key) and ledger.group(key) == line.group }
+}
+
+fn stand_ordered(ledger: Ledger, units: Wanted) -> Bool {
+  every key, quantity in units { quantity <= ledger.ordered(key) }
+}
+
 // `revision` is the one that the caller saw. So a customer is never held to terms that came later,
 // and a seller doesn't overwrite another's revision unseen.
 fn Quote.check_can_change(self, revision: Int) {
@@ -107,13 +106,6 @@ fn Quote.check_can_change(self, revision: Int) {
 fn Quote.check_nothing_waits(self) {
   if @waiting_acceptance is not none { fail Refusal { reason: :acceptance_waiting } }
   if @waiting_cancellation is not none { fail Refusal { reason: :cancellation_waiting } }
-}
-
-spec fn Quote.can_change(self, revision: Int) -> Bool {
-  revision == @revision
-    and not @is_closed
-    and @waiting_acceptance is none
-    and @waiting_cancellation is none
 }
 
 // ## Revising
@@ -137,27 +129,6 @@ pub fn Quote.revise(edit self, replaces: Int, take offer: Offer) {
   @revision += 1
   @offer = offer
   @ledger = ledger
-}
-
-spec fn Quote.may_offer(self, offer: Offer) -> Bool {
-  (every key, line in offer.lines { @ledger.ordered(key) <= line.quantity })
-    and keeps_groups(offer, @ledger)
-    and @ledger.entries.size + new_lines(offer, @ledger) <= 5_000
-}
-
-// No line leaves its group, and no two lines that have been ordered become alternatives.
-spec fn keeps_groups(offer: Offer, ledger: Ledger) -> Bool {
-  every key, line in offer.lines {
-    ledger.may_list(key, line.group) and every other_key, other in offer.lines {
-      if other_key != key and line.group is not none and other.group == line.group {
-        ledger.ordered(key) == 0 or ledger.ordered(other_key) == 0
-      }
-    }
-  }
-}
-
-spec fn new_lines(offer: Offer, ledger: Ledger) -> Int {
-  offer.lines.entry_list().count(entry => not ledger.entries.has(entry.key))
 }
 
 fn with_lines_of(offer: Offer, earlier: Ledger) -> Ledger {
@@ -236,7 +207,9 @@ pub fn Quote.accept(
   claim succeeds == ((old self).is_on_offer(revision, now) and (old self).allows(wanted))
 
   // privacy.stet relies on this, to show that a refusal doesn't depend on a cost.
-  claim if fails refusal { (old self).is_first_fault(refusal, revision, wanted, now) }
+  claim if fails refusal {
+    (old self).is_first_fault_in_accepting(refusal, revision, wanted, now)
+  }
 
   // The customer gets just the lines that they asked for, on the quoted terms.
   claim if succeeds {
@@ -319,95 +292,6 @@ pub fn Quote.drop_acceptance(edit self) {
   @waiting_acceptance = none
 }
 
-spec fn Quote.is_on_offer(self, revision: Int, now: Moment) -> Bool {
-  @can_change(revision)
-    and (@offer.expires_at is none or @offer.expires_at is some(end) and now < end)
-}
-
-// Whether each line has that much left, has its main item, and has no alternative that's ordered
-// or wanted too.
-pub spec fn Quote.allows(self, wanted: Wanted) -> Bool {
-  every key, quantity in wanted {
-    @offer.lines.get(key) is some(line)
-      and @ledger.ordered(key) + quantity <= line.quantity
-      and (if line.requires is some(main) { @ledger.ordered(main) > 0 or wanted.has(main) })
-      and not @ledger.is_excluded(key)
-      and every other, _ in wanted { not @ledger.are_alternatives(key, other) }
-  }
-}
-
-// Whether `refusal` gives the first thing that's wrong with an acceptance, and nothing more.
-pub spec fn Quote.is_first_fault(
-  self,
-  refusal: Refusal,
-  revision: Int,
-  wanted: Wanted,
-  now: Moment,
-) -> Bool {
-  if @is_closed { return refusal == Refusal { reason: :closed } }
-  if revision != @revision { return refusal == Refusal { reason: :stale_revision } }
-  if @waiting_acceptance is not none { return refusal == Refusal { reason: :acceptance_waiting } }
-  if @waiting_cancellation is not none {
-    return refusal == Refusal { reason: :cancellation_waiting }
-  }
-
-  if @offer.expires_at is some(end) and now >= end {
-    return refusal == Refusal { reason: :expired }
-  }
-
-  entries = wanted.entry_list()
-  if entries.first_where(each => @fault_of(each.key, each.value, wanted) is not none)
-      is some(each) {
-    return refusal.line == some(each.key)
-      and @fault_of(each.key, each.value, wanted) == some(refusal.reason)
-  }
-
-  is_first_clash(refusal, @ledger, entries.map(each => each.key))
-}
-
-pub spec fn Quote.fault_of(self, key: Text, quantity: Int, wanted: Wanted) -> Reason? {
-  line = @offer.lines.get(key) else return :unknown_line
-  if @ledger.ordered(key) + quantity > line.quantity { return :over_quantity }
-  main = line.requires else return none
-  if @ledger.ordered(main) > 0 or wanted.has(main) { none } else { :needs_main_item }
-}
-
-spec fn is_first_clash(refusal: Refusal, ledger: Ledger, keys: [Text]) -> Bool {
-  any at, key in keys {
-    refusal == Refusal { reason: :excluded, line: key }
-      and clashes(ledger, keys, at)
-      and every before in 0..at { not clashes(ledger, keys, before) }
-  }
-}
-
-// Whether the key at that position has an alternative that's ordered, or is listed before it.
-spec fn clashes(ledger: Ledger, keys: [Text], at: Int) -> Bool {
-  key = keys.get(at) else return false
-  ledger.is_excluded(key) or any before in 0..at { ledger.are_alternatives(key, keys[before]) }
-}
-
-// Whether the line is on offer in that quantity, and has the price for all of its units so far.
-spec fn Quote.is_as_quoted(self, line: OrderLine) -> Bool {
-  quoted = @offer.lines.get(line.key) else return false
-  total = @ledger.ordered(line.key) + line.quantity
-  total <= quoted.quantity
-    and line.unit_price == quoted.price_at(total)
-    and line.unit_cost == quoted.unit_cost
-}
-
-// Whether this quote's orders are those of `earlier`, and `lines` at their own prices.
-spec fn Quote.has_ordered(self, lines: [OrderLine], earlier: Quote) -> Bool {
-  @ordered.price == earlier.ordered.price + lines.sum(line => line.quantity * line.unit_price)
-    and @ordered.cost == earlier.ordered.cost + lines.sum(line => line.quantity * line.unit_cost)
-    and every key: Text {
-      @ledger.ordered(key) == earlier.ledger.ordered(key) + units(lines, key)
-    }
-}
-
-spec fn units(lines: [OrderLine], key: Text) -> Int {
-  lines.sum(line => if line.key == key { line.quantity } else { 0 })
-}
-
 fn Quote.order_line(self, key: Text, quantity: Quantity, wanted: Wanted) -> OrderLine {
   line = @offer.lines.get(key) else fail Refusal { reason: :unknown_line, line: key }
   total = @ledger.ordered(key) + quantity
@@ -422,14 +306,6 @@ fn Quote.order_line(self, key: Text, quantity: Quantity, wanted: Wanted) -> Orde
     quantity,
     unit_price: line.price_at(total),
     unit_cost: line.unit_cost,
-  }
-}
-
-// Whether no line has an alternative that's ordered, or that's among the others.
-spec fn go_together(ledger: Ledger, lines: [OrderLine]) -> Bool {
-  every line in lines {
-    not ledger.is_excluded(line.key)
-      and every other in lines { not ledger.are_alternatives(line.key, other.key) }
   }
 }
 
@@ -477,19 +353,9 @@ fn with_orders(earlier: Ledger, lines: [OrderLine]) -> Ledger {
 // Nothing is cancelled until it's approved. It makes no difference if the quote has ended.
 pub fn Quote.ask_to_cancel(edit self, wanted: Wanted, lots: [Lot], floor: Floor) -> Plan {
   claim if fails { identical(self, old self) }
-  claim succeeds
-    == (old @waiting_acceptance is none
-      and old @waiting_cancellation is none
-      and cancellation.may_cancel(wanted, lots, old @ledger))
-
+  claim succeeds == (old self).may_cancel(wanted, lots)
   claim if fails refusal {
-    if old @waiting_acceptance is not none {
-      refusal == Refusal { reason: :acceptance_waiting }
-    } else if old @waiting_cancellation is not none {
-      refusal == Refusal { reason: :cancellation_waiting }
-    } else {
-      cancellation.is_first_fault(refusal, wanted, lots, old @ledger)
-    }
+    (old self).is_first_fault_in_cancelling(refusal, wanted, lots)
   }
 
   claim if succeeds {
@@ -562,21 +428,15 @@ pub fn Quote.cancel_at_once(
 ) -> Plan {
   claim if fails { identical(self, old self) }
   claim succeeds
-    == (old @waiting_acceptance is none
-      and old @waiting_cancellation is none
-      and cancellation.may_cancel(wanted, lots, old @ledger)
+    == ((old self).may_cancel(wanted, lots)
       and (by_manager
         or not cancellation.plan(wanted, lots, old @ledger, old @ordered, floor).needs_manager))
 
   claim if fails refusal {
-    if old @waiting_acceptance is not none {
-      refusal == Refusal { reason: :acceptance_waiting }
-    } else if old @waiting_cancellation is not none {
-      refusal == Refusal { reason: :cancellation_waiting }
-    } else if not cancellation.may_cancel(wanted, lots, old @ledger) {
-      cancellation.is_first_fault(refusal, wanted, lots, old @ledger)
-    } else {
+    if (old self).may_cancel(wanted, lots) {
       refusal == Refusal { reason: :needs_manager }
+    } else {
+      (old self).is_first_fault_in_cancelling(refusal, wanted, lots)
     }
   }
 
@@ -622,4 +482,152 @@ fn without_units(earlier: Ledger, units: Wanted) -> Ledger {
   var ledger = copy earlier
   for key, quantity in units { ledger.cancel(key, quantity) }
   ledger
+}
+
+// ## Terms for claims
+
+spec fn Quote.can_change(self, revision: Int) -> Bool {
+  revision == @revision
+    and not @is_closed
+    and @waiting_acceptance is none
+    and @waiting_cancellation is none
+}
+
+spec fn Quote.may_offer(self, offer: Offer) -> Bool {
+  (every key, line in offer.lines { @ledger.ordered(key) <= line.quantity })
+    and keeps_groups(offer, @ledger)
+    and @ledger.entries.size + new_lines(offer, @ledger) <= 5_000
+}
+
+// No line leaves its group, and no two lines that have been ordered become alternatives.
+spec fn keeps_groups(offer: Offer, ledger: Ledger) -> Bool {
+  every key, line in offer.lines {
+    ledger.may_list(key, line.group) and every other_key, other in offer.lines {
+      if other_key != key and line.group is not none and other.group == line.group {
+        ledger.ordered(key) == 0 or ledger.ordered(other_key) == 0
+      }
+    }
+  }
+}
+
+spec fn new_lines(offer: Offer, ledger: Ledger) -> Int {
+  offer.lines.entry_list().count(entry => not ledger.entries.has(entry.key))
+}
+
+spec fn Quote.is_on_offer(self, revision: Int, now: Moment) -> Bool {
+  @can_change(revision)
+    and (@offer.expires_at is none or @offer.expires_at is some(end) and now < end)
+}
+
+// Whether each line has that much left, has its main item, and has no alternative that's ordered
+// or wanted too.
+pub spec fn Quote.allows(self, wanted: Wanted) -> Bool {
+  every key, quantity in wanted {
+    @offer.lines.get(key) is some(line)
+      and @ledger.ordered(key) + quantity <= line.quantity
+      and (if line.requires is some(main) { @ledger.ordered(main) > 0 or wanted.has(main) })
+      and not @ledger.is_excluded(key)
+      and every other, _ in wanted { not @ledger.are_alternatives(key, other) }
+  }
+}
+
+// Whether `refusal` gives the first thing that's wrong with an acceptance, and nothing more.
+pub spec fn Quote.is_first_fault_in_accepting(
+  self,
+  refusal: Refusal,
+  revision: Int,
+  wanted: Wanted,
+  now: Moment,
+) -> Bool {
+  if @is_closed { return refusal == Refusal { reason: :closed } }
+  if revision != @revision { return refusal == Refusal { reason: :stale_revision } }
+  if @waiting_acceptance is not none { return refusal == Refusal { reason: :acceptance_waiting } }
+  if @waiting_cancellation is not none {
+    return refusal == Refusal { reason: :cancellation_waiting }
+  }
+
+  if @offer.expires_at is some(end) and now >= end {
+    return refusal == Refusal { reason: :expired }
+  }
+
+  entries = wanted.entry_list()
+  if entries.first_where(each => @fault_of(each.key, each.value, wanted) is not none)
+      is some(each) {
+    return refusal.line == some(each.key)
+      and @fault_of(each.key, each.value, wanted) == some(refusal.reason)
+  }
+
+  is_first_clash(refusal, @ledger, entries.map(each => each.key))
+}
+
+pub spec fn Quote.fault_of(self, key: Text, quantity: Int, wanted: Wanted) -> Reason? {
+  line = @offer.lines.get(key) else return :unknown_line
+  if @ledger.ordered(key) + quantity > line.quantity { return :over_quantity }
+  main = line.requires else return none
+  if @ledger.ordered(main) > 0 or wanted.has(main) { none } else { :needs_main_item }
+}
+
+spec fn is_first_clash(refusal: Refusal, ledger: Ledger, keys: [Text]) -> Bool {
+  any at, key in keys {
+    refusal == Refusal { reason: :excluded, line: key }
+      and clashes(ledger, keys, at)
+      and every before in 0..at { not clashes(ledger, keys, before) }
+  }
+}
+
+// Whether the key at that position has an alternative that's ordered, or is listed before it.
+spec fn clashes(ledger: Ledger, keys: [Text], at: Int) -> Bool {
+  key = keys.get(at) else return false
+  ledger.is_excluded(key) or any before in 0..at { ledger.are_alternatives(key, keys[before]) }
+}
+
+// Whether the line is on offer in that quantity, and has the price for all of its units so far.
+spec fn Quote.is_as_quoted(self, line: OrderLine) -> Bool {
+  quoted = @offer.lines.get(line.key) else return false
+  total = @ledger.ordered(line.key) + line.quantity
+  total <= quoted.quantity
+    and line.unit_price == quoted.price_at(total)
+    and line.unit_cost == quoted.unit_cost
+}
+
+// Whether this quote's orders are those of `earlier`, and `lines` at their own prices.
+spec fn Quote.has_ordered(self, lines: [OrderLine], earlier: Quote) -> Bool {
+  @ordered.price == earlier.ordered.price + lines.sum(line => line.quantity * line.unit_price)
+    and @ordered.cost == earlier.ordered.cost + lines.sum(line => line.quantity * line.unit_cost)
+    and every key: Text {
+      @ledger.ordered(key) == earlier.ledger.ordered(key) + units(lines, key)
+    }
+}
+
+spec fn units(lines: [OrderLine], key: Text) -> Int {
+  lines.sum(line => if line.key == key { line.quantity } else { 0 })
+}
+
+// Whether no line has an alternative that's ordered, or that's among the others.
+spec fn go_together(ledger: Ledger, lines: [OrderLine]) -> Bool {
+  every line in lines {
+    not ledger.is_excluded(line.key)
+      and every other in lines { not ledger.are_alternatives(line.key, other.key) }
+  }
+}
+
+spec fn Quote.may_cancel(self, wanted: Wanted, lots: [Lot]) -> Bool {
+  @waiting_acceptance is none
+    and @waiting_cancellation is none
+    and cancellation.may_cancel(wanted, lots, @ledger)
+}
+
+// Whether `refusal` gives the first thing that's wrong with a cancellation, whoever asks for it.
+spec fn Quote.is_first_fault_in_cancelling(
+  self,
+  refusal: Refusal,
+  wanted: Wanted,
+  lots: [Lot],
+) -> Bool {
+  if @waiting_acceptance is not none { return refusal == Refusal { reason: :acceptance_waiting } }
+  if @waiting_cancellation is not none {
+    return refusal == Refusal { reason: :cancellation_waiting }
+  }
+
+  cancellation.is_first_fault(refusal, wanted, lots, @ledger)
 }

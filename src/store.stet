@@ -234,7 +234,9 @@ fn lock(edit tx: Tx, user: User, id: Int) -> QuoteRow {
   error.found(tx.find_for_update<QuoteRow>(access.quotes(user), id))
 }
 
-fn update_locked<T: Owned>(
+// This is inline so that the prover can follow `change` from its route, for the claims in
+// main.stet.
+inline fn update_locked<T: Owned>(
   edit tx: Tx,
   user: User,
   locked: QuoteRow,
