@@ -7,8 +7,9 @@ import server/row
 import server/row_ids { Id }
 import ./access { Quotes, Seller, User }
 import ./cancellation { Lot }
+import ./history { StandingLine }
 import ./ledger { Ledger }
-import ./line { Cents, Line, Quantity }
+import ./line { Line, Quantity }
 import ./offer { Offer }
 import ./order { OrderLine, Totals, Wanted }
 import ./outlook { Outlook }
@@ -36,6 +37,8 @@ pub SavedOffer is Json { is_saved = true }
 
 pub data Revision { number: Int, author_id: Int, created_at: Moment, offer: AsText<SavedOffer> }
 pub Revision is Row
+
+// ## Loading
 
 // Fails with 404 unless the user may see the quote.
 pub fn load(edit tx: Tx, user: User, id: Int) -> Stored {
@@ -104,57 +107,6 @@ fn waiting_cancellation(edit tx: Tx, user: User, id: Int) -> WaitingCancellation
   }
 }
 
-data OrderRow is Row { id: Int, revision: Int }
-
-data LotRow is Row {
-  order_id: Int,
-  key: Text,
-  quantity: Quantity,
-  unit_price: Cents,
-  unit_cost: Cents,
-}
-
-// Returns the lots of the wanted lines and of their accessories, newest first. It locks the quote,
-// so they stay as they are until the commit.
-pub fn lots_for(edit tx: Tx, user: User, id: Int, wanted: Wanted) -> List<Lot> {
-  _ = lock(edit tx, user, id)
-  orders = tx.all<OrderRow>(
-    "select id, revision from {access.acceptances(user)} where quote_id = {id} and status = 'ordered'"
-  )
-
-  // Postgres hashes a `not in`, whereas the time of a join would hang on its guesses.
-  rows = tx.all<LotRow>("""
-    select order_id, key, sum(quantity)::bigint as quantity, unit_price, unit_cost
-    from (
-      select acceptance_id as order_id, key, quantity, unit_price, unit_cost
-      from {access.acceptance_lines(user)} where quote_id = {id} and acceptance_id not in (
-        select id from {access.acceptances(user)} where quote_id = {id} and status <> 'ordered')
-      union all
-      select order_id, key, -quantity, unit_price, unit_cost
-      from {access.cancellation_lines(user)} where quote_id = {id} and cancellation_id not in (
-        select id from {access.cancellations(user)} where quote_id = {id} and status <> 'approved')
-    ) both_sides
-    group by order_id, key, unit_price, unit_cost having sum(quantity) > 0
-    order by order_id desc
-    """)
-
-  revisions = Map.of(orders, each => (each.id, each.revision))
-  var lots = List<Lot>()
-  for same_revision in rows.chunks_by(each => revisions[each.order_id]) {
-    revision = row.required(find_revision(edit tx, user, id, revisions[same_revision[0].order_id]))
-    terms = Map.of(revision.offer.value.lines, line => (Text(line.key), Frozen.of(line)))
-    for each in same_revision {
-      line = terms[each.key]
-      if wanted.has(line.key) or line.requires is some(main) and wanted.has(main) {
-        LotRow { order_id, quantity, unit_price, unit_cost, .. } = each
-        lots.push(Lot { order_id, quantity, unit_price, unit_cost, terms: line })
-      }
-    }
-  }
-
-  lots
-}
-
 fn ledger_of(entries: [EntryRow]) -> Ledger {
   var ledger = Ledger()
   for entry in entries {
@@ -164,6 +116,45 @@ fn ledger_of(entries: [EntryRow]) -> Ledger {
 
   ledger
 }
+
+// ## Lots, for a cancellation
+
+// Returns the lots of the wanted lines and of their accessories, newest first. It locks the quote,
+// so they stay as they are until the commit.
+pub fn lots_for(edit tx: Tx, user: User, id: Int, wanted: Wanted) -> List<Lot> {
+  _ = lock(edit tx, user, id)
+  revisions = history.revisions_of_orders(edit tx, user, id)
+  standing = history.standing_lines(edit tx, user, id)
+
+  // A revision can be large, so only one is in memory at a time.
+  var lots = List<Lot>()
+  for same_revision in standing.chunks_by(each => revisions[each.order_id]) {
+    terms = terms_in(edit tx, user, id, revisions[same_revision[0].order_id])
+    for each in same_revision {
+      line = terms[each.key]
+      if is_wanted_or_accessory(line, wanted) { lots.push(lot_of(each, line)) }
+    }
+  }
+
+  lots
+}
+
+// Returns the lines of one revision, by key.
+fn terms_in(edit tx: Tx, user: User, id: Int, number: Int) -> Map<Text, Frozen<Line>> {
+  revision = row.required(find_revision(edit tx, user, id, number))
+  Map.of(revision.offer.value.lines, line => (Text(line.key), Frozen.of(line)))
+}
+
+fn is_wanted_or_accessory(line: Line, wanted: Wanted) -> Bool {
+  wanted.has(line.key) or line.requires is some(main) and wanted.has(main)
+}
+
+fn lot_of(standing: StandingLine, terms: Frozen<Line>) -> Lot {
+  StandingLine { order_id, quantity, unit_price, unit_cost, .. } = standing
+  Lot { order_id, quantity, unit_price, unit_cost, terms }
+}
+
+// ## Saving
 
 pub fn add(edit tx: Tx, seller: Seller, title: Str, customer_id: Int, take quote: Quote) -> Stored {
   user = seller.user

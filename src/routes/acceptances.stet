@@ -10,6 +10,7 @@ import server/row
 import server/row_ids { Id }
 import server/verbs { Verbs }
 import ../access { Acceptances, Customer, Manager, User }
+import ../history
 import ../order { Margin, OrderLine, Totals }
 import ../quote { Quote }
 import ../refusal { Refusal }
@@ -67,33 +68,29 @@ data AcceptanceView is Json {
 AcceptanceView is row_ids.Searchable { skip lines }
 
 // The user's acceptances, each with what its approved cancellations have credited.
+//
+// This sums an order's lines by cancellation, and `having` keeps the approved ones, with one lookup
+// for each. history.stet's `not in` is only quick for one fixed quote, and a list has many. Run
+// slow/every_plan.py after you change this.
 fn with_credits(user: User) -> sql.Rows<AcceptanceRow> {
   """
     select acceptance.*, (
       select coalesce(sum(part), 0)::bigint from (
         select sum(quantity * unit_price) as part from {access.cancellation_lines(user)}
         where quote_id = acceptance.quote_id and order_id = acceptance.id
-        group by cancellation_id having 'approved' = (
+        group by cancellation_id
+        having (
           select status from {access.cancellations(user)}
-          where quote_id = acceptance.quote_id and id = cancellation_line.cancellation_id)
+          where quote_id = acceptance.quote_id and id = cancellation_line.cancellation_id) = 'approved'
       ) parts) as credited
     from {access.acceptances(user)}
     """
 }
 
-data CancelledRow is Row { key: Text, units: Int }
-
 fn show_acceptance(user: User, edit tx: Tx, id: Int) -> AcceptanceView {
   found = error.found(tx.find<AcceptanceRow>(with_credits(user), id))
   quote_id = found.summary.quote_id
-  cancelled_rows = tx.all<CancelledRow>("""
-    select key, sum(quantity)::bigint as units from {access.cancellation_lines(user)}
-    where quote_id = {quote_id} and order_id = {id} and cancellation_id not in (
-      select id from {access.cancellations(user)} where quote_id = {quote_id} and status <> 'approved')
-    group by key
-    """)
-
-  cancelled = Map.of(cancelled_rows, each => (each.key, each.units))
+  cancelled = history.cancelled_units(edit tx, user, quote_id, id)
   lines = store.accepted_lines(edit tx, user, quote_id, id).map(line => LineView {
     key: line.key,
     description: line.description,
