@@ -245,7 +245,18 @@ inline fn update_locked<T: Owned>(
   (outcome, Stored { heading, quote })
 }
 
+// Saves this build's outlook for a quote that hasn't changed.
+pub fn refresh_outlook(edit tx: Tx, user: User, id: Int) {
+  stored = load_rest(edit tx, user, lock(edit tx, user, id))
+  save_state(edit tx, user, id, stored.quote)
+}
+
 // The outlook and the expiry follow from the rest, and are only here for the pipeline report.
+//
+// Nothing reads the count in `outlook_saves`. Raising it tells the database that this build also
+// sets `outlook_version`. A build from before those columns doesn't, so the trigger
+// `clear_outlook_version` gives what it saves version 0, and the pipeline then works that out
+// again.
 fn save_state(edit tx: Tx, user: User, id: Int, quote: Quote) {
   obtainable = outlook.of(quote)
   range = obtainable else Outlook { lowest: 0, highest: 0 }

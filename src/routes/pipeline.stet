@@ -1,4 +1,5 @@
-// The pipeline report. It reads the outlook that's saved with each change to a quote.
+// The pipeline report, which adds up the outlook that's saved with each change to a quote. It also
+// writes: any outlook that an older build saved is replaced at startup, and before each report.
 import json { Json, RawJson }
 import sql { Row }
 import tasks
@@ -12,6 +13,7 @@ import ../store
 import ./inputs { Paging }
 
 pub fn add_routes(edit router: http.Router<access.Bearer>) {
+  // A plain `read` may not save, and this one calls `refresh`.
   router.read_with_access("GET /pipeline", report)
 }
 
@@ -47,9 +49,7 @@ fn live_quotes(user: User) -> sql.Writable<Quotes, sql.Everyone> {
 pub fn refresh(user: User) {
   ids = db.all<Int>("select id from {live_quotes(user)} where outlook_version < {outlook.version}")
   _ = tasks.map(ids, max_tasks: 4, id => {
-    db.transaction(tx => {
-      _ = store.update(edit tx, user, id, _ => {})
-    })
+    db.transaction(tx => store.refresh_outlook(edit tx, user, id))
   })
 }
 
