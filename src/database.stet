@@ -1,7 +1,9 @@
 // The tables, and the rules that the database keeps whichever route or program writes to it.
+// Each rule that's written out here is in force. Those that were dropped are in dropped_rules.stet.
 import server/db
 import server/db_rules
 import server/idempotency_sql
+import ./dropped_rules
 
 pub type Migrations {}
 
@@ -90,7 +92,7 @@ pub Migrations is db.Schema {
     ),
     db_rules.on_update("accepted_line_is_final", "acceptance_line", "false"),
     db_rules.on_delete("accepted_line_is_kept", "acceptance_line", "false"),
-    db_rules.on_update("ordered_never_falls", "quote_line", "new.ordered >= old.ordered"),
+    dropped_rules.ordered_never_falls,
     db.step(
       "create_margin_floor",
       """
@@ -195,8 +197,6 @@ pub Migrations is db.Schema {
         """,
     ),
 
-    // These tie the ledger and the totals to the orders. So `one_alternative_ordered` and
-    // `thin_margin_waits` are about what was really accepted, and not just about copies of it.
     db_rules.always(
       "acceptance_adds_up",
       "acceptance",
@@ -206,32 +206,8 @@ pub Migrations is db.Schema {
           where acceptance_id = acceptance.id)
         """,
     ),
-    db_rules.always(
-      "totals_match_the_orders",
-      "quote",
-      """
-        (ordered_price, ordered_cost) = (
-          select coalesce(sum(l.quantity::numeric * l.unit_price), 0),
-            coalesce(sum(l.quantity::numeric * l.unit_cost), 0)
-          from acceptance_line l
-          where l.quote_id = quote.id and l.acceptance_id not in (
-            select id from acceptance where quote_id = quote.id and status <> 'ordered'))
-        """,
-    ),
-    db_rules.always(
-      "ledger_matches_the_orders",
-      "quote",
-      """
-        not exists (
-          select 1 from (
-            select key, ordered as units from quote_line where quote_id = quote.id and ordered > 0
-            union all
-            select l.key, -l.quantity from acceptance_line l
-            where l.quote_id = quote.id and l.acceptance_id not in (
-              select id from acceptance where quote_id = quote.id and status <> 'ordered')) both_sides
-          group by both_sides.key having sum(both_sides.units) <> 0)
-        """,
-    ),
+    dropped_rules.totals_match_the_orders,
+    dropped_rules.ledger_matches_the_orders,
     db_rules.on_insert(
       "ledger_has_the_offer",
       "revision",
@@ -312,7 +288,9 @@ pub Migrations is db.Schema {
         """,
     ),
 
-    // What stands ordered is now the orders less the approved cancellations.
+    // These tie the totals and the ledger to the orders, less the approved cancellations. So
+    // `one_alternative_ordered` and `thin_margin_waits` are about what really stands ordered, and
+    // not just about copies of it.
     db_rules.always(
       "totals_match_the_orders_that_stand",
       "quote",
@@ -386,18 +364,7 @@ pub Migrations is db.Schema {
       "acceptance",
       "not exists (select 1 from cancellation where quote_id = new.quote_id and status = 'waiting')",
     ),
-    db_rules.on_insert(
-      "cancellation_adds_up",
-      "cancellation",
-      """
-        (new.credit, new.combined_price, new.combined_cost) = (
-          select taken.price, q.ordered_price - taken.price, q.ordered_cost - taken.cost
-          from quote q, (
-            select sum(quantity::numeric * unit_price) as price, sum(quantity::numeric * unit_cost) as cost
-            from cancellation_line where quote_id = new.quote_id and cancellation_id = new.id) taken
-          where q.id = new.quote_id)
-        """,
-    ),
+    dropped_rules.cancellation_adds_up,
     db_rules.on_insert(
       "credit_is_the_price_paid",
       "cancellation",

@@ -253,10 +253,9 @@ pub fn refresh_outlook(edit tx: Tx, user: User, id: Int) {
 
 // The outlook and the expiry follow from the rest, and are only here for the pipeline report.
 //
-// Nothing reads the count in `outlook_saves`. Raising it tells the database that this build also
-// sets `outlook_version`. A build from before those columns doesn't, so the trigger
-// `clear_outlook_version` gives what it saves version 0, and the pipeline then works that out
-// again.
+// The count in `outlook_saves` is only there to change with each save. A build from before
+// `outlook_version` leaves it alone, and that's how the trigger `clear_outlook_version` knows to
+// mark that build's values as version 0, for the pipeline to work out again.
 fn save_state(edit tx: Tx, user: User, id: Int, quote: Quote) {
   obtainable = outlook.of(quote)
   range = obtainable else Outlook { lowest: 0, highest: 0 }

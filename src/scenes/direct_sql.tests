@@ -8,7 +8,7 @@ pub fn send_sql(statement: Sql) {
   with db.Pool = db.new_pool(), Db = test_db.of_scene() { _ = db.execute(db.unchecked(statement)) }
 }
 
-// The database has to refuse the write under that rule's name.
+// The database has to refuse the write under that rule's whole name, since some names begin others.
 pub fn expect_refused(rule: Str, write: fn() fails error.Error) {
   failure = {
     write()
@@ -17,7 +17,7 @@ pub fn expect_refused(rule: Str, write: fn() fails error.Error) {
     e.operator_message()
   }
 
-  expect failure.contains(rule)
+  expect failure.split_in(ascii_set(" ()")).has(rule)
 }
 
 pub fn expect_refused_by(rule: Str, statement: Sql) {

@@ -21,7 +21,7 @@ test "the database refuses a write that breaks a rule, whoever sends it" {
     expect deal.accept(1, [("thin", 1)]).text_at("status") == "waiting"
 
     expect_refused_by("one_alternative_ordered", "update quote_line set ordered = 1")
-    expect_refused_by("ledger_matches_the_orders", "update quote_line set ordered = 0")
+    expect_refused_by("ledger_matches_the_orders_that_stand", "update quote_line set ordered = 0")
     expect_refused_by("line_keeps_its_group", "update quote_line set group_name = null")
     expect_refused_by("revision_is_final", "update revision set created_at = now()")
     expect_refused_by("accepted_line_is_final", "update acceptance_line set unit_price = 1")
@@ -86,16 +86,16 @@ test "the database keeps a quote's history, whoever tries to remove it or add to
 test "the database holds the ledger and the totals to the orders" {
   with_server(() => {
     start_deal_with_history()
-    expect_refused_by("totals_match_the_orders", "update quote set ordered_price = 1001")
-    expect_refused_by("totals_match_the_orders", "update quote set ordered_cost = 1")
+    expect_refused_by("totals_match_the_orders_that_stand", "update quote set ordered_price = 1001")
+    expect_refused_by("totals_match_the_orders_that_stand", "update quote set ordered_cost = 1")
     expect_refused_by(
-      "ledger_matches_the_orders",
+      "ledger_matches_the_orders_that_stand",
       "update quote_line set ordered = 1 where key = 'thin'",
     )
 
     // The admin is a manager, but this approval leaves the line out of the ledger.
     expect_refused_by(
-      "ledger_matches_the_orders",
+      "ledger_matches_the_orders_that_stand",
       """
         with counted as (update quote set ordered_price = 2000, ordered_cost = 5000)
         update acceptance set status = 'ordered', decided_by = {admin_id} where id = 2
@@ -133,8 +133,14 @@ test "an order that skips the server can't take a second alternative, or hide a 
   with_server(() => {
     start_deal_with_history()
     expect_refused("one_alternative_ordered", () => forge_order("large", 0, (500, 1500, 0)))
-    expect_refused("ledger_matches_the_orders", () => forge_order("large", 0, (500, 1500, 0), 0))
-    expect_refused("ledger_matches_the_orders", () => forge_order("unlisted", 0, (500, 1500, 0)))
+    expect_refused(
+      "ledger_matches_the_orders_that_stand",
+      () => forge_order("large", 0, (500, 1500, 0), 0),
+    )
+    expect_refused(
+      "ledger_matches_the_orders_that_stand",
+      () => forge_order("unlisted", 0, (500, 1500, 0)),
+    )
     expect_refused("acceptance_adds_up", () => forge_order("gift", 0, (499, 1500, 0)))
     expect_refused("thin_margin_waits", () => forge_order("gift", 1201, (500, 1500, 1201)))
     expect_refused("margin_is_the_combined_one", () => forge_order("gift", 1201, (500, 1500, 0)))
@@ -214,17 +220,29 @@ test "a cancellation that skips the server can't take a false credit, or hide a 
       () => Forged { unit_price: 1001, recorded: (1001, 4999, 4500) }.save(),
     )
     expect_refused("credit_is_the_price_paid", () => Forged { order_id: 3 }.save())
-    expect_refused("cancellation_adds_up", () => Forged { recorded: (1001, 5000, 4500) }.save())
-    expect_refused("cancellation_adds_up", () => Forged { recorded: (1000, 9000, 4500) }.save())
-    expect_refused("cancellation_adds_up", () => Forged { recorded: (1000, 5000, 0) }.save())
-    expect_refused("thin_cancellation_needs", () => Forged { needs_manager: false }.save())
+    expect_refused(
+      "cancellation_adds_up_at_commit",
+      () => Forged { recorded: (1001, 5000, 4500) }.save(),
+    )
+    expect_refused(
+      "cancellation_adds_up_at_commit",
+      () => Forged { recorded: (1000, 9000, 4500) }.save(),
+    )
+    expect_refused(
+      "cancellation_adds_up_at_commit",
+      () => Forged { recorded: (1000, 5000, 0) }.save(),
+    )
+    expect_refused(
+      "thin_cancellation_needs_a_manager",
+      () => Forged { needs_manager: false }.save(),
+    )
     expect_refused("cancellation_waits_alone", () => Forged { status: "rejected" }.save())
 
     Forged {}.save()
     expect_refused("one_cancellation_waits", () => Forged {}.save())
     expect_refused("the_right_seller_approves", () => forge_approval(deal.salesperson_id))
     expect_refused_by(
-      "totals_match_the_orders",
+      "totals_match_the_orders_that_stand",
       """
         with listed as (update quote_line set ordered = 0 where key = 'service')
         update cancellation set status = 'approved', decided_by = {admin_id} where status = 'waiting'
@@ -240,7 +258,7 @@ test "a seller's cancellation that skips the server is held to the same rules, a
     deal = start_deal_with_a_cancellation()
     for recorded in [(1001, 5000, 4500), (1000, 4000, 4500), (1000, 5000, 4400)] {
       expect_refused(
-        "cancellation_adds_up",
+        "cancellation_adds_up_at_commit",
         () => Forged { asker_id: admin_id, recorded }.save_approved_by(admin_id),
       )
     }
