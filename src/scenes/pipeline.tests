@@ -54,7 +54,7 @@ test "the pipeline's sums are only exact if each of its quotes is" {
     (plain, tangled) = (start_deal(diggers()), start_deal(diggers()))
     expect admin().get("/pipeline").json_at("is_exact") == "true"
 
-    // This stands in for a long search. test/largest.py has a quote that's really that tangled.
+    // This stands in for a long search. test/long_searches.py has a quote that really needs one.
     send_sql("update quote set is_exact = false where id = 2")
     page = admin().get("/pipeline?limit=1")
     expect page.json_at("is_exact") == "false" and page.json_at("items.0.is_exact") == "true"
